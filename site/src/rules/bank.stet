@@ -1,0 +1,39 @@
+// The balances, as the bank would add them up. Nothing here knows about profit or the bridge, which
+// is what makes it worth proving that the bridge lands on them.
+import ./period { Month, month_of }
+import ./records { Account, Cents, Payment, Record }
+
+// `opening_cash` is what the checking account held before the first record.
+pub data Books { opening_cash: Cents, records: List<Record> }
+
+// What an account held as `month` began.
+pub fn Books.balance(self, account: Account, month: Month) -> Cents {
+  opening = if account == :checking { @opening_cash } else { 0 }
+  opening + @records.sum(record => banked(record, account, month))
+}
+
+// What all of the shop's accounts held as `month` began.
+pub fn Books.cash(self, month: Month) -> Cents {
+  @balance(:checking, month) + @balance(:savings, month) + @balance(:till, month)
+}
+
+// What a record had put into an account, less what it had taken out, before `month`.
+pub fn banked(record: Record, account: Account, month: Month) -> Cents {
+  total = record.total_before(month)
+  match record.kind {
+    :sale(sale) => passed_through(sale.payments, account, month)
+    :purchase(purchase) => -passed_through(purchase.payments, account, month)
+    :wages(from) | :withdrawal(from) => if from == account { -total } else { 0 }
+    :transfer(from, to) => {
+      arrived = if to == account { total } else { 0 }
+      left = if from == account { total } else { 0 }
+      arrived - left
+    }
+  }
+}
+
+pub fn passed_through(payments: [Payment], account: Account, month: Month) -> Cents {
+  payments.sum(payment => {
+    if payment.account == account and month_of(payment.date) < month { payment.amount } else { 0 }
+  })
+}

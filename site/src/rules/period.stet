@@ -1,0 +1,19 @@
+import time { Date }
+
+// A month is a count from January of the year 0, so that months can be compared and subtracted.
+pub type Month = Int
+
+pub fn month_of(date: Date) -> Month { date.year * 12 + date.month - 1 }
+
+// A run of whole months. It takes in `start`, and stops just before `end`.
+pub data Period { start: Month, end: Month } where start < end
+
+pub fn Period.through(first: Month, last: Month) -> Period {
+  Period { start: first, end: last + 1 }
+}
+
+pub fn Period.last(self) -> Month { @end - 1 }
+
+pub fn Period.length(self) -> Int { @end - @start }
+
+pub fn Period.has(self, date: Date) -> Bool { @start <= month_of(date) < @end }
