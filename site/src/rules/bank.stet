@@ -1,5 +1,6 @@
 // The balances, as the bank would add them up. Nothing here knows about profit or the bridge, which
 // is what makes it worth proving that the bridge lands on them.
+import ./meaning
 import ./period { Month, month_of }
 import ./records { Account, Cents, Payment, Record }
 
@@ -8,8 +9,13 @@ pub data Books { opening_cash: Cents, records: List<Record> }
 
 // What an account held as `month` began.
 pub fn Books.balance(self, account: Account, month: Month) -> Cents {
-  opening = if account == :checking { @opening_cash } else { 0 }
-  opening + @records.sum(record => banked(record, account, month))
+  claim result == @opening(account) + meaning.total_in_account(@records, account, month)
+
+  @opening(account) + @records.sum(record => banked(record, account, month))
+}
+
+fn Books.opening(self, account: Account) -> Cents {
+  if account == :checking { @opening_cash } else { 0 }
 }
 
 // What all of the shop's accounts held as `month` began.
@@ -18,7 +24,9 @@ pub fn Books.cash(self, month: Month) -> Cents {
 }
 
 // What a record had put into an account, less what it had taken out, before `month`.
-pub fn banked(record: Record, account: Account, month: Month) -> Cents {
+fn banked(record: Record, account: Account, month: Month) -> Cents {
+  claim result == meaning.in_account(record, account, month)
+
   total = record.total_before(month)
   match record.kind {
     :sale(sale) => passed_through(sale.payments, account, month)
@@ -32,7 +40,7 @@ pub fn banked(record: Record, account: Account, month: Month) -> Cents {
   }
 }
 
-pub fn passed_through(payments: [Payment], account: Account, month: Month) -> Cents {
+fn passed_through(payments: [Payment], account: Account, month: Month) -> Cents {
   payments.sum(payment => {
     if payment.account == account and month_of(payment.date) < month { payment.amount } else { 0 }
   })

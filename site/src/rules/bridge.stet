@@ -1,6 +1,7 @@
 // The bridge from profit to the change in cash. Every step is added up from the records, and none
 // is a balancing figure.
 import ./bank { Books }
+import ./meaning
 import ./period { Period }
 import ./records { Cents, Purchase, Record, paid_during, used_during }
 
@@ -18,19 +19,51 @@ pub fn Bridge.gap(self) -> Cents { @invoices + @stock + @bills + @equipment + @w
 
 pub fn Bridge.landing(self) -> Cents { @profit + @gap() }
 
-// One record's share of the bridge.
-pub fn share(record: Record, period: Period) -> Bridge {
+// Each number that can be read from a bridge.
+pub table Figure | title: Str {
+  profit         | "Profit"
+  invoices       | "Unpaid invoices"
+  stock          | "Stock"
+  bills          | "Supplier bills"
+  equipment      | "Equipment"
+  withdrawals    | "Withdrawals"
+  cash           | "Change in cash"
+  gap            | "The whole gap"
+}
+
+pub fn Bridge.amount(self, figure: Figure) -> Cents {
+  match figure {
+    :profit => @profit
+    :invoices => @invoices
+    :stock => @stock
+    :bills => @bills
+    :equipment => @equipment
+    :withdrawals => @withdrawals
+    :cash => @landing()
+    :gap => @gap()
+  }
+}
+
+// One record's share of a figure.
+pub fn share(record: Record, figure: Figure, period: Period) -> Cents {
+  claim result == meaning.change(record, figure, period)
+
+  bridge_of(record, period).amount(figure)
+}
+
+// The bridge that the books would have if this were their only record.
+pub fn bridge_of(record: Record, period: Period) -> Bridge {
   total = record.total_during(period)
   match record.kind {
     :sale(sale) => Bridge { profit: total, invoices: paid_during(sale.payments, period) - total }
-    :purchase(purchase) => purchase_share(purchase, total, period)
+    :purchase(purchase) => purchase_bridge(purchase, total, period)
     :wages(_) => Bridge { profit: -total }
     :withdrawal(_) => Bridge { withdrawals: -total }
     :transfer(_, _) => Bridge {}
   }
 }
 
-fn purchase_share(purchase: Purchase, billed: Cents, period: Period) -> Bridge {
+fn purchase_bridge(purchase: Purchase, billed: Cents, period: Period) -> Bridge {
   bills = billed - paid_during(purchase.payments, period)
   match purchase.bought {
     :stock(_, uses) => {
@@ -45,17 +78,29 @@ fn purchase_share(purchase: Purchase, billed: Cents, period: Period) -> Bridge {
   }
 }
 
+pub fn add_up(records: [Record], figure: Figure, period: Period) -> Cents {
+  claim result == meaning.total_change(records, figure, period)
+
+  records.sum(record => share(record, figure, period))
+}
+
 pub fn build(books: Books, period: Period) -> Bridge {
   // It lands on the change in the accounts' balances, to the cent.
   claim result.landing() == books.cash(period.end) - books.cash(period.start)
 
-  records = books.records
+  // Each figure is what it says it is, so none has been bent to make it land.
+  claim every figure: Figure {
+    result.amount(figure) == meaning.total_change(books.records, figure, period)
+  }
+
+  proof meaning.steps_add_up(books.records, period)
+  proof meaning.cash_is_in_the_accounts(books.records, period)
   Bridge {
-    profit: records.sum(record => share(record, period).profit),
-    invoices: records.sum(record => share(record, period).invoices),
-    stock: records.sum(record => share(record, period).stock),
-    bills: records.sum(record => share(record, period).bills),
-    equipment: records.sum(record => share(record, period).equipment),
-    withdrawals: records.sum(record => share(record, period).withdrawals),
+    profit: add_up(books.records, :profit, period),
+    invoices: add_up(books.records, :invoices, period),
+    stock: add_up(books.records, :stock, period),
+    bills: add_up(books.records, :bills, period),
+    equipment: add_up(books.records, :equipment, period),
+    withdrawals: add_up(books.records, :withdrawals, period),
   }
 }

@@ -1,6 +1,7 @@
 // What a set of books is made of. Each record keeps its whole life together: when it was written,
 // when it was paid and, for a purchase, when it was used up.
 import time { Date }
+import ./meaning
 import ./period { Month, Period, month_of }
 
 pub type Cents = Int
@@ -34,15 +35,15 @@ pub type Kind =
 pub data Record { reference: Text, date: Date, note: Text, total: Cents, kind: Kind }
 
 pub fn paid_during(payments: [Payment], period: Period) -> Cents {
+  claim result == meaning.paid(payments, period.end) - meaning.paid(payments, period.start)
+
   payments.sum(payment => if period.has(payment.date) { payment.amount } else { 0 })
 }
 
 pub fn used_during(uses: [Use], period: Period) -> Cents {
-  uses.sum(use => if period.has(use.date) { use.amount } else { 0 })
-}
+  claim result == meaning.used(uses, period.end) - meaning.used(uses, period.start)
 
-pub fn paid_before(payments: [Payment], month: Month) -> Cents {
-  payments.sum(payment => if month_of(payment.date) < month { payment.amount } else { 0 })
+  uses.sum(use => if period.has(use.date) { use.amount } else { 0 })
 }
 
 pub fn Record.total_during(self, period: Period) -> Cents {

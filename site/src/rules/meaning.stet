@@ -1,0 +1,117 @@
+// What each figure means, in exact arithmetic, for the claims to compare the code with. The code
+// adds up what happened during some months. This takes the other road: it says where things stood
+// at each end, as a balance sheet would, and subtracts. None of it is built into the page.
+import ./bridge { Figure }
+import ./period { Month, Period, month_of }
+import ./records { Account, Payment, Record, Use }
+
+pub spec fn change(record: Record, figure: Figure, period: Period) -> Int {
+  standing(record, figure, period.end) - standing(record, figure, period.start)
+}
+
+pub spec fn total_change(records: [Record], figure: Figure, period: Period) -> Int {
+  records.sum(record => change(record, figure, period))
+}
+
+// Where a figure stood as `month` began, for one record. What ties up money counts as negative.
+pub spec fn standing(record: Record, figure: Figure, month: Month) -> Int {
+  total = dated_before(record, month)
+  match (figure, record.kind) {
+    (:profit, _) => earned(record, month)
+    (:cash, _) => in_all_accounts(record, month)
+    (:gap, _) => in_all_accounts(record, month) - earned(record, month)
+    (:invoices, :sale(sale)) => paid(sale.payments, month) - total
+    (:bills, :purchase(purchase)) => total - paid(purchase.payments, month)
+    (:stock, :purchase(purchase)) if purchase.bought is :stock(_, uses) => used(uses, month) - total
+    (:equipment, :purchase(purchase)) if purchase.bought is :equipment(uses) =>
+      used(uses, month) - total
+    (:withdrawals, :withdrawal(_)) => -total
+    else => 0
+  }
+}
+
+spec fn earned(record: Record, month: Month) -> Int {
+  match record.kind {
+    :sale(_) => dated_before(record, month)
+    :purchase(purchase) => match purchase.bought {
+      :stock(_, uses) | :equipment(uses) => -used(uses, month)
+      :running_cost => -dated_before(record, month)
+    }
+    :wages(_) => -dated_before(record, month)
+    :withdrawal(_) | :transfer(_, _) => 0
+  }
+}
+
+spec fn in_all_accounts(record: Record, month: Month) -> Int {
+  in_account(record, :checking, month)
+    + in_account(record, :savings, month)
+    + in_account(record, :till, month)
+}
+
+pub spec fn in_account(record: Record, account: Account, month: Month) -> Int {
+  total = dated_before(record, month)
+  match record.kind {
+    :sale(sale) => paid_by(sale.payments, account, month)
+    :purchase(purchase) => -paid_by(purchase.payments, account, month)
+    :wages(from) | :withdrawal(from) => if from == account { -total } else { 0 }
+    :transfer(from, to) =>
+      (if to == account { total } else { 0 }) - (if from == account { total } else { 0 })
+  }
+}
+
+pub spec fn total_in_account(records: [Record], account: Account, month: Month) -> Int {
+  records.sum(record => in_account(record, account, month))
+}
+
+spec fn dated_before(record: Record, month: Month) -> Int {
+  if month_of(record.date) < month { record.total } else { 0 }
+}
+
+pub spec fn used(uses: [Use], month: Month) -> Int {
+  uses.sum(use => if month_of(use.date) < month { use.amount } else { 0 })
+}
+
+pub spec fn paid(payments: [Payment], month: Month) -> Int {
+  payments.sum(payment => if month_of(payment.date) < month { payment.amount } else { 0 })
+}
+
+pub spec fn paid_by(payments: [Payment], account: Account, month: Month) -> Int {
+  payments.sum(payment => {
+    if payment.account == account and month_of(payment.date) < month { payment.amount } else { 0 }
+  })
+}
+
+pub proof fn every_payment_has_an_account(payments: [Payment], month: Month) {
+  about paid(payments, month)
+  claim paid(payments, month)
+    == paid_by(payments, :checking, month)
+      + paid_by(payments, :savings, month)
+      + paid_by(payments, :till, month)
+}
+
+// Each record's profit and steps add up to the cash that it moved, so all of them together do.
+pub proof fn steps_add_up(records: [Record], period: Period) {
+  claim total_change(records, :cash, period)
+    == total_change(records, :profit, period) + total_change(records, :gap, period)
+  claim total_change(records, :gap, period)
+    == total_change(records, :invoices, period)
+      + total_change(records, :stock, period)
+      + total_change(records, :bills, period)
+      + total_change(records, :equipment, period)
+      + total_change(records, :withdrawals, period)
+
+  if records.size > 0 { steps_add_up(records[..records.size - 1], period) }
+}
+
+spec fn total_held(records: [Record], month: Month) -> Int {
+  total_in_account(records, :checking, month)
+    + total_in_account(records, :savings, month)
+    + total_in_account(records, :till, month)
+}
+
+pub proof fn cash_is_in_the_accounts(records: [Record], period: Period) {
+  claim total_change(records, :cash, period)
+    == total_held(records, period.end) - total_held(records, period.start)
+
+  if records.size > 0 { cash_is_in_the_accounts(records[..records.size - 1], period) }
+}
