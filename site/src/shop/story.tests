@@ -1,0 +1,57 @@
+import ../rules/bridge
+import ../rules/records { Account }
+
+test "the last quarter is the shop's best, and leaves too little for payroll" {
+  books = write_books()
+  best = bridge.build(books, best_quarter)
+  for start in span.start..best_quarter.start {
+    expect bridge.build(books, Period { start, end: start + 3 }).profit < best.profit
+  }
+
+  expect best.landing() < 0
+  expect books.cash(span.end) < trading.payroll(span.end)
+}
+
+test "no account is overdrawn at the end of a month, and no other payroll is out of reach" {
+  books = write_books()
+  for month in span.start..=span.end {
+    expect Account.all.all(account => books.balance(account, month) >= 0)
+    expect month == span.end or books.cash(month) >= trading.payroll(month)
+  }
+}
+
+test "nothing is overpaid, used more than once, or paid before it's written" {
+  for record in write_books().records {
+    payments = match record.kind {
+      :sale(sale) => sale.payments
+      :purchase(purchase) => purchase.payments
+      else => continue
+    }
+
+    expect payments.sum(payment => payment.amount) <= record.total
+    expect payments.all(
+      payment => payment.amount > 0 and record.date <= payment.date <= on(2026, 12, 31)
+    )
+    if record.kind is :purchase(purchase)
+        and purchase.bought is :stock(_, uses) | :equipment(uses) {
+      expect uses.sum(use => use.amount) <= record.total
+      expect uses.all(use => use.amount > 0 and record.date <= use.date <= on(2026, 12, 31))
+    }
+  }
+}
+
+test "each record has its own reference" {
+  records = write_books().records
+  expect Set.of(records.map(record => record.reference)).size == records.size
+}
+
+test "the bridge lands for each of the 300 runs of months that can be brushed" {
+  books = write_books()
+  cash = List.filled_by(span.length() + 1, i => books.cash(span.start + i))
+  for first in 0..span.length() {
+    for end in first + 1..=span.length() {
+      period = Period { start: span.start + first, end: span.start + end }
+      expect bridge.build(books, period).landing() == cash[end] - cash[first]
+    }
+  }
+}
