@@ -8,7 +8,6 @@ import ./clerk { Clerk, Order }
 import ./trading { trade_order }
 
 pub const name = "Quince & Copper"
-pub const owner = "Nadia"
 
 // The months that the page shows.
 pub const span = Period { start: 2025 * 12, end: 2027 * 12 }

@@ -1,0 +1,39 @@
+// What each figure of the bridge means, in a shopkeeper's words.
+import ../rules/bridge { Figure }
+import ../rules/records { Cents }
+import ./money
+
+// A few words to go under a bar.
+pub fn caption(figure: Figure, amount: Cents) -> Str {
+  if amount == 0 { "no change" } else { short_meaning(figure, amount > 0) }
+}
+
+table short_meaning(figure: Figure, is_positive: Bool) -> Str {
+  :profit      | true  => "on paper"
+  :profit      | false => "a loss, on paper"
+  :invoices    | true  => "customers caught up"
+  :invoices    | false => "customers owe more"
+  :stock       | true  => "shelves ran down"
+  :stock       | false => "more on the shelves"
+  :bills       | true  => "the shop owes more"
+  :bills       | false => "bills were paid down"
+  :equipment   | true  => "wear costs no cash"
+  :equipment   | false => "bought, less wear"
+  :withdrawals | _     => "taken by the owner"
+  :cash        | _     => "in the bank"
+  :gap         | _     => "from profit to cash"
+}
+
+// Profit is a plain amount, and every other figure is a change.
+pub fn amount(figure: Figure, cents: Cents) -> Text {
+  if figure == :profit { money.exact(cents) } else { money.signed(cents) }
+}
+
+// The class that gives an amount its color.
+pub fn tone(figure: Figure, cents: Cents) -> Literal {
+  match figure {
+    :profit => "is-profit"
+    :cash => "is-cash"
+    else => if cents < 0 { "is-absorbed" } else if cents > 0 { "is-freed" } else { "is-level" }
+  }
+}
