@@ -1,7 +1,9 @@
 import icons { Icon }
+import widgets/tooltips
 import ./shop/story
 import ./views/bridge_chart { BridgeChart }
 import ./views/headline { Headline }
+import ./views/timeline { Timeline }
 
 view Page() {
   <div class="page">
@@ -13,9 +15,11 @@ view Page() {
       <Headline/>
       <div class="board">
         <div class="stack">
+          <Timeline/>
           <BridgeChart/>
         </div>
       </div>
     </main>
+    <tooltips.Tooltips/>
   </div>
 }

@@ -18,6 +18,8 @@ pub fn Period.length(self) -> Int { @end - @start }
 
 pub fn Period.has(self, date: Date) -> Bool { @start <= month_of(date) < @end }
 
+pub fn Period.contains(self, other: Period) -> Bool { @start <= other.start and other.end <= @end }
+
 // A day of a month, or its last day if it hasn't that many.
 pub fn day_in(month: Month, day: Int) -> Date {
   first = Date.of(month / 12, month % 12 + 1, 1) else panic("that month is off the calendar")

@@ -1,0 +1,56 @@
+// How a drag along the timeline turns into months.
+import ../rules/period { Month, Period }
+
+// What the pointer has hold of. A `fresh` brush and the `whole` one remember the month pressed on.
+pub type Grip = fresh(Month) | start | end | whole(Month)
+
+// Where the pointer is: the month that it's over, and the month whose beginning is nearest to it.
+pub data Spot { month: Month, edge: Month }
+
+// `fraction` is how far along the timeline the pointer is, and may be beyond either end.
+pub fn spot_at(fraction: F64, span: Period) -> Spot {
+  months = fraction * F64(span.length())
+  Spot {
+    month: span.start + months.floor().to_int_clamped(0, span.length() - 1),
+    edge: span.start + months.round().to_int_clamped(0, span.length()),
+  }
+}
+
+// The months that are brushed once a grip on `before` has been dragged to a spot.
+pub fn drag(before: Period, grip: Grip, spot: Spot, span: Period) -> Period {
+  require span.contains(before)
+  claim span.contains(result)
+
+  match grip {
+    :fresh(pressed) => {
+      first = min(pressed, spot.month).clamp(span.start, span.last())
+      Period.through(first, max(pressed, spot.month).clamp(first, span.last()))
+    }
+    :start => with_start(before, spot.edge, span)
+    :end => with_end(before, spot.edge, span)
+    :whole(pressed) => slide(before, spot.month - pressed, span)
+  }
+}
+
+// An edge stops a month short of the other one, so the brush is never empty.
+pub fn with_start(brushed: Period, start: Month, span: Period) -> Period {
+  require span.contains(brushed)
+  claim span.contains(result) and result.end == brushed.end
+
+  Period { ..brushed, start: start.clamp(span.start, brushed.last()) }
+}
+
+pub fn with_end(brushed: Period, end: Month, span: Period) -> Period {
+  require span.contains(brushed)
+  claim span.contains(result) and result.start == brushed.start
+
+  Period { ..brushed, end: end.clamp(brushed.start + 1, span.end) }
+}
+
+pub fn slide(brushed: Period, months: Int, span: Period) -> Period {
+  require span.contains(brushed)
+  claim span.contains(result) and result.end - result.start == brushed.end - brushed.start
+
+  shift = months.clamp(span.start - brushed.start, span.end - brushed.end)
+  Period { start: brushed.start + shift, end: brushed.end + shift }
+}

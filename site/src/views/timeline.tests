@@ -1,0 +1,124 @@
+import test_tabs { BrowserTab, css, open_tab, wait }
+
+with test_tabs
+
+const track = ".track"
+
+// Moves the pointer to a number of months from the timeline's left edge.
+fn point(tab: BrowserTab, months: F64, y: F64 = 30.0) {
+  tab.point_at(css(track), x_of(tab, months), y)
+}
+
+fn x_of(tab: BrowserTab, months: F64) -> F64 { tab.bounding_box(css(track)).width * months / 24.0 }
+
+fn sweep(tab: BrowserTab, from: F64, to: F64, y: F64 = 30.0) {
+  point(tab, from, y: y)
+  tab.pointer_down()
+  point(tab, to, y: y)
+  tab.pointer_up()
+  wait(1s)
+}
+
+fn brushed(tab: BrowserTab) -> Text { tab.texts(css(".months")).join("") }
+
+test "brushing months, in either direction, rebuilds the bridge" {
+  tab = open_tab("/")
+  sweep(tab, 5.5, 2.5)
+  expect brushed(tab) == "March to June 2025"
+  expect tab.texts(css(".step .amount")) == [
+    "$25,575.06", "−$7,671.87", "−$1,111.08", "+$3,476.88", "−$2,624.91", "−$18,000.00", "−$355.92",
+  ]
+  expect tab.texts(css(".bank-check b")) == ["$20,599.91", "$20,243.99", "−$355.92"]
+  expect tab.texts(css(".is-brushed")) == ["Mar", "Apr", "May", "Jun"]
+  sweep(tab, 11.5, 40.0)
+  expect brushed(tab) == "December 2025 to December 2026"
+}
+
+test "a click chooses one month, and moving on afterward changes nothing" {
+  tab = open_tab("/")
+  sweep(tab, 22.5, 22.5)
+  point(tab, 3.5)
+  expect brushed(tab) == "November 2026"
+}
+
+test "an edge can be dragged, and so can the whole brush" {
+  tab = open_tab("/")
+  sweep(tab, 21.0, 18.1, y: 70.0)
+  expect brushed(tab) == "July to December 2026"
+  sweep(tab, 19.5, 7.5, y: 8.0)
+  expect brushed(tab) == "July to December 2025"
+  sweep(tab, 12.0, 1.0, y: 70.0)
+  expect brushed(tab) == "July 2025"
+  (whole, box) = (tab.bounding_box(css(track)), tab.bounding_box(css(".brush")))
+  expect (box.x - whole.x - x_of(tab, 6.0)).abs() < 1.0 and (box.width - x_of(tab, 1.0)).abs() < 1.0
+}
+
+test "Escape puts back what was brushed before the drag" {
+  tab = open_tab("/")
+  point(tab, 0.5)
+  tab.pointer_down()
+  point(tab, 1.5)
+  expect brushed(tab) == "January to February 2025"
+  tab.press("escape")
+  point(tab, 4.5)
+  tab.pointer_up()
+  expect brushed(tab) == "October to December 2026"
+}
+
+test "a second finger is ignored, and an interrupted touch is undone" {
+  tab = open_tab("/")
+  tab.finger_down(css(track), x_of(tab, 2.5), 30.0)
+  expect brushed(tab) == "October to December 2026"
+  tab.finger_move(css(track), x_of(tab, 6.5), 30.0)
+  tab.finger_down(css(track), x_of(tab, 15.5), 30.0, finger: 2)
+  tab.finger_up(finger: 2)
+  expect brushed(tab) == "March to July 2025"
+  tab.cancel_touch()
+  expect brushed(tab) == "October to December 2026"
+}
+
+test "the keys move each part of the brush, and stop at the ends" {
+  tab = open_tab("/")
+  tab.press_in("Last month", "right")
+  tab.press_in("First month", "left")
+  expect brushed(tab) == "September to December 2026"
+  tab.press_in("Chosen months", "home")
+  tab.press_in("Last month", "left")
+  expect brushed(tab) == "January to March 2025"
+  tab.press_in("First month", "end")
+  expect tab.attribute("First month", "aria-valuetext") == "March 2025"
+  expect brushed(tab) == "March 2025"
+}
+
+test "the winter makes a loss while the cash comes in" {
+  tab = open_tab("/")
+  tab.click("Winter loss")
+  expect brushed(tab) == "January to February 2026"
+  expect tab.texts(css("h1")) == ["The shop lost $6,907, yet cash rose by $7,266."]
+  expect tab.texts(css(".culprits button"))
+    == ["the owner’s withdrawals", "the loss itself", "extra stock"]
+  for (preset, months) in [
+    ("2025", "January to December 2025"),
+    ("2026", "January to December 2026"),
+    ("All", "January 2025 to December 2026"),
+  ] {
+    tab.click(preset)
+    expect brushed(tab) == months
+  }
+}
+
+test "the timeline draws each month's profit and the balance at its end" {
+  tab = open_tab("/")
+  expect tab.attribute(css(".month:nth-child(22)"), "data-tip")
+    == "October 2026: profit $10,468, closing cash $22,943"
+
+  // The axis runs from the loss of January 2026 up to that month's closing cash.
+  (low, high) = (-3_956.0, 48_447.0)
+  (plot, bar) = (
+    tab.bounding_box(css(".month:nth-child(22) .plot")),
+    tab.bounding_box(css(".month:nth-child(22) .bar")),
+  )
+  expect (bar.height - plot.height * 10_468.0 / (high - low)).abs() < 0.5
+  points = (tab.attribute(css("polyline"), "points") else "").split(' ').list()
+  expect points.size == 25 and points[13] == "13,0.00" and points[24] == "24,83.07"
+}
