@@ -1,0 +1,86 @@
+// Traces a figure of the bridge down to records, and splits it by customer, supplier or product.
+import ./bridge { Figure }
+import ./meaning
+import ./period { Period }
+import ./records { Cents, Record }
+
+pub data Cause { record: Record, amount: Cents }
+
+// The records that make up a figure, each with its share.
+pub fn behind(records: [Record], figure: Figure, period: Period) -> List<Cause> {
+  claim result.sum(cause => cause.amount) == meaning.total_change(records, figure, period)
+  claim result.map(cause => cause.record)
+    == records.filter(record => meaning.change(record, figure, period) != 0)
+  claim every cause in result { cause.amount == meaning.change(cause.record, figure, period) }
+
+  var found = List<Cause>()
+  for record in records {
+    amount = bridge.share(record, figure, period)
+    if amount != 0 { found.push(Cause { record, amount }) }
+  }
+
+  found
+}
+
+pub table Facet | title: Str {
+  customer      | "Customers"
+  supplier      | "Suppliers"
+  product       | "Products"
+}
+
+pub fn name_of(record: Record, facet: Facet) -> Str? {
+  match (facet, record.kind) {
+    (:customer, :sale(sale)) => sale.customer
+    (:product, :sale(sale)) => sale.product
+    (:supplier, :purchase(purchase)) => purchase.supplier
+    (:product, :purchase(purchase)) if purchase.bought is :stock(product, _) => product
+    else => none
+  }
+}
+
+// One customer, supplier or product.
+pub data Pick { facet: Facet, name: Text }
+
+pub fn Pick.matches(self, record: Record) -> Bool { name_of(record, @facet) == @name }
+
+// `untied` comes from the records that have no such name, as wages have no customer.
+pub data Split { amounts: Map<Text, Cents>, untied: Cents }
+
+pub fn split(causes: [Cause], facet: Facet) -> Split {
+  // No cent is lost or counted twice, and each name gets just what its own records caused.
+  claim result.amounts.values().sum() + result.untied == causes.sum(cause => cause.amount)
+  claim every name: Text {
+    (result.amounts.get(name) else 0) == caused_by(causes, facet, name)
+  }
+
+  var amounts = Map<Text, Cents>(), untied = 0
+  for at, cause in causes {
+    invariant amounts.values().sum() + untied == causes[..at].sum(done => done.amount)
+    invariant every name: Text {
+      (amounts.get(name) else 0) == caused_by(causes[..at], facet, name)
+    }
+
+    match name_of(cause.record, facet) {
+      some(name) => amounts.get_or_insert(name, 0) += cause.amount
+      none => untied += cause.amount
+    }
+  }
+
+  Split { amounts, untied }
+}
+
+spec fn caused_by(causes: [Cause], facet: Facet, name: Str) -> Int {
+  causes.sum(cause => if name_of(cause.record, facet) == name { cause.amount } else { 0 })
+}
+
+pub data Part { key name: Text, amount: Cents }
+
+// The names whose records don't cancel out, with the largest first, whichever way it went.
+pub fn Split.ranked(self) -> List<Part> {
+  var parts = List<Part>()
+  for name, amount in @amounts {
+    if amount != 0 { parts.push(Part { name, amount }) }
+  }
+
+  parts.sorted_by(part => -part.amount.abs())
+}
