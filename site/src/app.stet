@@ -1,6 +1,7 @@
 import icons { Icon }
 import widgets/tooltips
 import ./shop/story
+import ./views/breakdown { Breakdown }
 import ./views/bridge_chart { BridgeChart }
 import ./views/headline { Headline }
 import ./views/timeline { Timeline }
@@ -18,6 +19,7 @@ view Page() {
           <Timeline/>
           <BridgeChart/>
         </div>
+        <Breakdown/>
       </div>
     </main>
     <tooltips.Tooltips/>

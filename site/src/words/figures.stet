@@ -37,3 +37,14 @@ pub fn tone(figure: Figure, cents: Cents) -> Literal {
     else => if cents < 0 { "is-absorbed" } else if cents > 0 { "is-freed" } else { "is-level" }
   }
 }
+
+pub table explanation(figure: Figure) -> Str {
+  :gap         => "Everything between profit and cash. Bars to the left absorbed money, and bars to the right freed it."
+  :profit      => "Sales, less the cost of the goods sold, wages, running costs and wear, whether or not any of it was paid."
+  :invoices    => "A sale is profit on the day it’s invoiced, but isn’t cash until the customer pays."
+  :stock       => "Stock isn’t a cost until it’s sold, so profit doesn’t see the money that sits on the shelves."
+  :bills       => "Until a bill is paid, its money stays in the bank. Paying off older bills takes it out again."
+  :equipment   => "Equipment is paid for at once, but profit only feels it as five years of wear."
+  :withdrawals => "What the owner takes out leaves the bank, but isn’t a cost, so profit never shows it."
+  :cash        => "What was really received and paid, with wages and withdrawals, across all of the shop’s accounts."
+}

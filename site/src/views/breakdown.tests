@@ -1,0 +1,86 @@
+import test_tabs { BrowserTab, css, open_tab, wait }
+
+with test_tabs
+
+fn chart(tab: BrowserTab, facet: Str) -> List<Text> { tab.texts(css("#by-{facet} > *")) }
+
+fn click_name(tab: BrowserTab, name: Str) { tab.click(css(".part", showing: name)) }
+
+test "the whole gap is split three ways, with the smallest names folded into one row" {
+  tab = open_tab("/")
+  expect tab.texts(css("#breakdown h2")) == ["The whole gap −$96,074.51"]
+  expect chart(tab, "customer") == [
+    "Customers −$46,576.21",
+    "Grand Alder Hotel −$33,427.07",
+    "Marigold Catering −$10,268.85",
+    "Saffron Cook School −$1,316.22",
+    "Bistro Lune −$1,249.50",
+    "2 more −$314.57",
+  ]
+  expect tab.attribute(css("#by-customer h3 span"), "data-tip")
+    == "Another −$49,498.30 has no customer"
+  expect chart(tab, "supplier")[..3]
+    == ["Suppliers −$29,998.30", "Brindle Copperworks −$18,593.51", "Northside Motors −$17,717.50"]
+  expect chart(tab, "product")[..2] == ["Products −$60,079.51", "Copper pans −$27,298.36"]
+}
+
+test "clicking a step filters all three charts" {
+  tab = open_tab("/")
+  tab.click(css("#step-stock"))
+  expect tab.texts(css("#breakdown h2")) == ["Stock −$22,357.20"]
+  expect chart(tab, "customer") == ["Customers", "No customer has a part in this."]
+  expect chart(tab, "supplier")[..3]
+    == ["Suppliers −$22,357.20", "Brindle Copperworks −$18,593.51", "Heron Blade Co. −$8,160.36"]
+  expect chart(tab, "product")[..3]
+    == ["Products −$22,357.20", "Copper pans −$18,593.51", "Chef’s knives −$8,160.36"]
+  tab.click("Stop filtering by Stock")
+  expect tab.texts(css("#breakdown h2")) == ["The whole gap −$96,074.51"]
+}
+
+test "a name narrows the other charts and not its own, until another step is chosen" {
+  tab = open_tab("/")
+  tab.click(css("#step-invoices"))
+  customers = chart(tab, "customer")
+  click_name(tab, "Grand Alder Hotel")
+  expect chart(tab, "customer") == customers
+  expect chart(tab, "product") == [
+    "Products −$33,427.07",
+    "Stoneware −$16,156.32",
+    "Oak boards −$8,670.00",
+    "Copper pans −$7,455.35",
+    "Table linen −$5,712.00",
+    "Chef’s knives +$4,566.60",
+  ]
+  tab.click(css("#step-stock"))
+  expect tab.texts(css(".chip")) == ["Stock"]
+}
+
+test "a picked name stays in sight when its chart is folded, and is counted once" {
+  tab = open_tab("/")
+  tab.click(css("#by-customer .more"))
+  expect chart(tab, "customer")[5..]
+    == ["Pike Street Bakery −$593.37", "The Ferry Inn +$278.80", "Show fewer"]
+  click_name(tab, "The Ferry Inn")
+  tab.click("Show fewer")
+  expect chart(tab, "customer")[5..] == ["The Ferry Inn +$278.80", "1 more −$593.37"]
+}
+
+test "a name can still be let go in months that it has no part in" {
+  tab = open_tab("/")
+  click_name(tab, "Northside Motors")
+  tab.click("2025")
+  expect chart(tab, "product") == ["Products", "No product has a part in this."]
+  tab.click("Stop filtering by Northside Motors")
+  expect tab.count(css("#by-product .part")) == 4
+}
+
+test "bars share one scale, and run left for money absorbed and right for money freed" {
+  tab = open_tab("/")
+  wait(1s)
+  hotel = tab.bounding_boxes(css("#by-customer .bar"))[0]
+  suppliers = tab.bounding_boxes(css("#by-supplier .bar"))
+  (copperworks, pottery, zero) = (suppliers[0], suppliers[2], hotel.x + hotel.width)
+  expect (copperworks.width - hotel.width * 18_593.51 / 33_427.07).abs() < 0.5
+  expect (copperworks.x + copperworks.width - zero).abs() < 0.5
+  expect (pottery.x - zero).abs() < 0.5
+}
