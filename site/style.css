@@ -53,6 +53,7 @@ h1, h2, h3, p, ul, ol, dl, dd { margin: 0 }
 }
 
 .panel {
+  --background: var(--card);
   display: grid;
   grid-template-columns: minmax(0, 1fr);
   align-content: start;

@@ -4,6 +4,7 @@ import ./shop/story
 import ./views/breakdown { Breakdown }
 import ./views/bridge_chart { BridgeChart }
 import ./views/headline { Headline }
+import ./views/record_table { RecordTable }
 import ./views/timeline { Timeline }
 
 view Page() {
@@ -21,6 +22,7 @@ view Page() {
         </div>
         <Breakdown/>
       </div>
+      <RecordTable/>
     </main>
     <tooltips.Tooltips/>
   </div>

@@ -31,6 +31,9 @@ pub table Figure | title: Str {
   gap            | "The whole gap"
 }
 
+// The figures that lie between profit and cash, and make up the gap.
+pub const steps: List<Figure> = [:invoices, :stock, :bills, :equipment, :withdrawals]
+
 pub fn Bridge.amount(self, figure: Figure) -> Cents {
   match figure {
     :profit => @profit

@@ -1,0 +1,25 @@
+import ./examples { months, tiny_books }
+
+fn owed(period: Period) -> List<(Cents, Int)> {
+  tiny_books().records
+    .filter_map(record => debt_on(record, period))
+    .map(debt => (debt.unpaid, debt.days_overdue))
+}
+
+fn settled(period: Period) -> List<Text> {
+  tiny_books().records
+    .filter(record => is_settled_within(record, period))
+    .map(record => record.reference)
+}
+
+test "a debt counts every payment up to the end of the period, and none after it" {
+  expect owed(months(1, 1)) == [(500_01, -14)]
+  expect owed(months(2, 2)) == [(200_01, 14), (90_00, 2)]
+  expect owed(months(3, 3)) == [(90_00, 33)]
+}
+
+test "a sale is settled within months that take in its date and all of its payments" {
+  expect settled(months(1, 2)) == ["cafe"]
+  expect settled(months(2, 3)) == ["cafe"]
+  expect settled(months(1, 3)) == ["inn 1", "cafe"]
+}

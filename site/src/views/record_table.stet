@@ -1,0 +1,110 @@
+import fields
+import time { Date }
+import extra/data_table { Query }
+import ../dashboard
+import ../rules/causes { Cause }
+import ../rules/debts
+import ../rules/records { Cents }
+import ../words/dates
+import ../words/figures
+import ../words/money
+import ../words/reasons
+
+data Row {
+  reference: Text,
+  date: Date,
+  who: Text,
+  what: Text,
+  why: Text,
+  total: Cents,
+  amount: Cents,
+}
+
+Row is fields.Fields
+
+fn row_for(cause: Cause) -> Row {
+  record = cause.record
+  Row {
+    reference: record.reference,
+    date: record.date,
+    who: reasons.who(record),
+    what: record.note,
+    why: reasons.why(record, dashboard.figure, dashboard.period),
+    total: record.total,
+    amount: cause.amount,
+  }
+}
+
+pub view RecordTable() {
+  var query = Query { page_size: 10 }
+
+  live columns = [
+    data_table.column("reference", "Record"),
+    data_table.column("date", "Dated"),
+    data_table.column("who", "Who"),
+    data_table.column("what", "What"),
+    data_table.column("why", "Why it’s here", cell_class: "wrap"),
+    data_table.column("total", "Full amount", cell_class: "wide-only", searchable: false),
+    data_table.column("amount", "Effect", cell_class: "card-top", searchable: false),
+  ]
+  live rows =
+    dashboard.picked_causes.sorted_by(cause => -cause.amount.abs()).map(cause => row_for(cause))
+  live table =
+    data_table.table(@rows, row => row.reference, @columns, @query, on.query: @query = value)
+  live matching = @table.matching_rows()
+
+  // The largest records are on the first page, so that's where each new question starts.
+  task turn_back {
+    restart on dashboard.period, dashboard.figure, dashboard.pick
+
+    @query.page = 1
+  }
+
+  <section class="panel" id="records" aria-label="The records responsible">
+    <header>
+      <div>
+        <h2>"The records responsible"</h2>
+        <p class="hint tally">
+          {dashboard.figure.title}
+          if dashboard.pick is some(pick) { ", {pick.name}" }
+          ": {@matching.size.with_noun("record", "records")}"
+          if not @query.search.is_blank() { " found" }
+          ", coming to " <b>{figures.amount(dashboard.figure, @matching.sum(row => row.amount))}</b>
+        </p>
+      </div>
+      <data_table.Search table={@table} label="Search the records"/>
+    </header>
+    <data_table.Table
+      table={@table}
+      label="Records"
+      empty="No record has a part in this during these months."
+    >
+      view cell(row, field) {
+        match field {
+          "date" => "{dates.day(row.date)}"
+          "total" => <span class="muted">{money.exact(row.total)}</span>
+          "amount" => <b class="effect {figures.tone(:gap, row.amount)}">
+            {money.signed(row.amount)}
+          </b>
+          else => "{@table.cell_text(row, field)}"
+        }
+      }
+    </data_table.Table>
+    <data_table.Footer table={@table}/>
+    if dashboard.figure is :gap | :invoices { <SettledSales/> }
+  </section>
+}
+
+view SettledSales() {
+  live settled = dashboard.books.records.filter(record => {
+    is_picked = dashboard.pick.map(pick => pick.matches(record)) else true
+    is_picked and debts.is_settled_within(record, dashboard.period)
+  })
+
+  if not @settled.is_empty() {
+    <p class="hint settled">
+      "Not listed: {@settled.size.with_noun("sale", "sales")} worth {money.exact(@settled.sum(sale => sale.total))}. "
+      "A sale that’s raised and paid within these months leaves no gap."
+    </p>
+  }
+}
