@@ -1,9 +1,11 @@
 import icons { Icon }
 import widgets/tooltips
+import ./dashboard
 import ./shop/story
 import ./views/breakdown { Breakdown }
 import ./views/bridge_chart { BridgeChart }
 import ./views/headline { Headline }
+import ./views/record_sheet { RecordSheet }
 import ./views/record_table { RecordTable }
 import ./views/timeline { Timeline }
 
@@ -24,6 +26,7 @@ view Page() {
       </div>
       <RecordTable/>
     </main>
+    if dashboard.opened is some(record) { <RecordSheet record={record}/> }
     <tooltips.Tooltips/>
   </div>
 }

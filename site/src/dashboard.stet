@@ -2,6 +2,7 @@
 import ./rules/bridge { Figure }
 import ./rules/causes { Cause, Facet, Pick }
 import ./rules/period { Period }
+import ./rules/records { Record }
 import ./shop/story
 
 pub live books = story.write_books()
@@ -9,6 +10,7 @@ pub live books = story.write_books()
 pub var period = story.best_quarter
 pub var figure = Figure.gap
 pub var pick: Pick? = none
+pub var opened: Record? = none
 
 pub live totals = bridge.build(@books, @period)
 
@@ -36,3 +38,9 @@ pub fn toggle_figure(chosen: Figure) {
 pub fn toggle_pick(chosen: Pick) {
   @pick = if @pick == chosen { none } else { chosen }
 }
+
+pub fn open_record(reference: Str) {
+  @opened = @books.records.first_where(record => record.reference == reference)
+}
+
+pub fn close_record() { @opened = none }

@@ -81,6 +81,12 @@ pub view RecordTable() {
     >
       view cell(row, field) {
         match field {
+          "reference" => <button
+            class="link row-link"
+            on.click={dashboard.open_record(row.reference)}
+          >
+            {row.reference}
+          </button>
           "date" => "{dates.day(row.date)}"
           "total" => <span class="muted">{money.exact(row.total)}</span>
           "amount" => <b class="effect {figures.tone(:gap, row.amount)}">
