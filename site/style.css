@@ -48,7 +48,10 @@ h1, h2, h3, p, ul, ol, dl, dd { margin: 0 }
 .board { display: grid; grid-template-columns: minmax(0, 1fr); gap: 1rem }
 .board > .stack { display: grid; grid-template: auto 1fr / minmax(0, 1fr); gap: 1rem }
 
+.pair { display: grid; grid-template-columns: minmax(0, 1fr); gap: 1rem }
+
 @media (width >= 70rem) {
+  .pair { grid-template-columns: minmax(0, 1fr) minmax(0, 1.25fr) }
   .board { grid-template-columns: minmax(0, 1.8fr) minmax(0, 1fr) }
 }
 

@@ -5,6 +5,7 @@ import ./shop/story
 import ./views/breakdown { Breakdown }
 import ./views/bridge_chart { BridgeChart }
 import ./views/headline { Headline }
+import ./views/payroll { Payroll }
 import ./views/record_sheet { RecordSheet }
 import ./views/record_table { RecordTable }
 import ./views/timeline { Timeline }
@@ -25,6 +26,7 @@ view Page() {
         <Breakdown/>
       </div>
       <RecordTable/>
+      <div class="pair"><Payroll/></div>
     </main>
     if dashboard.opened is some(record) { <RecordSheet record={record}/> }
     <tooltips.Tooltips/>

@@ -21,3 +21,11 @@ pub fn is_settled_within(record: Record, period: Period) -> Bool {
   :sale(sale) = record.kind else return false
   period.has(record.date) and paid_during(sale.payments, period) == record.total
 }
+
+// The invoices that are overdue as the period ends, largest first.
+pub fn overdue(records: [Record], period: Period) -> List<Debt> {
+  records
+    .filter_map(record => debt_on(record, period))
+    .filter(debt => debt.days_overdue > 0)
+    .sorted_by(debt => -debt.unpaid)
+}

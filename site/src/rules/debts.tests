@@ -23,3 +23,9 @@ test "a sale is settled within months that take in its date and all of its payme
   expect settled(months(2, 3)) == ["cafe"]
   expect settled(months(1, 3)) == ["inn 1", "cafe"]
 }
+
+test "only what's past its due date is overdue" {
+  records = tiny_books().records.reversed()
+  expect overdue(records, months(1, 1)) == []
+  expect overdue(records, months(2, 2)).map(debt => debt.reference) == ["inn 1", "inn 2"]
+}

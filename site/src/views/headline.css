@@ -1,5 +1,7 @@
 .headline { display: grid; gap: 0.2rem; align-content: start }
 
+.eyebrow { display: flex; align-items: center; justify-content: space-between; gap: 0.4rem 1rem }
+
 .months {
   color: var(--muted-foreground);
   font-size: 0.8rem;
@@ -29,6 +31,7 @@ h1 strong { color: var(--tone); font-weight: 600 }
 }
 
 @media (width < 46rem) {
+  .eyebrow { flex-direction: column-reverse; align-items: start }
   h1 { min-height: 3lh }
   .culprits { min-height: 4lh }
 }

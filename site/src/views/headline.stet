@@ -2,10 +2,14 @@ import ../dashboard
 import ../words/dates
 import ../words/figures
 import ../words/summary
+import ./payroll { PayrollBadge }
 
 pub view Headline() {
   <div class="headline" aria-live="polite">
-    <p class="months">{dates.months(dashboard.period)}</p>
+    <div class="eyebrow">
+      <p class="months">{dates.months(dashboard.period)}</p>
+      <PayrollBadge/>
+    </div>
     <h1>
       for i, phrase in summary.headline(dashboard.totals) key i {
         if phrase.figure is some(figure) {

@@ -1,0 +1,111 @@
+import icons { Icon }
+import ../dashboard
+import ../rules/debts { Debt }
+import ../rules/period { day_in }
+import ../rules/records { Cents }
+import ../shop/trading
+import ../words/dates
+import ../words/money
+
+// The first payroll after the brushed months, and the cash that there is to meet it.
+live payday = day_in(dashboard.period.end, trading.paydays[0])
+live wages = trading.payroll(dashboard.period.end)
+live cash = dashboard.books.cash(dashboard.period.end)
+
+fn verdict(spare: Cents) -> Text {
+  if spare < 0 {
+    "{money.exact(-spare)} short"
+  } else {
+    "covered, with {money.exact(spare)} to spare"
+  }
+}
+
+fn tone(spare: Cents) -> Literal {
+  if spare < 0 { "is-absorbed" } else { "is-freed" }
+}
+
+pub view PayrollBadge() {
+  <button
+    class="plain payroll-badge {tone(@cash - @wages)}"
+    on.click={
+      Window.scroll_to("payroll")
+      Window.focus("payroll")
+    }
+  >
+    <Icon name={if @cash < @wages { icons.triangle_alert } else { icons.check }}/>
+    "Next payroll is {verdict(@cash - @wages)}"
+  </button>
+}
+
+pub view Payroll() {
+  <section class="panel" id="payroll" tabindex="-1" aria-label="The next payroll">
+    <h2>"Can she make payroll?"</h2>
+    <p>
+      "Wages of " <b>{money.exact(@wages)}</b> " are due on {dates.day(@payday)}, and the shop has "
+      <b>{money.exact(@cash)}</b> "."
+    </p>
+    <WhatIf key={dashboard.period.end}/>
+  </section>
+}
+
+// Ticking an invoice only tries out an idea. It changes nothing in the books.
+view WhatIf() {
+  var ticked = Set<Text>()
+  live late = debts.overdue(dashboard.books.records, dashboard.period)
+  live collected = @late.sum(debt => if @ticked.has(debt.reference) { debt.unpaid } else { 0 })
+  live spare = @cash + @collected - @wages
+
+  fn tick(reference: Str, is_ticked: Bool) {
+    if is_ticked { _ = @ticked.add(reference) } else { _ = @ticked.swap_remove(reference) }
+  }
+
+  <Meter collected={@collected}/>
+  <p class="verdict {tone(@spare)}" role="status">
+    if @collected > 0 {
+      "With another {money.exact(@collected)}, payroll would be "
+    } else {
+      "Payroll is "
+    }
+    <b>{verdict(@spare)}</b> "."
+  </p>
+  if @late.is_empty() {
+    <p class="hint">"No invoice is overdue."</p>
+  } else {
+    <div class="late" role="group" aria-label="Overdue invoices">
+      <p class="hint">"Tick an overdue invoice to see what chasing it would do."</p>
+      for debt in @late key debt.reference {
+        <LateInvoice
+          debt={debt}
+          is_ticked={@ticked.has(debt.reference)}
+          on.tick={tick(debt.reference, value)}
+        />
+      }
+    </div>
+  }
+}
+
+view Meter(collected: Cents) {
+  whole = F64(max(@cash + collected, @wages)) / 100.0
+
+  <div class="meter" aria-hidden="true">
+    <span class="in-hand" style.width="{F64(@cash) / whole}%"></span>
+    <span class="collected" style.width="{F64(collected) / whole}%"></span>
+    <span class="wages" style.width="{F64(@wages) / whole}%">"Wages"</span>
+  </div>
+}
+
+view LateInvoice(debt: Debt, is_ticked: Bool, on.tick: Bool) {
+  <label>
+    <input
+      type="checkbox"
+      aria-label="Collect {debt.reference} from {debt.customer}"
+      checked={is_ticked}
+      on.change={on.tick(checked)}
+    />
+    <span class="who">
+      {debt.customer} " "
+      <small>"{debt.reference}, {debt.days_overdue.with_noun("day", "days")} overdue"</small>
+    </span>
+    <span class="amount">{money.exact(debt.unpaid)}</span>
+  </label>
+}

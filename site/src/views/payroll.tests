@@ -1,0 +1,46 @@
+import test_tabs { BrowserTab, css, open_tab, wait }
+
+with test_tabs
+
+fn shown_verdict(tab: BrowserTab) -> Text { tab.texts(css(".verdict")).join("") }
+
+test "the best quarter ends short of payroll, and the first year doesn't" {
+  tab = open_tab("/")
+  tab.click("Next payroll is $2,367.06 short")
+  expect tab.is_focused(css("#payroll"))
+  expect tab.is_visible("Wages of $7,284.60 are due on Jan 2, 2027, and the shop has $4,917.54.")
+  expect shown_verdict(tab) == "Payroll is $2,367.06 short."
+  tab.click("2025")
+  expect tab.is_visible("Next payroll is covered, with $31,759.32 to spare")
+  expect tab.texts(css(".late label")) == [
+    "Grand Alder Hotel INV-1127, 17 days overdue $9,248.00",
+    "Grand Alder Hotel INV-1129, 13 days overdue $1,270.02",
+    "Marigold Catering INV-1132, 4 days overdue $1,114.12",
+  ]
+}
+
+test "ticking overdue invoices tries out collecting them, and leaves the bridge alone" {
+  tab = open_tab("/")
+  tab.click("Collect INV-1241 from Marigold Catering")
+  expect shown_verdict(tab) == "With another $1,496.00, payroll would be $871.06 short."
+  tab.click("Collect INV-1233 from Grand Alder Hotel")
+  tab.click("Collect INV-1241 from Marigold Catering")
+  expect shown_verdict(tab)
+    == "With another $9,329.60, payroll would be covered, with $6,962.54 to spare."
+  expect tab.texts(css("#step-cash .amount")) == ["−$40,254.63"]
+
+  wait(1s)
+  dollar = tab.bounding_box(css(".meter")).width / 14_247.14
+  for (part, amount) in [(".in-hand", 4_917.54), (".collected", 9_329.60), (".wages", 7_284.60)] {
+    expect (tab.bounding_box(css(part)).width - amount * dollar).abs() < 1.0
+  }
+}
+
+test "the ticks are forgotten when the months end somewhere else" {
+  tab = open_tab("/")
+  tab.click("Collect INV-1233 from Grand Alder Hotel")
+  tab.click("2026")
+  expect tab.is_checked("Collect INV-1233 from Grand Alder Hotel")
+  tab.press_in("Last month", "left")
+  expect not tab.is_checked("Collect INV-1233 from Grand Alder Hotel")
+}
