@@ -2,6 +2,7 @@ import icons { Icon }
 import widgets/tooltips
 import ./dashboard
 import ./shop/story
+import ./views/accounts { Accounts }
 import ./views/breakdown { Breakdown }
 import ./views/bridge_chart { BridgeChart }
 import ./views/headline { Headline }
@@ -26,7 +27,7 @@ view Page() {
         <Breakdown/>
       </div>
       <RecordTable/>
-      <div class="pair"><Payroll/></div>
+      <div class="pair"><Payroll/><Accounts/></div>
     </main>
     if dashboard.opened is some(record) { <RecordSheet record={record}/> }
     <tooltips.Tooltips/>
