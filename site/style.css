@@ -5,6 +5,7 @@
 :root {
   --font-heading: "Iowan Old Style", "Palatino Linotype", Charter, Georgia, "Liberation Serif", serif;
   --radius: 8px;
+  --background: var(--card);
   --paper: light-dark(#f7f3ec, #161412);
   --profit: light-dark(#8a6408, #e0b650);
   --gold: light-dark(#d9a733, #d4a83e);
@@ -56,7 +57,6 @@ h1, h2, h3, p, ul, ol, dl, dd { margin: 0 }
 }
 
 .panel {
-  --background: var(--card);
   display: grid;
   grid-template-columns: minmax(0, 1fr);
   align-content: start;

@@ -1,4 +1,6 @@
 // What the person has chosen to look at, and what follows from it.
+import router
+import ./choice { Choice }
 import ./rules/bridge { Figure }
 import ./rules/causes { Cause, Facet, Pick }
 import ./rules/period { Period }
@@ -7,9 +9,12 @@ import ./shop/story
 
 pub live books = story.write_books()
 
-pub var period = story.best_quarter
-pub var figure = Figure.gap
-pub var pick: Pick? = none
+// The address is the only place where the choice is kept, so Back, a reload and a link all work.
+live chosen = choice.read(name => router.query(name))
+pub live period = @chosen.period
+pub live figure = @chosen.figure
+pub live pick = @chosen.pick
+
 pub var opened: Record? = none
 
 pub live totals = bridge.build(@books, @period)
@@ -26,17 +31,23 @@ pub fn chart(facet: Facet) -> causes.Split {
   causes.split(if @pick?.facet == facet { @all_causes } else { @picked_causes }, facet)
 }
 
-pub fn choose_months(months: Period) { @period = months }
+// All the moves of one drag are a single step for Back to undo.
+pub fn choose_months(months: Period) {
+  if months != @period {
+    router.step(Choice { ..@chosen, period: months }.address(), name: "brush")
+  }
+}
 
 // Choosing the figure that's already chosen goes back to the whole gap. The pick goes too, since
 // most names have nothing to do with most steps.
-pub fn toggle_figure(chosen: Figure) {
-  @figure = if @figure == chosen { :gap } else { chosen }
-  @pick = none
+pub fn toggle_figure(clicked: Figure) {
+  next: Figure = if @figure == clicked { :gap } else { clicked }
+  router.step(Choice { ..@chosen, figure: next, pick: none }.address())
 }
 
-pub fn toggle_pick(chosen: Pick) {
-  @pick = if @pick == chosen { none } else { chosen }
+pub fn toggle_pick(clicked: Pick) {
+  next: Pick? = if @pick == clicked { none } else { clicked }
+  router.step(Choice { ..@chosen, pick: next }.address())
 }
 
 pub fn open_record(reference: Str) {

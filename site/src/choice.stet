@@ -1,0 +1,38 @@
+// What the person has chosen to look at, and how that's written in the page's address.
+import time { Date }
+import ./rules/bridge { Figure }
+import ./rules/causes { Facet, Pick }
+import ./rules/period { Month, Period, month_of }
+import ./shop/story { span }
+
+pub data Choice { period: Period, figure: Figure, pick: Pick? }
+
+pub fn Choice.address(self) -> Href {
+  (from, to) = (write_month(@period.start), write_month(@period.last()))
+  match @pick {
+    some(pick) => "?from={from}&to={to}&step={@figure.name}&by={pick.facet.name}&name={pick.name}"
+    none => "?from={from}&to={to}&step={@figure.name}"
+  }
+}
+
+// Anyone can edit an address, so each part that makes no sense is left as the page first has it.
+pub fn read(query: fn(Str) -> Text?) -> Choice {
+  Choice {
+    period: read_period(query("from"), query("to")) else story.best_quarter,
+    figure: Figure.from_name(query("step") else "") else :gap,
+    pick: read_pick(query("by"), query("name")),
+  }
+}
+
+fn read_period(from: Text?, to: Text?) -> Period? {
+  (first, last) = (try read_month(try from), try read_month(try to))
+  if span.start <= first <= last < span.end { Period.through(first, last) } else { none }
+}
+
+fn read_pick(facet: Text?, name: Text?) -> Pick? {
+  Pick { facet: try Facet.from_name(try facet), name: try name }
+}
+
+fn write_month(month: Month) -> Text { "{month / 12}-{(month % 12 + 1).zero_pad(2)}" }
+
+fn read_month(text: Str) -> Month? { month_of(try Date.parse("{text}-01")) }
