@@ -52,3 +52,19 @@ test "a step can be chosen on the bridge or in the sentence, and choosing it aga
   tab.click(css("#step-stock"))
   expect tab.texts(chosen) == []
 }
+
+test "the page fits each screen, and the timeline holds still while the words above it change" {
+  tab = open_tab("/")
+  tab.resize(each(360, 390, 820, 1280), 800)
+  top = tab.bounding_box(css(".track")).y
+  for preset in ["Winter loss", "2025", "2026", "All"] {
+    tab.click(preset)
+    expect tab.bounding_box(css(".track")).y == top
+    expect not tab.overflows_horizontally(css("html"))
+  }
+}
+
+test "clicking and typing at random breaks nothing" {
+  set_time_limit(120s)
+  open_tab("/").run_random_steps(80)
+}

@@ -1,7 +1,7 @@
-section { --row-height: 1.4rem; gap: 0.45rem 2rem; align-content: space-between; outline: none }
+section.panel { --row-height: 1.45rem; gap: 0.5rem 2.5rem }
 
 .summary { display: grid; grid-column: 1 / -1; gap: 0.2rem }
-.summary > .hint { min-height: 2lh; line-height: 1.35 }
+.summary > .hint { min-height: 2lh; margin-bottom: 0.2rem; line-height: 1.35 }
 h2, h3 { display: flex; align-items: baseline; justify-content: space-between; gap: 1rem }
 h2 b { color: var(--tone) }
 
@@ -54,7 +54,11 @@ h3 { flex: none; height: 1.55rem; margin-bottom: 0.2rem; border-bottom: 1px soli
 .bar { position: absolute; inset-block: 22%; min-width: 1.5px; border-radius: 2px; background: var(--fill); transition: all var(--glide) }
 
 @media (pointer: coarse) {
-  section { --row-height: 2rem }
+  section.panel { --row-height: 2rem }
+}
+
+@media (width < 46rem) {
+  .chart { min-height: 4.5rem }
 }
 
 @media (46rem <= width < 70rem) {

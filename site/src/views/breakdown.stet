@@ -15,7 +15,7 @@ pub view Breakdown() {
   // The charts share a scale, so a bar's length means the same in each.
   live axis = Scale.fitting(@splits.flat_map(split => split.amounts.values()))
 
-  <section class="panel" id="breakdown" tabindex="-1" aria-label="Who and what is behind it">
+  <section class="panel" id="breakdown" aria-label="Who and what is behind it">
     <div class="summary">
       <h2>
         {dashboard.figure.title} " "

@@ -26,12 +26,13 @@ h1 strong { color: var(--tone); font-weight: 600 }
 .culprits button[aria-pressed="true"] { background: none; text-decoration: underline solid 2px }
 
 /* On a narrow screen the words wrap, and the timeline mustn't jump from under a finger as they change. */
-@media (width < 75rem) {
+@media (width < 78rem) {
   .culprits { min-height: 2lh }
 }
 
 @media (width < 46rem) {
   .eyebrow { flex-direction: column-reverse; align-items: start }
-  h1 { min-height: 3lh }
-  .culprits { min-height: 4lh }
+  .headline { min-height: 14rem }
+  .eyebrow { gap: 0.7rem }
+  .culprits { font-size: 0.95rem }
 }

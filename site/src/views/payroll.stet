@@ -39,7 +39,7 @@ pub view PayrollBadge() {
 
 pub view Payroll() {
   <section class="panel" id="payroll" tabindex="-1" aria-label="The next payroll">
-    <h2>"Can she make payroll?"</h2>
+    <h2>"Can the shop make payroll?"</h2>
     <p>
       "Wages of " <b>{money.exact(@wages)}</b> " are due on {dates.day(@payday)}, and the shop has "
       <b>{money.exact(@cash)}</b> "."

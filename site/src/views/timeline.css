@@ -1,5 +1,5 @@
-section { container-type: inline-size; gap: 0.4rem }
-section > header { align-items: center }
+section.panel { container-type: inline-size; gap: 0.4rem }
+section.panel > header { align-items: center; row-gap: 0.4rem }
 
 .columns-of-months { --plot-height: 5.6rem; position: relative; display: flex; margin-top: 0.3rem }
 .month { flex: 1 1 0; min-width: 0 }
@@ -12,17 +12,28 @@ section > header { align-items: center }
 .is-brushed .label, .label.is-year { color: var(--foreground) }
 .label.is-year { font-weight: 700 }
 
-svg { position: absolute; inset: 0; width: 100%; height: var(--plot-height); overflow: visible; pointer-events: none }
+svg, .gridlines { position: absolute; inset: 0; width: 100%; height: var(--plot-height); overflow: visible; pointer-events: none }
 line, polyline { fill: none; vector-effect: non-scaling-stroke }
 line { stroke: var(--input) }
 polyline { stroke: var(--cash); stroke-width: 2.25; stroke-linejoin: round }
+
+.gridlines span {
+  position: absolute;
+  inset-inline: 0;
+  padding-left: 0.5rem;
+  border-bottom: 1px solid var(--border);
+  color: var(--muted-foreground);
+  font-size: 0.62rem;
+  line-height: 1.2;
+}
 
 .legend { display: flex; gap: 1.1rem; font-size: 0.75rem; line-height: 1 }
 .legend span { display: flex; align-items: center; gap: 0.35rem }
 .legend span::before { content: ""; width: 0.7rem; height: 0.7rem; border-radius: 2px; background: var(--fill) }
 .legend .is-cash::before { width: 1rem; height: 2.5px }
 
-/* There's only room to name the first month of each quarter. */
+/* On a phone there's only room to name the first month of each quarter. */
 @container (width < 40rem) {
-  .month:not(:nth-child(3n + 1)) .label { visibility: hidden }
+  .segmented button { padding-inline: 0.5rem; font-size: 0.8rem }
+  .month:not(:nth-of-type(3n + 1)) .label { visibility: hidden }
 }

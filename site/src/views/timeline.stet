@@ -16,6 +16,8 @@ table Preset   | title: Str     | months: Period {
   everything   | "All"          | span
 }
 
+const gridlines = [20_000_00, 40_000_00]
+
 live profits = List.filled_by(span.length(), i => {
   bridge.add_up(dashboard.books.records, :profit, Period.through(span.start + i, span.start + i))
 })
@@ -42,6 +44,11 @@ pub view Timeline() {
     </header>
     <MonthBrush span={span} brushed={dashboard.period} on.brush={dashboard.choose_months(value)}>
       <div class="columns-of-months">
+        <span class="gridlines" aria-hidden="true">
+          for amount in gridlines {
+            <span style.bottom="{@axis.percent(amount)}%">{money.rounded(amount)}</span>
+          }
+        </span>
         for i, profit in @profits key i {
           <MonthColumn month={span.start + i} profit={profit} closing={@balances[i + 1]}/>
         }

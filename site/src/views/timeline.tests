@@ -109,14 +109,14 @@ test "the winter makes a loss while the cash comes in" {
 
 test "the timeline draws each month's profit and the balance at its end" {
   tab = open_tab("/")
-  expect tab.attribute(css(".month:nth-child(22)"), "data-tip")
+  expect tab.attribute(css(".month:nth-of-type(22)"), "data-tip")
     == "October 2026: profit $10,468, closing cash $22,943"
 
   // The axis runs from the loss of January 2026 up to that month's closing cash.
   (low, high) = (-3_956.0, 48_447.0)
   (plot, bar) = (
-    tab.bounding_box(css(".month:nth-child(22) .plot")),
-    tab.bounding_box(css(".month:nth-child(22) .bar")),
+    tab.bounding_box(css(".month:nth-of-type(22) .plot")),
+    tab.bounding_box(css(".month:nth-of-type(22) .bar")),
   )
   expect (bar.height - plot.height * 10_468.0 / (high - low)).abs() < 0.5
   points = (tab.attribute(css("polyline"), "points") else "").split(' ').list()

@@ -40,7 +40,7 @@ pub fn tone(figure: Figure, cents: Cents) -> Literal {
 
 pub table explanation(figure: Figure) -> Str {
   :gap         => "Everything between profit and cash. Bars to the left absorbed money, and bars to the right freed it."
-  :profit      => "Sales, less the cost of the goods sold, wages, running costs and wear, whether or not any of it was paid."
+  :profit      => "Sales less costs and wages, paid or not. Customers show the sales, suppliers the costs, and products the margin."
   :invoices    => "A sale is profit on the day it’s invoiced, but isn’t cash until the customer pays."
   :stock       => "Stock isn’t a cost until it’s sold, so profit doesn’t see the money that sits on the shelves."
   :bills       => "Until a bill is paid, its money stays in the bank. Paying off older bills takes it out again."
