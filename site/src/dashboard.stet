@@ -19,7 +19,9 @@ pub var opened: Record? = none
 
 pub live totals = bridge.build(@books, @period)
 
-live all_causes = causes.behind(@books.records, @figure, @period)
+// The records behind the chosen figure, largest first.
+live all_causes =
+  causes.behind(@books.records, @figure, @period).sorted_by(cause => -cause.amount.abs())
 
 pub live picked_causes: List<Cause> = match @pick {
   some(pick) => @all_causes.filter(cause => pick.matches(cause.record))

@@ -2,15 +2,21 @@ import icons { Icon }
 import ../charts/scale { Scale }
 import ../dashboard
 import ../rules/causes { Facet, Part, Pick, Split }
+import ../rules/records { Cents }
+import ../words/dates
 import ../words/figures
 import ../words/money
 
 // A chart with more rows than this folds its smallest into the last one.
 const max_rows = 5
 
+// This many rows take about the room of the three charts.
+const max_records = 15
+
 pub view Breakdown() {
   live amount = dashboard.totals.amount(dashboard.figure)
   live splits = Facet.all.map(facet => dashboard.chart(facet))
+  live has_names = @splits.any(split => split.amounts.size > 0)
 
   // The charts share a scale, so a bar's length means the same in each.
   live axis = Scale.fitting(@splits.flat_map(split => split.amounts.values()))
@@ -24,20 +30,24 @@ pub view Breakdown() {
         </b>
       </h2>
       <p class="hint">{figures.explanation(dashboard.figure)}</p>
-      <Filters/>
+      <Filters has_names={@has_names}/>
     </div>
-    for i, facet in Facet.all key i { <Chart facet={facet} split={@splits[i]} axis={@axis}/> }
+    if @has_names or dashboard.picked_causes.is_empty() {
+      for i, facet in Facet.all key i { <Chart facet={facet} split={@splits[i]} axis={@axis}/> }
+    } else {
+      <LargestRecords/>
+    }
   </section>
 }
 
-view Filters() {
+view Filters(has_names: Bool) {
   <div class="filters">
     if dashboard.figure != :gap {
       <Chip name={dashboard.figure.title} on.click={dashboard.toggle_figure(dashboard.figure)}/>
     }
     if dashboard.pick is some(pick) {
       <Chip name={pick.name} on.click={dashboard.toggle_pick(pick)}/>
-    } else {
+    } else if has_names {
       <span class="hint">"Click a name to follow it"</span>
     }
   </div>
@@ -75,7 +85,7 @@ view Chart(facet: Facet, split: Split, axis: Scale) {
       }
     </h3>
     if @parts.is_empty() { <p class="nothing">"No {facet.name} has a part in this."</p> }
-    for part in @parts if not @folded.has(part) { <Row facet={facet} part={part} axis={axis}/> }
+    for part in @parts if not @folded.has(part) { <NameRow facet={facet} part={part} axis={axis}/> }
     if @is_long {
       <button
         class="plain more"
@@ -93,20 +103,48 @@ view Chart(facet: Facet, split: Split, axis: Scale) {
   </div>
 }
 
-view Row(facet: Facet, part: Part, axis: Scale) {
+view NameRow(facet: Facet, part: Part, axis: Scale) {
   pick = Pick { facet, name: part.name }
-  extent = axis.extent(0, part.amount)
 
-  <button
-    class="plain part {figures.tone(:gap, part.amount)}"
+  <Row
+    name={part.name}
+    amount={part.amount}
+    axis={axis}
     class.is-passed-over={dashboard.pick?.facet == facet and dashboard.pick != pick}
     aria-pressed={dashboard.pick == pick}
     on.click={dashboard.toggle_pick(pick)}
-  >
-    <span class="name">{part.name}</span>
+  />
+}
+
+// Withdrawals would leave all three charts empty, so the records themselves are charted.
+view LargestRecords() {
+  live ranked = dashboard.picked_causes
+  live axis = Scale.fitting(@ranked.map(cause => cause.amount))
+
+  <div class="chart" id="by-record" role="group" aria-label="Largest records">
+    <h3>"No customer, supplier or product has a part in this"</h3>
+    for cause in @ranked[..min(@ranked.size, max_records)] key cause.record.reference {
+      <Row
+        name={dates.day(cause.record.date)}
+        amount={cause.amount}
+        axis={@axis}
+        on.click={dashboard.open_record(cause.record.reference)}
+      />
+    }
+    if @ranked.size > max_records {
+      <p class="hint">"The list below has {@ranked.size - max_records} more."</p>
+    }
+  </div>
+}
+
+view Row(name: Str, amount: Cents, axis: Scale, ...button) {
+  extent = axis.extent(0, amount)
+
+  <button class="plain part {figures.tone(:gap, amount)}" ...>
+    <span class="name">{name}</span>
     <span class="plot" style.--zero="{axis.percent(0)}%">
       <span class="bar" style.left="{extent.offset}%" style.width="{extent.length}%"></span>
     </span>
-    <span class="amount">{money.signed(part.amount)}</span>
+    <span class="amount">{money.signed(amount)}</span>
   </button>
 }

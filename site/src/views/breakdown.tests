@@ -84,3 +84,17 @@ test "bars share one scale, and run left for money absorbed and right for money 
   expect (copperworks.x + copperworks.width - zero).abs() < 0.5
   expect (pottery.x - zero).abs() < 0.5
 }
+
+test "withdrawals have no names, so their records are charted" {
+  tab = open_tab("/?step=withdrawals")
+  expect chart(tab, "record")[1..] == [
+    "Dec 18, 2026 −$6,000.00",
+    "Oct 25, 2026 −$4,500.00",
+    "Nov 25, 2026 −$4,500.00",
+    "Dec 25, 2026 −$4,500.00",
+  ]
+  tab.click("All")
+  expect chart(tab, "record")[16..] == ["The list below has 10 more."]
+  click_name(tab, "Dec 18, 2026")
+  expect tab.texts(css("dialog h2")) == ["Year-end withdrawal"]
+}

@@ -47,8 +47,7 @@ pub view RecordTable() {
     data_table.column("total", "Full amount", cell_class: "wide-only", searchable: false),
     data_table.column("amount", "Effect", cell_class: "card-top", searchable: false),
   ]
-  live rows =
-    dashboard.picked_causes.sorted_by(cause => -cause.amount.abs()).map(cause => row_for(cause))
+  live rows = dashboard.picked_causes.map(cause => row_for(cause))
   live table =
     data_table.table(@rows, row => row.reference, @columns, @query, on.query: @query = value)
   live matching = @table.matching_rows()
