@@ -52,6 +52,8 @@ h1, h2, h3, p, ul, ol, dl, dd { margin: 0 }
 .pair { display: grid; grid-template-columns: minmax(0, 1fr); gap: 1rem }
 
 @media (width >= 70rem) {
+  /* The bridge stays in sight, and doesn't stretch, when a long chart is unfolded beside it. */
+  .board > .stack { position: sticky; top: 1rem; max-height: 40rem }
   .pair { grid-template-columns: minmax(0, 1fr) minmax(0, 1.25fr) }
   .board { grid-template-columns: minmax(0, 1.8fr) minmax(0, 1fr) }
 }
@@ -69,4 +71,5 @@ h1, h2, h3, p, ul, ol, dl, dd { margin: 0 }
 
 .panel > header { display: flex; flex-wrap: wrap; align-items: baseline; justify-content: space-between; gap: 0.2rem 1rem }
 .panel h2 { font-family: var(--font-heading); font-size: 1.2rem; font-weight: 600 }
+[role="tooltip"] { max-width: min(24rem, 90vw) }
 .hint { color: var(--muted-foreground); font-size: 0.8rem }

@@ -1,4 +1,5 @@
 import icons { Icon }
+import site
 import widgets/tooltips
 import ./dashboard
 import ./shop/story
@@ -10,6 +11,9 @@ import ./views/payroll { Payroll }
 import ./views/record_sheet { RecordSheet }
 import ./views/record_table { RecordTable }
 import ./views/timeline { Timeline }
+
+// The page has one address, so it can be served from any folder.
+const config = site.Config { base: "./" }
 
 view Page() {
   <div class="page">

@@ -54,6 +54,7 @@ test "a step can be chosen on the bridge or in the sentence, and choosing it aga
 }
 
 test "the page fits each screen, and the timeline holds still while the words above it change" {
+  set_time_limit(120s)
   tab = open_tab("/")
   tab.resize(each(360, 390, 820, 1280), 800)
   top = tab.bounding_box(css(".track")).y

@@ -20,7 +20,7 @@ polyline { stroke: var(--cash); stroke-width: 2.25; stroke-linejoin: round }
 .gridlines span {
   position: absolute;
   inset-inline: 0;
-  padding-left: 0.5rem;
+  padding-left: 13%;
   border-bottom: 1px solid var(--border);
   color: var(--muted-foreground);
   font-size: 0.62rem;
