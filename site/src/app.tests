@@ -42,6 +42,26 @@ test "each bar is drawn between the running totals on either side of it" {
   }
 }
 
+test "a step's color, its caption and the line that leads on all follow the way it went" {
+  tab = open_tab("/")
+  expect tab.texts(css(".step.is-freed .name")) == ["Supplier bills"]
+  expect tab.has_text(css("#step-invoices.is-absorbed"), "customers owe more")
+
+  // The invoices end at $9,243.67, on an axis from −$40,254.63 to $55,819.88.
+  expect (tab.attribute(css("#step-invoices"), "style") else "").contains("--level: 51.52")
+  tab.click("Winter loss")
+  expect tab.texts(css(".step.is-freed .name")) == ["Unpaid invoices", "Equipment"]
+  expect tab.texts(css(".step .caption")) == [
+    "a loss, on paper",
+    "customers caught up",
+    "more on the shelves",
+    "bills were paid down",
+    "wear costs no cash",
+    "taken by the owner",
+    "in the bank",
+  ]
+}
+
 test "a step can be chosen on the bridge or in the sentence, and choosing it again lets it go" {
   tab = open_tab("/")
   chosen = css(".step[aria-pressed=true] .name")

@@ -1,15 +1,15 @@
-import ./examples { months, tiny_books }
+import ./examples { day, months, record, sale, tiny_books }
 
 fn owed(period: Period) -> List<(Cents, Int)> {
   tiny_books().records
-    .filter_map(record => debt_on(record, period))
+    .filter_map(entry => debt_on(entry, period))
     .map(debt => (debt.unpaid, debt.days_overdue))
 }
 
 fn settled(period: Period) -> List<Text> {
   tiny_books().records
-    .filter(record => is_settled_within(record, period))
-    .map(record => record.reference)
+    .filter(entry => is_settled_within(entry, period))
+    .map(entry => entry.reference)
 }
 
 test "a debt counts every payment up to the end of the period, and none after it" {
@@ -28,4 +28,10 @@ test "only what's past its due date is overdue" {
   records = tiny_books().records.reversed()
   expect overdue(records, months(1, 1)) == []
   expect overdue(records, months(2, 2)).map(debt => debt.reference) == ["inn 1", "inn 2"]
+}
+
+test "an invoice isn't overdue on the day that it's due" {
+  invoices = [record("inn", day(1, 1), 5_00, sale("Inn", "Cups", day(1, 31), []))]
+  expect overdue(invoices, months(1, 1)) == []
+  expect overdue(invoices, months(2, 2)).map(debt => debt.days_overdue) == [28]
 }

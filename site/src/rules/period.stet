@@ -25,3 +25,12 @@ pub fn day_in(month: Month, day: Int) -> Date {
   first = Date.of(month / 12, month % 12 + 1, 1) else panic("that month is off the calendar")
   first.with_day(day)
 }
+
+// The claims rely on month_of, so they couldn't notice a mistake in it.
+test "each month's days, and no others, belong to it" {
+  month = 2024 * 12 + each(0..24)
+  (first, last) = (day_in(month, 1), day_in(month, 31))
+  expect first.through(last).all(date => month_of(date) == month)
+  expect first.plus_days(-1).map(month_of) == month - 1
+  expect last.plus_days(1).map(month_of) == month + 1
+}

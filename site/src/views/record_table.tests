@@ -48,6 +48,8 @@ test "an invoice leaves the list once the months take in its payment" {
 test "the sales that leave no gap are counted under the list" {
   tab = open_tab("/")
   expect tab.has_text(css(".settled"), "Not listed: 37 sales worth $148,543.46.")
+  tab.click(css(".part", showing: "Bistro Lune"))
+  expect tab.has_text(css(".settled"), "Not listed: 5 sales worth $5,865.47.")
   tab.click(css("#step-stock"))
   expect tab.count(css(".settled")) == 0
 }

@@ -41,6 +41,12 @@ test "a click chooses one month, and moving on afterward changes nothing" {
   expect brushed(tab) == "November 2026"
 }
 
+test "a right click brushes nothing" {
+  tab = open_tab("/")
+  tab.right_click(css(track))
+  expect brushed(tab) == "October to December 2026"
+}
+
 test "an edge can be dragged, and so can the whole brush" {
   tab = open_tab("/")
   sweep(tab, 21.0, 18.1, y: 70.0)
