@@ -69,7 +69,14 @@ h1, h2, h3, p, ul, ol, dl, dd { margin: 0 }
   background: var(--card);
 }
 
-.panel > header { display: flex; flex-wrap: wrap; align-items: baseline; justify-content: space-between; gap: 0.2rem 1rem }
+.panel > header {
+  display: flex;
+  flex-wrap: wrap;
+  align-items: baseline;
+  justify-content: space-between;
+  gap: 0.2rem 1rem;
+}
+
 .panel h2 { font-family: var(--font-heading); font-size: 1.2rem; font-weight: 600 }
 [role="tooltip"] { max-width: min(24rem, 90vw) }
 .hint { color: var(--muted-foreground); font-size: 0.8rem }

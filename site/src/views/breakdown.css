@@ -5,7 +5,14 @@ section.panel { --row-height: 1.45rem; gap: 0.5rem 2.5rem }
 h2, h3 { display: flex; align-items: baseline; justify-content: space-between; gap: 1rem }
 h2 b { color: var(--tone) }
 
-.filters { display: flex; flex-wrap: wrap; align-items: center; gap: 0.3rem 0.4rem; min-height: 1.5rem }
+.filters {
+  display: flex;
+  flex-wrap: wrap;
+  align-items: center;
+  gap: 0.3rem 0.4rem;
+  min-height: 1.5rem;
+}
+
 .filters .hint { font-style: italic }
 
 .chip {
@@ -21,10 +28,33 @@ h2 b { color: var(--tone) }
 }
 
 /* Each chart keeps its room when it's short or empty, so that rows don't move from under a click. */
-.chart { display: flex; flex-direction: column; min-width: 0; min-height: calc(5 * var(--row-height) + 1.75rem) }
+.chart {
+  display: flex;
+  flex-direction: column;
+  min-width: 0;
+  min-height: calc(5 * var(--row-height) + 1.75rem);
+}
 
-h3 { flex: none; height: 1.55rem; margin-bottom: 0.2rem; border-bottom: 1px solid var(--border); font-family: inherit; font-size: 0.82rem; font-weight: 700; line-height: 1.5rem }
-.nothing { display: grid; flex: 1; place-items: center; border-radius: var(--radius); background: var(--muted); color: var(--muted-foreground); font-size: 0.8rem }
+h3 {
+  flex: none;
+  height: 1.55rem;
+  margin-bottom: 0.2rem;
+  border-bottom: 1px solid var(--border);
+  font-family: inherit;
+  font-size: 0.82rem;
+  font-weight: 700;
+  line-height: 1.5rem;
+}
+
+.nothing {
+  display: grid;
+  flex: 1;
+  place-items: center;
+  border-radius: var(--radius);
+  background: var(--muted);
+  color: var(--muted-foreground);
+  font-size: 0.8rem;
+}
 
 .part, .more {
   display: grid;
@@ -42,7 +72,12 @@ h3 { flex: none; height: 1.55rem; margin-bottom: 0.2rem; border-bottom: 1px soli
 }
 
 .part:hover, .more:hover { background: var(--muted) }
-.part[aria-pressed="true"] { background: color-mix(in srgb, var(--fill) 13%, var(--card)); font-weight: 600 }
+
+.part[aria-pressed="true"] {
+  background: color-mix(in srgb, var(--fill) 13%, var(--card));
+  font-weight: 600;
+}
+
 .is-passed-over .bar { opacity: 0.35 }
 .more { color: var(--muted-foreground) }
 .more > :first-child { display: flex; align-items: center; gap: 0.2rem }
@@ -50,8 +85,23 @@ h3 { flex: none; height: 1.55rem; margin-bottom: 0.2rem; border-bottom: 1px soli
 .name { overflow: hidden; text-overflow: ellipsis; white-space: nowrap }
 .amount { grid-column: 3; font-variant-numeric: tabular-nums; text-align: end; white-space: nowrap }
 .plot { position: relative; align-self: stretch }
-.plot::before { content: ""; position: absolute; inset: 0 auto 0 var(--zero); border-left: 1px solid var(--input); transition: left var(--glide) }
-.bar { position: absolute; inset-block: 22%; min-width: 1.5px; border-radius: 2px; background: var(--fill); transition: all var(--glide) }
+
+.plot::before {
+  content: "";
+  position: absolute;
+  inset: 0 auto 0 var(--zero);
+  border-left: 1px solid var(--input);
+  transition: left var(--glide);
+}
+
+.bar {
+  position: absolute;
+  inset-block: 22%;
+  min-width: 1.5px;
+  border-radius: 2px;
+  background: var(--fill);
+  transition: all var(--glide);
+}
 
 @media (pointer: coarse) {
   section.panel { --row-height: 2rem }

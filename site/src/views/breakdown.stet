@@ -140,7 +140,7 @@ view LargestRecords() {
 view Row(name: Str, amount: Cents, axis: Scale, ...button) {
   extent = axis.extent(0, amount)
 
-  <button class="plain part {figures.tone(:gap, amount)}" ...>
+  <button class="plain part {figures.direction(amount)}" ...>
     <span class="name">{name}</span>
     <span class="plot" style.--zero="{axis.percent(0)}%">
       <span class="bar" style.left="{extent.offset}%" style.width="{extent.length}%"></span>

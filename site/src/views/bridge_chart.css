@@ -19,17 +19,48 @@ section { container-type: inline-size; grid-template-rows: auto 1fr auto }
 .step[aria-pressed="true"] { --behind: color-mix(in srgb, var(--fill) 11%, var(--card)) }
 .has-choice .step[aria-pressed="false"]:not(:hover) .bar { opacity: 0.4 }
 
-.name { grid-area: name; margin-top: 0.6rem; font-size: 0.8rem; font-weight: 600; white-space: nowrap }
-.caption { grid-area: caption; padding-inline: 0.6rem; color: var(--muted-foreground); font-size: 0.72rem; line-height: 1.2 }
+.name {
+  grid-area: name;
+  margin-top: 0.6rem;
+  font-size: 0.8rem;
+  font-weight: 600;
+  white-space: nowrap;
+}
+
+.caption {
+  grid-area: caption;
+  padding-inline: 0.6rem;
+  color: var(--muted-foreground);
+  font-size: 0.72rem;
+  line-height: 1.2;
+}
+
 .plot { grid-area: plot; position: relative }
 
 /* The line of zero comes before the bar, and the line that leads on to the next step after it. */
-.plot::before, .plot::after, .bar, .amount { content: ""; position: absolute; transition: all var(--glide) }
+.plot::before, .plot::after, .bar, .amount {
+  content: "";
+  position: absolute;
+  transition: all var(--glide);
+}
+
 .plot::before { inset: auto 0 var(--zero); border-top: 1px solid var(--input) }
-.plot::after { inset: auto -17% var(--level) 83%; border-top: 1px dashed var(--foreground); opacity: 0.6; z-index: 1 }
+
+.plot::after {
+  inset: auto -17% var(--level) 83%;
+  border-top: 1px dashed var(--foreground);
+  opacity: 0.6;
+  z-index: 1;
+}
+
 .step:last-child .plot::after { display: none }
 
-.bar { inset: auto 17% var(--offset); height: max(var(--length), 2px); border-radius: 3px; background: var(--fill) }
+.bar {
+  inset: auto 17% var(--offset);
+  height: max(var(--length), 2px);
+  border-radius: 3px;
+  background: var(--fill);
+}
 
 .amount {
   inset: auto 0 calc(var(--offset) + var(--length) + 0.2rem);
@@ -46,7 +77,15 @@ section { container-type: inline-size; grid-template-rows: auto 1fr auto }
   white-space: nowrap;
 }
 
-.bank-check { display: flex; gap: 0.5rem; padding-top: 0.6rem; border-top: 1px solid var(--border); color: var(--muted-foreground); font-size: 0.8rem }
+.bank-check {
+  display: flex;
+  gap: 0.5rem;
+  padding-top: 0.6rem;
+  border-top: 1px solid var(--border);
+  color: var(--muted-foreground);
+  font-size: 0.8rem;
+}
+
 .bank-check b { color: var(--foreground); font-weight: 600; white-space: nowrap }
 .bank-check :global(svg) { flex: none; margin-top: 0.1rem; color: var(--freed) }
 
@@ -66,7 +105,14 @@ section { container-type: inline-size; grid-template-rows: auto 1fr auto }
   .caption { visibility: hidden; white-space: nowrap }
   .plot { align-self: stretch }
   .plot::before { inset: 0 auto 0 var(--zero); border: 0; border-left: 1px solid var(--input) }
-  .plot::after { inset: 85% auto -2.1rem var(--level); border: 0; border-left: 1px dashed var(--foreground); opacity: 0.3 }
+
+  .plot::after {
+    inset: 85% auto -2.1rem var(--level);
+    border: 0;
+    border-left: 1px dashed var(--foreground);
+    opacity: 0.3;
+  }
+
   .bar { inset: 15% auto 15% var(--offset); width: max(var(--length), 2px); height: auto }
   .amount { inset: auto 0 100% auto }
 }

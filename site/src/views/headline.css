@@ -10,7 +10,13 @@
   text-transform: uppercase;
 }
 
-h1 { font-size: clamp(1.6rem, 2.75vw, 2.4rem); font-weight: 400; line-height: 1.18; letter-spacing: -0.015em }
+h1 {
+  font-size: clamp(1.6rem, 2.75vw, 2.4rem);
+  font-weight: 400;
+  line-height: 1.18;
+  letter-spacing: -0.015em;
+}
+
 h1 strong { color: var(--tone); font-weight: 600 }
 
 .culprits { font-size: 1.02rem; line-height: 1.55 }

@@ -1,4 +1,10 @@
-.track { position: relative; padding-top: 1rem; cursor: crosshair; touch-action: pan-y; user-select: none }
+.track {
+  position: relative;
+  padding-top: 1rem;
+  cursor: crosshair;
+  touch-action: pan-y;
+  user-select: none;
+}
 
 .brush {
   position: absolute;
@@ -13,7 +19,13 @@
 [role="slider"] { position: absolute; display: grid; place-items: center; pointer-events: auto }
 
 .whole { inset: 0 0 auto; height: 0.9rem; background: var(--foreground); cursor: grab }
-.whole::before { content: ""; width: min(1.4rem, 60%); height: 5px; border-block: 1px solid var(--card) }
+
+.whole::before {
+  content: "";
+  width: min(1.4rem, 60%);
+  height: 5px;
+  border-block: 1px solid var(--card);
+}
 
 .edge { top: 50%; width: 1.25rem; height: 2.75rem; translate: 0 -40%; cursor: ew-resize }
 .start { left: calc(-0.625rem - 1px) }

@@ -16,10 +16,21 @@
 section { outline: none; scroll-margin: 1rem }
 .verdict b { color: var(--tone) }
 
-.meter { position: relative; display: flex; height: 1.1rem; margin-top: 1.4rem; border-radius: 3px; background: color-mix(in srgb, var(--absorbed) 18%, var(--card)) }
+.meter {
+  position: relative;
+  display: flex;
+  height: 1.1rem;
+  margin-top: 1.4rem;
+  border-radius: 3px;
+  background: color-mix(in srgb, var(--absorbed) 18%, var(--card));
+}
+
 .meter > span { transition: width var(--glide) }
 .in-hand { border-radius: 3px 0 0 3px; background: var(--cash) }
-.collected { background: repeating-linear-gradient(135deg, var(--freed) 0 5px, color-mix(in srgb, var(--freed) 65%, var(--card)) 5px 10px) }
+
+.collected {
+  background: repeating-linear-gradient(135deg, var(--freed) 0 5px, color-mix(in srgb, var(--freed) 65%, var(--card)) 5px 10px);
+}
 
 .wages {
   position: absolute;
@@ -33,7 +44,16 @@ section { outline: none; scroll-margin: 1rem }
 }
 
 .late { display: grid; gap: 0.35rem; padding-top: 0.6rem; border-top: 1px solid var(--border) }
-label { display: flex; align-items: center; gap: 0.6rem; margin: 0; font-weight: 400; cursor: pointer }
+
+label {
+  display: flex;
+  align-items: center;
+  gap: 0.6rem;
+  margin: 0;
+  font-weight: 400;
+  cursor: pointer;
+}
+
 .who { flex: 1 }
 .who small { display: inline-block; color: var(--muted-foreground) }
 .amount { font-variant-numeric: tabular-nums }

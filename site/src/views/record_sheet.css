@@ -16,7 +16,13 @@ h3 {
 .events small { display: block; color: var(--muted-foreground) }
 .events span, dd { font-variant-numeric: tabular-nums; white-space: nowrap }
 
-.brushed { margin-inline: -0.75rem; padding: 0.7rem 0.75rem; border: 1.5px solid var(--foreground); border-radius: var(--radius) }
+.brushed {
+  margin-inline: -0.75rem;
+  padding: 0.7rem 0.75rem;
+  border: 1.5px solid var(--foreground);
+  border-radius: var(--radius);
+}
+
 .brushed h3 { color: var(--foreground) }
 
 #own-bridge { outline: none }
@@ -25,5 +31,12 @@ dt { color: inherit; font: inherit }
 dd { color: var(--tone); font-weight: 700 }
 dl > .is-cash { padding-top: 0.35rem; border-top: 1px solid var(--input); font-weight: 600 }
 
-.no-gap { margin-top: 0.75rem; padding: 0.5rem 0.75rem; border-radius: var(--radius); background: var(--success-soft); color: var(--success) }
+.no-gap {
+  margin-top: 0.75rem;
+  padding: 0.5rem 0.75rem;
+  border-radius: var(--radius);
+  background: var(--success-soft);
+  color: var(--success);
+}
+
 .widen { display: grid; gap: 0.4rem }

@@ -88,7 +88,7 @@ pub view RecordTable() {
           </button>
           "date" => "{dates.day(row.date)}"
           "total" => <span class="muted">{money.exact(row.total)}</span>
-          "amount" => <b class="effect {figures.tone(:gap, row.amount)}">
+          "amount" => <b class="effect {figures.direction(row.amount)}">
             {money.signed(row.amount)}
           </b>
           else => "{@table.cell_text(row, field)}"

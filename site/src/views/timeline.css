@@ -5,14 +5,38 @@ section.panel > header { align-items: center; row-gap: 0.4rem }
 .month { flex: 1 1 0; min-width: 0 }
 .month:hover { background: var(--muted) }
 .plot { position: relative; display: block; height: var(--plot-height) }
-.bar { position: absolute; inset-inline: 18%; border-radius: 2px; background: var(--gold); opacity: 0.45 }
+
+.bar {
+  position: absolute;
+  inset-inline: 18%;
+  border-radius: 2px;
+  background: var(--gold);
+  opacity: 0.45;
+}
+
 .is-brushed .bar { opacity: 1 }
 
-.label { display: block; padding-bottom: 0.1rem; color: var(--muted-foreground); font-size: 0.66rem; text-align: center; white-space: nowrap }
+.label {
+  display: block;
+  padding-bottom: 0.1rem;
+  color: var(--muted-foreground);
+  font-size: 0.66rem;
+  text-align: center;
+  white-space: nowrap;
+}
+
 .is-brushed .label, .label.is-year { color: var(--foreground) }
 .label.is-year { font-weight: 700 }
 
-svg, .gridlines { position: absolute; inset: 0; width: 100%; height: var(--plot-height); overflow: visible; pointer-events: none }
+svg, .gridlines {
+  position: absolute;
+  inset: 0;
+  width: 100%;
+  height: var(--plot-height);
+  overflow: visible;
+  pointer-events: none;
+}
+
 line, polyline { fill: none; vector-effect: non-scaling-stroke }
 line { stroke: var(--input) }
 polyline { stroke: var(--cash); stroke-width: 2.25; stroke-linejoin: round }
@@ -29,7 +53,15 @@ polyline { stroke: var(--cash); stroke-width: 2.25; stroke-linejoin: round }
 
 .legend { display: flex; gap: 1.1rem; font-size: 0.75rem; line-height: 1 }
 .legend span { display: flex; align-items: center; gap: 0.35rem }
-.legend span::before { content: ""; width: 0.7rem; height: 0.7rem; border-radius: 2px; background: var(--fill) }
+
+.legend span::before {
+  content: "";
+  width: 0.7rem;
+  height: 0.7rem;
+  border-radius: 2px;
+  background: var(--fill);
+}
+
 .legend .is-cash::before { width: 1rem; height: 2.5px }
 
 /* On a phone there's only room to name the first month of each quarter. */

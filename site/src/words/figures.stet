@@ -34,8 +34,13 @@ pub fn tone(figure: Figure, cents: Cents) -> Literal {
   match figure {
     :profit => "is-profit"
     :cash => "is-cash"
-    else => if cents < 0 { "is-absorbed" } else if cents > 0 { "is-freed" } else { "is-level" }
+    else => direction(cents)
   }
+}
+
+// The class for an amount that's colored only by which way it went.
+pub fn direction(cents: Cents) -> Literal {
+  if cents < 0 { "is-absorbed" } else if cents > 0 { "is-freed" } else { "is-level" }
 }
 
 pub table explanation(figure: Figure) -> Str {
