@@ -1,5 +1,5 @@
-// The figures that the page tests expect were worked out apart from the page, by posting the shop's
-// raw records to a double-entry ledger.
+// The figures that the page tests spell out come from the double-entry ledger in audit/. The top of
+// audit/answers.tests says how to print them again.
 import test_tabs { css, open_tab }
 
 with test_tabs

@@ -136,7 +136,7 @@ pub fn Ledger.by_record(self, figure: Figure, months: Months, only: Only = none)
   largest_first(lines)
 }
 
-// Names of equal size come in no particular order.
+// Names of equal size come in the order of their first records that have a share.
 pub fn Ledger.by_name(
   self,
   facet: Facet,
@@ -147,8 +147,9 @@ pub fn Ledger.by_name(
   var totals = Map<Text, Cents>()
   for at, amount in @effects(figure, months) {
     record = @books.records[at]
+    if amount == 0 or not is_kept(record, only) { continue }
     for (kind, name) in names_on(record) {
-      if kind == facet and is_kept(record, only) { totals.get_or_insert(name, 0) += amount }
+      if kind == facet { totals.get_or_insert(name, 0) += amount }
     }
   }
 

@@ -35,8 +35,8 @@ fn expect_the_same_details(books: Books, ledger: Ledger, months: Months) {
 
     for facet in Facet.all {
       parts = causes.split(found, facet).ranked()
-      expect by_label(parts.map(part => Line { label: part.name, amount: part.amount }))
-        == by_label(ledger.by_name(facet, figure, months))
+      expect parts.map(part => Line { label: part.name, amount: part.amount })
+        == ledger.by_name(facet, figure, months)
     }
   }
 

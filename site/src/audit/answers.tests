@@ -1,0 +1,119 @@
+// What the page should say, worked out from the ledger and written without the page's own formats.
+// When the made-up books change, this prints the figures for the tests that spell theirs out:
+//
+//     stet eval -v site/src/audit/answers.tests 'print("2026-10", "2026-12")'
+//     stet eval -v site/src/audit/answers.tests \
+//       'print("2025-01", "2025-12", figure: :stock, only: (:product, "Glassware"))'
+import ../rules/bridge { Figure }
+import ../rules/causes { Facet }
+import ../rules/records { Account, Cents }
+import ../shop/story
+import ./ledger { Ledger, Line, Months, Only }
+
+pub fn dollars(amount: Cents, plus: Str = "") -> Text {
+  digits = amount.abs().zero_pad(3)
+  var text: Text = if amount < 0 { "−$" } else if amount > 0 { "{plus}$" } else { "$" }
+  for at in 0..digits.size {
+    left = digits.size - at
+    if left == 2 { text.add(".") } else if at > 0 and left % 3 == 2 { text.add(",") }
+    text.push(digits[at])
+  }
+
+  text
+}
+
+pub fn change(amount: Cents) -> Text { dollars(amount, plus: "+") }
+
+fn of_figure(figure: Figure, amount: Cents) -> Text {
+  if figure == :profit { dollars(amount) } else { change(amount) }
+}
+
+fn total(lines: [Line]) -> Cents { lines.sum(line => line.amount) }
+
+const bars: List<Figure> = [:profit, :invoices, :stock, :bills, :equipment, :withdrawals, :cash]
+
+pub fn bridge(ledger: Ledger, months: Months) -> List<Text> {
+  bars.map(figure => of_figure(figure, ledger.figure(figure, months)))
+}
+
+pub fn bank_check(ledger: Ledger, months: Months) -> List<Text> {
+  row = ledger.statement(none, months)
+  [dollars(row[0]), dollars(row[3]), change(row[3] - row[0])]
+}
+
+// The three that absorbed the most, largest first.
+pub fn culprits(ledger: Ledger, months: Months) -> List<Figure> {
+  var absorbing = bars
+    .filter(figure => figure != :cash and ledger.figure(figure, months) < 0)
+    .sorted_by(figure => ledger.figure(figure, months))
+  absorbing.truncate(3)
+  absorbing
+}
+
+pub fn accounts(ledger: Ledger, months: Months) -> List<Text> {
+  rows: List<Account?> = [:checking, :savings, :till, none]
+  rows.map(account => {
+    row = ledger.statement(account, months)
+    title = account?.title else "All accounts"
+    "{title} {dollars(row[0])} {change(row[1])} {change(row[2])} {dollars(row[3])}"
+  })
+}
+
+pub fn transfers(ledger: Ledger, months: Months) -> Text {
+  moved = ledger.transfers(months)
+  "{dollars(moved.sum())} moved between them, in {moved.size.with_noun("transfer", "transfers")}."
+}
+
+pub fn overdue(ledger: Ledger, months: Months) -> List<Text> {
+  ledger.overdue(months).map(((line, days)) => {
+    "{line.label}, {days.with_noun("day", "days")} overdue {dollars(line.amount)}"
+  })
+}
+
+// A chart's heading and then all of its rows. A name doesn't narrow its own chart.
+pub fn chart(
+  ledger: Ledger,
+  facet: Facet,
+  figure: Figure,
+  months: Months,
+  only: Only,
+) -> List<Text> {
+  narrowing = if only is some((kind, _)) and kind == facet { none } else { only }
+  lines = ledger.by_name(facet, figure, months, only: narrowing)
+  if lines.is_empty() { return [facet.title] }
+  rows = lines.map(line => "{line.label} {change(line.amount)}")
+  ["{facet.title} {change(total(lines))}"] + rows
+}
+
+pub fn tally(ledger: Ledger, figure: Figure, months: Months, only: Only) -> Text {
+  lines = ledger.by_record(figure, months, only: only)
+  name = only.map(((_, picked)) => ", {picked}") else ""
+  count = lines.size.with_noun("record", "records")
+  "{figure.title}{name}: {count}, coming to {of_figure(figure, total(lines))}"
+}
+
+pub fn records(ledger: Ledger, figure: Figure, months: Months, only: Only) -> List<Text> {
+  ledger.by_record(figure, months, only: only).map(line => "{line.label} {change(line.amount)}")
+}
+
+pub fn not_listed(ledger: Ledger, months: Months, only: Only) -> Text? {
+  sales = ledger.settled(months, only: only)
+  if sales.is_empty() { return none }
+  "Not listed: {sales.size.with_noun("sale", "sales")} worth {dollars(total(sales))}."
+}
+
+pub fn print(first: Str, last: Str, figure: Figure = :gap, only: Only = none) {
+  (ledger, months) = (Ledger(story.write_books()), Months(first, last))
+  for at, amount in bridge(ledger, months) { Console.print("{bars[at].title} {amount}") }
+  for facet in Facet.all { print_part(chart(ledger, facet, figure, months, only)) }
+
+  print_part([tally(ledger, figure, months, only)] + records(ledger, figure, months, only))
+  if not_listed(ledger, months, only) is some(sentence) { print_part([sentence]) }
+  print_part(accounts(ledger, months) + [transfers(ledger, months)])
+  print_part(overdue(ledger, months))
+}
+
+fn print_part(lines: [Text]) {
+  Console.print("")
+  for line in lines { Console.print(line) }
+}

@@ -1,0 +1,93 @@
+// Reads the page back, and compares it with the ledger. No figure is spelled out here, so these
+// tests need no mending when the made-up books change.
+import test_tabs { BrowserTab, css, open_tab }
+import ../rules/bridge { Figure }
+import ../rules/causes { Facet }
+import ../shop/story
+import ./answers
+import ./ledger { Ledger, Months, Only }
+
+with test_tabs
+
+fn address(months: Months) -> Text { "/?from={months.first}&to={months.last}" }
+
+// Each row of a list, as the texts of two of its parts.
+fn pairs(tab: BrowserTab, left: Str, right: Str) -> List<Text> {
+  (lefts, rights) = (tab.texts(css(left)), tab.texts(css(right)))
+  expect lefts.size == rights.size
+  List.filled_by(lefts.size, at => "{lefts[at]} {rights[at]}")
+}
+
+table named_in_sentence(figure: Figure) -> Str {
+  :profit      => "the loss itself"
+  :invoices    => "unpaid invoices"
+  :stock       => "extra stock"
+  :bills       => "paying off supplier bills"
+  :equipment   => "new equipment"
+  :withdrawals => "the owner’s withdrawals"
+  else         => "nothing that can be named"
+}
+
+fn expect_the_totals(tab: BrowserTab, ledger: Ledger, months: Months) {
+  expect tab.texts(css(".step .amount")) == answers.bridge(ledger, months)
+  expect tab.texts(css(".bank-check b")) == answers.bank_check(ledger, months)
+  expect tab.texts(css(".culprits button"))
+    == answers.culprits(ledger, months).map(figure => Text(named_in_sentence(figure)))
+  expect tab.texts(css("#accounts tbody tr")) == answers.accounts(ledger, months)
+  expect tab.texts(css(".moved"))[0].starts_with(answers.transfers(ledger, months))
+  expect pairs(tab, ".late small", ".late .amount") == answers.overdue(ledger, months)
+}
+
+fn expect_the_details(tab: BrowserTab, ledger: Ledger, figure: Figure, months: Months, only: Only) {
+  for facet in Facet.all {
+    chart = "#by-{facet.name}"
+    wanted = answers.chart(ledger, facet, figure, months, only)
+
+    // Records are charted in place of three empty charts.
+    if tab.count(css("#by-record")) > 0 {
+      expect wanted == [facet.title]
+      continue
+    }
+
+    fold = css("{chart} .more[aria-expanded=false]")
+    if tab.count(fold) > 0 { tab.click(fold) }
+    expect tab.texts(css("{chart} h3, {chart} .part")) == wanted
+  }
+
+  expect tab.texts(css(".tally")) == [answers.tally(ledger, figure, months, only)]
+  records = answers.records(ledger, figure, months, only)
+  expect pairs(tab, "#records .row-link", "#records .effect") == records[..min(records.size, 10)]
+  note = if figure is :gap | :invoices { answers.not_listed(ledger, months, only) } else { none }
+  expect tab.texts(css(".settled")).first().map(text => "{text.cut_text(" A sale").0}") == note
+}
+
+test "each month, and the months up to it, are as the ledger has them" {
+  set_time_limit(120s)
+  (ledger, all) = (Ledger(story.write_books()), Months("2025-01", "2026-12"))
+  tab = open_tab("/")
+  for month in all.first.through(all.last) {
+    for months in [Months { first: month, last: month }, Months { ..all, last: month }] {
+      tab.visit(address(months))
+      expect_the_totals(tab, ledger, months)
+      expect_the_details(tab, ledger, :gap, months, none)
+    }
+  }
+}
+
+test "each step, and the smallest name in each of its charts, is as the ledger has it" {
+  set_time_limit(120s)
+  ledger = Ledger(story.write_books())
+  months = each(Months("2026-10", "2026-12"), Months("2025-11", "2026-02"))
+  tab = open_tab(address(months))
+  for figure in Figure.all {
+    // The whole gap has no bar, and comes back when the last one is clicked again.
+    tab.click(css("#step-{if figure == :gap { "cash" } else { figure.name }}"))
+    expect_the_details(tab, ledger, figure, months, none)
+    for facet in Facet.all {
+      line = ledger.by_name(facet, figure, months).last() else continue
+      tab.click(css("#by-{facet.name} .part", showing: line.label))
+      expect_the_details(tab, ledger, figure, months, (facet, line.label))
+      tab.click("Stop filtering by {line.label}")
+    }
+  }
+}
