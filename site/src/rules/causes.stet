@@ -77,10 +77,23 @@ pub data Part { key name: Text, amount: Cents }
 
 // The names whose records don't cancel out, with the largest first, whichever way it went.
 pub fn Split.ranked(self) -> List<Part> {
+  // No name is left out, however small, and none is repeated or given another amount.
+  claim every name, amount in @amounts { amount == 0 or result.has(Part { name, amount }) }
+  claim every part in result { part.amount != 0 and @amounts.get(part.name) == part.amount }
+  claim result.all_distinct(part => part.name)
+  claim result.sum(part => part.amount) == @amounts.values().sum()
+  claim is_ranked(result)
+
   var parts = List<Part>()
   for name, amount in @amounts {
     if amount != 0 { parts.push(Part { name, amount }) }
   }
 
   parts.sorted_by(part => -part.amount.abs())
+}
+
+pub spec fn is_ranked(parts: [Part]) -> Bool {
+  every later in 0..parts.size {
+    every earlier in 0..later { parts[earlier].amount.abs() >= parts[later].amount.abs() }
+  }
 }

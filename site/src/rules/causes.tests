@@ -44,3 +44,9 @@ test "a name whose records cancel out isn't ranked" {
   record = tiny_books().records[0]
   expect split([Cause { record, amount: 5 }, Cause { record, amount: -5 }], :product).ranked() == []
 }
+
+test "a name is ranked even for one cent" {
+  record = tiny_books().records[0]
+  expect split([Cause { record, amount: -1 }], :product).ranked()
+    == [Part { name: "Pans", amount: -1 }]
+}

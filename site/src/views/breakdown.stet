@@ -1,4 +1,5 @@
 import icons { Icon }
+import ../charts/rows
 import ../charts/scale { Scale }
 import ../dashboard
 import ../rules/causes { Facet, Part, Pick, Split }
@@ -6,9 +7,6 @@ import ../rules/records { Cents }
 import ../words/dates
 import ../words/figures
 import ../words/money
-
-// A chart with more rows than this folds its smallest into the last one.
-const max_rows = 5
 
 // This many rows take about the room of the three charts.
 const max_records = 15
@@ -62,14 +60,8 @@ view Chip(name: Str, ...button) {
 view Chart(facet: Facet, split: Split, axis: Scale) {
   var is_unfolded = false
   live parts = split.ranked()
-  live is_long = @parts.size > max_rows
-
-  // The picked name is never folded away.
-  live folded: List<Part> = if @is_long and not @is_unfolded {
-    @parts[max_rows - 1..].filter(part => dashboard.pick != Pick { facet, name: part.name })
-  } else {
-    []
-  }
+  live picked = if dashboard.pick?.facet == facet { dashboard.pick?.name } else { none }
+  live laid_out = rows.lay_out(@parts, @picked, @is_unfolded)
 
   <div class="chart" id="by-{facet.name}" role="group" aria-label={facet.title}>
     <h3>
@@ -80,13 +72,13 @@ view Chart(facet: Facet, split: Split, axis: Scale) {
             if split.untied != 0 { "Another {money.signed(split.untied)} has no {facet.name}" }
           }
         >
-          {money.signed(@parts.sum(part => part.amount))}
+          {money.signed(@laid_out.total)}
         </span>
       }
     </h3>
     if @parts.is_empty() { <p class="nothing">"No {facet.name} has a part in this."</p> }
-    for part in @parts if not @folded.has(part) { <NameRow facet={facet} part={part} axis={axis}/> }
-    if @is_long {
+    for part in @laid_out.shown { <NameRow facet={facet} part={part} axis={axis}/> }
+    if rows.is_long(@parts) {
       <button
         class="plain more"
         aria-expanded={@is_unfolded}
@@ -95,8 +87,8 @@ view Chart(facet: Facet, split: Split, axis: Scale) {
         if @is_unfolded {
           <span>"Show fewer" <Icon name={icons.chevron_up}/></span>
         } else {
-          <span>"{@folded.size} more" <Icon name={icons.chevron_down}/></span>
-          <span class="amount">{money.signed(@folded.sum(part => part.amount))}</span>
+          <span>"{@laid_out.folded.size} more" <Icon name={icons.chevron_down}/></span>
+          <span class="amount">{money.signed(@laid_out.rest)}</span>
         }
       </button>
     }
