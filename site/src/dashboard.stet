@@ -2,7 +2,7 @@
 import router
 import ./choice { Choice }
 import ./rules/bridge { Figure }
-import ./rules/causes { Cause, Facet, Pick }
+import ./rules/causes { Facet, Pick }
 import ./rules/period { Period }
 import ./rules/records { Record }
 import ./shop/story
@@ -20,18 +20,11 @@ pub var opened: Record? = none
 pub live totals = bridge.build(@books, @period)
 
 // The records behind the chosen figure, largest first.
-live all_causes =
-  causes.behind(@books.records, @figure, @period).sorted_by(cause => -cause.amount.abs())
+live all_causes = causes.largest_first(causes.behind(@books.records, @figure, @period))
 
-pub live picked_causes: List<Cause> = match @pick {
-  some(pick) => @all_causes.filter(cause => pick.matches(cause.record))
-  none => @all_causes
-}
+pub live picked_causes = causes.narrowed(@all_causes, @pick)
 
-// A pick narrows the other charts and not its own, so that the next one is still there to click.
-pub fn chart(facet: Facet) -> causes.Split {
-  causes.split(if @pick?.facet == facet { @all_causes } else { @picked_causes }, facet)
-}
+pub fn chart(facet: Facet) -> causes.Split { causes.chart(@all_causes, facet, @pick) }
 
 // All the moves of one drag are a single step for Back to undo.
 pub fn choose_months(months: Period) {

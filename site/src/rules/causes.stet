@@ -22,6 +22,13 @@ pub fn behind(records: [Record], figure: Figure, period: Period) -> List<Cause> 
   found
 }
 
+pub fn largest_first(causes: [Cause]) -> List<Cause> {
+  claim is_permutation(result, causes)
+  claim every i in 1..result.size { result[i - 1].amount.abs() >= result[i].amount.abs() }
+
+  causes.sorted_by(cause => -cause.amount.abs())
+}
+
 pub table Facet | title: Str {
   customer      | "Customers"
   supplier      | "Suppliers"
@@ -42,6 +49,20 @@ pub fn name_of(record: Record, facet: Facet) -> Str? {
 pub data Pick { facet: Facet, name: Text }
 
 pub fn Pick.matches(self, record: Record) -> Bool { name_of(record, @facet) == @name }
+
+// The causes that have the picked name, or all of them if there's no pick.
+pub fn narrowed(causes: [Cause], pick: Pick?) -> List<Cause> {
+  claim result == causes.filter(cause => is_followed(cause.record, pick))
+
+  causes.filter(cause => pick.map(one => one.matches(cause.record)) else true)
+}
+
+pub spec fn is_followed(record: Record, pick: Pick?) -> Bool {
+  match pick {
+    some(one) => name_of(record, one.facet) == one.name
+    none => true
+  }
+}
 
 // `untied` comes from the records that have no such name, as wages have no customer.
 pub data Split { amounts: Map<Text, Cents>, untied: Cents }
@@ -69,7 +90,19 @@ pub fn split(causes: [Cause], facet: Facet) -> Split {
   Split { amounts, untied }
 }
 
-spec fn caused_by(causes: [Cause], facet: Facet, name: Str) -> Int {
+// A pick narrows the other charts and not its own, so that the next name is still there to click.
+pub fn chart(causes: [Cause], facet: Facet, pick: Pick?) -> Split {
+  spec charted = causes.filter(cause => pick?.facet == facet or is_followed(cause.record, pick))
+  claim result.amounts.values().sum() + result.untied == charted.sum(cause => cause.amount)
+  claim every name: Text {
+    (result.amounts.get(name) else 0) == caused_by(charted, facet, name)
+  }
+
+  if pick is none or pick?.facet == facet { return split(causes, facet) }
+  split(narrowed(causes, pick), facet)
+}
+
+pub spec fn caused_by(causes: [Cause], facet: Facet, name: Str) -> Int {
   causes.sum(cause => if name_of(cause.record, facet) == name { cause.amount } else { 0 })
 }
 
