@@ -4,6 +4,7 @@
 //     stet eval -v site/src/audit/answers.tests 'print("2026-10", "2026-12")'
 //     stet eval -v site/src/audit/answers.tests \
 //       'print("2025-01", "2025-12", figure: :stock, only: (:product, "Glassware"))'
+import time
 import ../rules/bridge { Figure }
 import ../rules/causes { Facet }
 import ../rules/records { Account, Cents }
@@ -64,6 +65,20 @@ pub fn transfers(ledger: Ledger, months: Months) -> Text {
   "{dollars(moved.sum())} moved between them, in {moved.size.with_noun("transfer", "transfers")}."
 }
 
+// The sentence on the next payroll, and its verdict.
+pub fn payroll(ledger: Ledger, months: Months) -> List<Text>? {
+  (date, wages) = try ledger.next_wages(months)
+  cash = ledger.statement(none, months)[3]
+  day = "{time.month_names[date.month - 1][..3]} {date.day}, {date.year}"
+  verdict = if cash >= wages {
+    "covered, with {dollars(cash - wages)} to spare"
+  } else {
+    "{dollars(wages - cash)} short"
+  }
+
+  ["Wages of {dollars(wages)} are due on {day}, and the shop has {dollars(cash)}.", verdict]
+}
+
 pub fn overdue(ledger: Ledger, months: Months) -> List<Text> {
   ledger.overdue(months).map(((line, days)) => {
     "{line.label}, {days.with_noun("day", "days")} overdue {dollars(line.amount)}"
@@ -110,7 +125,7 @@ pub fn print(first: Str, last: Str, figure: Figure = :gap, only: Only = none) {
   print_part([tally(ledger, figure, months, only)] + records(ledger, figure, months, only))
   if not_listed(ledger, months, only) is some(sentence) { print_part([sentence]) }
   print_part(accounts(ledger, months) + [transfers(ledger, months)])
-  print_part(overdue(ledger, months))
+  print_part((payroll(ledger, months) else []) + overdue(ledger, months))
 }
 
 fn print_part(lines: [Text]) {

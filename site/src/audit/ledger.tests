@@ -206,3 +206,11 @@ pub fn Ledger.statement(self, account: Account?, months: Months) -> List<Cents> 
 pub fn Ledger.transfers(self, months: Months) -> List<Cents> {
   @during(months).filter(entry => entry.is_internal()).map(entry => entry.amount)
 }
+
+// The first wages that were paid after the months, and when. It's none once the books have ended.
+pub fn Ledger.next_wages(self, months: Months) -> (Date, Cents)? {
+  @books.records
+    .filter(record => record.kind is :wages(_) and record.date > months.last.last_day())
+    .map(record => (record.date, record.total))
+    .min_by(((date, _)) => date)
+}

@@ -36,6 +36,16 @@ fn expect_the_totals(tab: BrowserTab, ledger: Ledger, months: Months) {
   expect tab.texts(css("#accounts tbody tr")) == answers.accounts(ledger, months)
   expect tab.texts(css(".moved"))[0].starts_with(answers.transfers(ledger, months))
   expect pairs(tab, ".late small", ".late .amount") == answers.overdue(ledger, months)
+  if answers.payroll(ledger, months) is some([sentence, verdict]) {
+    hint: List<Text> = if ledger.overdue(months).is_empty() {
+      ["No invoice is overdue."]
+    } else {
+      []
+    }
+
+    expect tab.texts(css("#payroll > p")) == [sentence, "Payroll is {verdict}."] + hint
+    expect tab.texts(css(".payroll-badge")) == ["Next payroll is {verdict}"]
+  }
 }
 
 fn expect_the_details(tab: BrowserTab, ledger: Ledger, figure: Figure, months: Months, only: Only) {

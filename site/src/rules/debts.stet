@@ -4,7 +4,7 @@ import ./period { Period, day_in }
 import ./records { Cents, Record, paid_during }
 
 // `days_overdue` is 0 or less for an invoice that isn't late yet.
-pub data Debt { reference: Text, customer: Text, unpaid: Cents, days_overdue: Int }
+pub data Debt { reference: Text, customer: Text, unpaid: Cents, days_overdue: Int } where unpaid > 0
 
 // This is none unless the record is a sale that was still unpaid, in part or whole, at the end.
 pub fn debt_on(record: Record, period: Period) -> Debt? {

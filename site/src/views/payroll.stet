@@ -1,39 +1,30 @@
 import icons { Icon }
 import ../dashboard
 import ../rules/debts { Debt }
+import ../rules/payroll
 import ../rules/period { day_in }
 import ../rules/records { Cents }
 import ../shop/trading
 import ../words/dates
 import ../words/money
+import ../words/verdicts
 
 // The first payroll after the brushed months, and the cash that there is to meet it.
 live payday = day_in(dashboard.period.end, trading.paydays[0])
 live wages = trading.payroll(dashboard.period.end)
 live cash = dashboard.books.cash(dashboard.period.end)
-
-fn verdict(spare: Cents) -> Text {
-  if spare < 0 {
-    "{money.exact(-spare)} short"
-  } else {
-    "covered, with {money.exact(spare)} to spare"
-  }
-}
-
-fn tone(spare: Cents) -> Literal {
-  if spare < 0 { "is-absorbed" } else { "is-freed" }
-}
+live verdict = payroll.verdict(@cash, @wages)
 
 pub view PayrollBadge() {
   <button
-    class="plain payroll-badge {tone(@cash - @wages)}"
+    class="plain payroll-badge {verdicts.tone(@verdict)}"
     on.click={
       Window.scroll_to("payroll")
       Window.focus("payroll")
     }
   >
-    <Icon name={if @cash < @wages { icons.triangle_alert } else { icons.check }}/>
-    "Next payroll is {verdict(@cash - @wages)}"
+    <Icon name={if @verdict is :short(_) { icons.triangle_alert } else { icons.check }}/>
+    "Next payroll is {verdicts.text(@verdict)}"
   </button>
 }
 
@@ -52,21 +43,20 @@ pub view Payroll() {
 view WhatIf() {
   var ticked = Set<Text>()
   live late = debts.overdue(dashboard.books.records, dashboard.period)
-  live collected = @late.sum(debt => if @ticked.has(debt.reference) { debt.unpaid } else { 0 })
-  live spare = @cash + @collected - @wages
+  live outlook = payroll.outlook(@cash, @wages, @late, @ticked)
 
   fn tick(reference: Str, is_ticked: Bool) {
     if is_ticked { _ = @ticked.add(reference) } else { _ = @ticked.swap_remove(reference) }
   }
 
-  <Meter collected={@collected}/>
-  <p class="verdict {tone(@spare)}" role="status">
-    if @collected > 0 {
-      "With another {money.exact(@collected)}, payroll would be "
+  <Meter collected={@outlook.collected}/>
+  <p class="verdict {verdicts.tone(@outlook.verdict)}" role="status">
+    if @outlook.collected > 0 {
+      "With another {money.exact(@outlook.collected)}, payroll would be "
     } else {
       "Payroll is "
     }
-    <b>{verdict(@spare)}</b> "."
+    <b>{verdicts.text(@outlook.verdict)}</b> "."
   </p>
   if @late.is_empty() {
     <p class="hint">"No invoice is overdue."</p>

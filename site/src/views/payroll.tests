@@ -10,7 +10,9 @@ test "the best quarter ends short of payroll, and the first year doesn't" {
   expect tab.is_focused(css("#payroll"))
   expect tab.is_visible("Wages of $7,284.60 are due on Jan 2, 2027, and the shop has $4,917.54.")
   expect shown_verdict(tab) == "Payroll is $2,367.06 short."
+  expect tab.count(css(".payroll-badge.is-absorbed, .verdict.is-absorbed")) == 2
   tab.click("2025")
+  expect tab.count(css(".payroll-badge.is-freed, .verdict.is-freed")) == 2
   expect tab.is_visible("Next payroll is covered, with $31,759.32 to spare")
   expect tab.texts(css(".late label")) == [
     "Grand Alder Hotel INV-1127, 17 days overdue $9,248.00",
