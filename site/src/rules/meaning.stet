@@ -63,6 +63,15 @@ pub spec fn total_in_account(records: [Record], account: Account, month: Month) 
   records.sum(record => in_account(record, account, month))
 }
 
+// What transfers put into an account during a period, less what they took out of it.
+pub spec fn total_moved(records: [Record], account: Account, period: Period) -> Int {
+  records.sum(record => if record.kind is :transfer(_, _) {
+    in_account(record, account, period.end) - in_account(record, account, period.start)
+  } else {
+    0
+  })
+}
+
 spec fn dated_before(record: Record, month: Month) -> Int {
   if month_of(record.date) < month { record.total } else { 0 }
 }
@@ -114,4 +123,13 @@ pub proof fn cash_is_in_the_accounts(records: [Record], period: Period) {
     == total_held(records, period.end) - total_held(records, period.start)
 
   if records.size > 0 { cash_is_in_the_accounts(records[..records.size - 1], period) }
+}
+
+pub proof fn transfers_cancel_out(records: [Record], period: Period) {
+  claim total_moved(records, :checking, period)
+      + total_moved(records, :savings, period)
+      + total_moved(records, :till, period)
+    == 0
+
+  if records.size > 0 { transfers_cancel_out(records[..records.size - 1], period) }
 }

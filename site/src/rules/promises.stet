@@ -1,9 +1,10 @@
-// The promises that compare two sets of books. They're proved for any records and any months, and
-// none of this is built into the page.
+// The promises that compare two sets of books, or two parts of the page. They're proved for any
+// records and any months, and none of this is built into the page.
 import ./bank { Books }
 import ./bridge { Bridge, build }
 import ./period { Period }
-import ./records { Sale }
+import ./records { Account, Sale }
+import ./statements { draw_up, for_account }
 
 // Whether `having` is `without` with one more record, which is at `at`.
 spec fn adds_one(without: Books, having: Books, at: Size) -> Bool {
@@ -39,4 +40,25 @@ pub proof fn a_transfer_changes_nothing(without: Books, having: Books, at: Size,
 pub proof fn a_withdrawal_is_not_a_cost(without: Books, having: Books, at: Size, period: Period) {
   require adds_one(without, having, at) and having.records[at].kind is :withdrawal(_)
   claim build(having, period).profit == build(without, period).profit
+}
+
+// In the table of accounts, a transfer never shows as money in or out of any account.
+pub fn a_transfer_is_never_in_or_out(
+  without: Books,
+  having: Books,
+  at: Size,
+  account: Account,
+  period: Period,
+) -> Bool {
+  proved require adds_one(without, having, at) and having.records[at].kind is :transfer(_, _)
+  claim result
+
+  for_account(having, account, period).outside == for_account(without, account, period).outside
+}
+
+// The table's "In less out" for all accounts is where the bridge lands.
+pub fn the_accounts_agree_with_the_bridge(books: Books, period: Period) -> Bool {
+  claim result
+
+  draw_up(books, period).together.outside == build(books, period).landing()
 }

@@ -11,15 +11,13 @@ Row is fields.Fields
 const all_accounts = "All accounts"
 
 pub view Accounts() {
-  live each_account = Account.all.map(account => Row {
-    account: account.title,
-    money: statements.for_account(dashboard.books, account, dashboard.period),
+  live drawn_up = statements.draw_up(dashboard.books, dashboard.period)
+  live each_account = List.filled_by(Account.all.size, i => Row {
+    account: Account.all[i].title,
+    money: @drawn_up.rows[i],
   })
 
-  live together = Row {
-    account: all_accounts,
-    money: statements.combined(@each_account.map(row => row.money)),
-  }
+  live together = Row { account: all_accounts, money: @drawn_up.together }
 
   live columns = [
     data_table.column("account", "Account", sortable: false),
