@@ -48,13 +48,16 @@ pub fn name_of(record: Record, facet: Facet) -> Str? {
 // One customer, supplier or product.
 pub data Pick { facet: Facet, name: Text }
 
-pub fn Pick.matches(self, record: Record) -> Bool { name_of(record, @facet) == @name }
+// With no pick, every record is followed.
+pub fn follows(record: Record, pick: Pick?) -> Bool {
+  pick.map(one => name_of(record, one.facet) == one.name) else true
+}
 
 // The causes that have the picked name, or all of them if there's no pick.
 pub fn narrowed(causes: [Cause], pick: Pick?) -> List<Cause> {
   claim result == causes.filter(cause => is_followed(cause.record, pick))
 
-  causes.filter(cause => pick.map(one => one.matches(cause.record)) else true)
+  causes.filter(cause => follows(cause.record, pick))
 }
 
 pub spec fn is_followed(record: Record, pick: Pick?) -> Bool {

@@ -1,5 +1,8 @@
 // What customers owe as a period ends.
 import time
+import ./bridge { Figure }
+import ./causes { Pick }
+import ./meaning
 import ./period { Period, day_in }
 import ./records { Cents, Record, paid_during }
 
@@ -8,6 +11,15 @@ pub data Debt { reference: Text, customer: Text, unpaid: Cents, days_overdue: In
 
 // This is none unless the record is a sale that was still unpaid, in part or whole, at the end.
 pub fn debt_on(record: Record, period: Period) -> Debt? {
+  claim (result is none) == (meaning.owed(record, period.end) <= 0)
+  claim if result is some(debt) {
+    debt.reference == record.reference and debt.unpaid == meaning.owed(record, period.end)
+  }
+
+  claim if result is some(debt) {
+    (debt.days_overdue > 0) == meaning.is_overdue(record, period.end)
+  }
+
   :sale(sale) = record.kind else return none
   so_far = Period { start: Int.min_value(), end: period.end }
   unpaid = record.total_during(so_far) - paid_during(sale.payments, so_far)
@@ -16,16 +28,66 @@ pub fn debt_on(record: Record, period: Period) -> Debt? {
   Debt { reference: record.reference, customer: sale.customer, unpaid, days_overdue }
 }
 
+// The invoices that are overdue as the period ends, largest first.
+pub fn overdue(records: [Record], period: Period) -> List<Debt> {
+  // Each is a real invoice that's late, with all that's still owed on it, and none is left out.
+  claim is_permutation(
+    result.map(debt => (debt.reference, debt.unpaid)),
+    records
+      .filter(record => meaning.is_overdue(record, period.end))
+      .map(record => (record.reference, meaning.owed(record, period.end))),
+  )
+  claim result.sum(debt => debt.unpaid) == meaning.total_overdue(records, period.end)
+
+  // With what isn't late yet, they come to what was owed at the start and all that the unpaid
+  // invoices step absorbed.
+  claim result.sum(debt => debt.unpaid) + meaning.total_not_overdue(records, period.end)
+    == meaning.total_owed(records, period.start) - meaning.total_change(records, :invoices, period)
+
+  claim every i in 1..result.size { result[i - 1].unpaid >= result[i].unpaid }
+
+  var late = List<Debt>()
+  for record in records {
+    if debt_on(record, period) is some(debt) and debt.days_overdue > 0 { late.push(debt) }
+  }
+
+  late.sorted_by(debt => -debt.unpaid)
+}
+
 // Whether the record is a sale that was both raised and paid within the period.
 pub fn is_settled_within(record: Record, period: Period) -> Bool {
+  // It's all in profit and in cash, and leaves nothing in any step.
+  claim if result {
+    every figure: Figure {
+      meaning.change(record, figure, period)
+        == if figure is :profit | :cash { record.total } else { 0 }
+    }
+  }
+
+  // So each of the period's sales is either settled or in the unpaid invoices step, and never both.
+  claim result
+    == (record.kind is :sale(_)
+      and period.has(record.date)
+      and meaning.change(record, :invoices, period) == 0)
+
   :sale(sale) = record.kind else return false
   period.has(record.date) and paid_during(sale.payments, period) == record.total
 }
 
-// The invoices that are overdue as the period ends, largest first.
-pub fn overdue(records: [Record], period: Period) -> List<Debt> {
-  records
-    .filter_map(record => debt_on(record, period))
-    .filter(debt => debt.days_overdue > 0)
-    .sorted_by(debt => -debt.unpaid)
+pub data Tally { count: Int, total: Cents }
+
+// The sales that aren't listed behind the gap, since they were settled within the period.
+pub fn settled_sales(records: [Record], period: Period, pick: Pick?) -> Tally {
+  spec sales = records.filter(record => {
+    causes.is_followed(record, pick)
+      and record.kind is :sale(_)
+      and period.has(record.date)
+      and meaning.change(record, :gap, period) == 0
+  })
+
+  claim result.count == sales.size and result.total == sales.sum(sale => sale.total)
+
+  settled =
+    records.filter(record => causes.follows(record, pick) and is_settled_within(record, period))
+  Tally { count: settled.size, total: settled.sum(sale => sale.total) }
 }

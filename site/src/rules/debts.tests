@@ -1,4 +1,4 @@
-import ./examples { day, months, record, sale, tiny_books }
+import ./examples { day, months, paid, record, sale, tiny_books }
 
 fn owed(period: Period) -> List<(Cents, Int)> {
   tiny_books().records
@@ -34,4 +34,21 @@ test "an invoice isn't overdue on the day that it's due" {
   invoices = [record("inn", day(1, 1), 5_00, sale("Inn", "Cups", day(1, 31), []))]
   expect overdue(invoices, months(1, 1)) == []
   expect overdue(invoices, months(2, 2)).map(debt => debt.days_overdue) == [28]
+}
+
+test "the settled sales are counted for the name that's being followed" {
+  (records, quarter) = (tiny_books().records, months(1, 3))
+  expect settled_sales(records, quarter, none) == Tally { count: 2, total: 900_01 }
+  expect settled_sales(records, quarter, Pick { facet: :customer, name: "Inn" })
+    == Tally { count: 1, total: 500_01 }
+  expect settled_sales(records, quarter, Pick { facet: :supplier, name: "Inn" }).count == 0
+}
+
+test "an overpaid invoice is neither settled nor a debt, and doesn't hide another's" {
+  overpaid =
+    record("over", day(1, 1), 5_00, sale("Inn", "Cups", day(1, 2), [paid(day(1, 2), 5_01)]))
+  unpaid = record("late", day(1, 1), 1, sale("Inn", "Cups", day(1, 2), []))
+  expect not is_settled_within(overpaid, months(1, 1))
+  expect overdue([overpaid, unpaid], months(1, 1)).map(debt => (debt.reference, debt.unpaid))
+    == [("late", 1)]
 }

@@ -1,6 +1,7 @@
 // What each figure means, in exact arithmetic, for the claims to compare the code with. The code
 // adds up what happened during some months. This takes the other road: it says where things stood
 // at each end, as a balance sheet would, and subtracts. None of it is built into the page.
+import time
 import ./bridge { Figure }
 import ./period { Month, Period, month_of }
 import ./records { Account, Payment, Record, Use }
@@ -70,6 +71,31 @@ pub spec fn total_moved(records: [Record], account: Account, period: Period) -> 
   } else {
     0
   })
+}
+
+// What a customer still owed on a sale as `month` began. It's negative if they had paid ahead.
+pub spec fn owed(record: Record, month: Month) -> Int { -standing(record, :invoices, month) }
+
+// Whether an unpaid invoice's due date had passed on the last day before `month`. It isn't late on
+// the day that it's due.
+pub spec fn is_overdue(record: Record, month: Month) -> Bool {
+  :sale(sale) = record.kind else return false
+  due = sale.due
+  is_month_end = due.day == time.days_in_month(due.year, due.month)
+  owed(record, month) > 0 and month_of(due) + (if is_month_end { 1 } else { 0 }) < month
+}
+
+pub spec fn total_overdue(records: [Record], month: Month) -> Int {
+  records.sum(record => if is_overdue(record, month) { owed(record, month) } else { 0 })
+}
+
+// The rest of what customers owed: what wasn't late yet, less anything that they had paid ahead.
+pub spec fn total_not_overdue(records: [Record], month: Month) -> Int {
+  records.sum(record => if is_overdue(record, month) { 0 } else { owed(record, month) })
+}
+
+pub spec fn total_owed(records: [Record], month: Month) -> Int {
+  records.sum(record => owed(record, month))
 }
 
 spec fn dated_before(record: Record, month: Month) -> Int {

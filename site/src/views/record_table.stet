@@ -101,14 +101,11 @@ pub view RecordTable() {
 }
 
 view SettledSales() {
-  live settled = dashboard.books.records.filter(record => {
-    is_picked = dashboard.pick.map(pick => pick.matches(record)) else true
-    is_picked and debts.is_settled_within(record, dashboard.period)
-  })
+  live settled = debts.settled_sales(dashboard.books.records, dashboard.period, dashboard.pick)
 
-  if not @settled.is_empty() {
+  if @settled.count > 0 {
     <p class="hint settled">
-      "Not listed: {@settled.size.with_noun("sale", "sales")} worth {money.exact(@settled.sum(sale => sale.total))}. "
+      "Not listed: {@settled.count.with_noun("sale", "sales")} worth {money.exact(@settled.total)}. "
       "A sale that’s raised and paid within these months leaves no gap."
     </p>
   }
