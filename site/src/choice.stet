@@ -17,6 +17,9 @@ pub fn Choice.address(self) -> Href {
 
 // Anyone can edit an address, so each part that makes no sense is left as the page first has it.
 pub fn read(query: fn(Str) -> Text?) -> Choice {
+  // The brush relies on this.
+  claim span.contains(result.period)
+
   Choice {
     period: read_period(query("from"), query("to")) else story.best_quarter,
     figure: Figure.from_name(query("step") else "") else :gap,

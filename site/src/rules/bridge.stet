@@ -56,6 +56,10 @@ pub fn share(record: Record, figure: Figure, period: Period) -> Cents {
 
 // The bridge that the books would have if this were their only record.
 pub fn bridge_of(record: Record, period: Period) -> Bridge {
+  claim every figure: Figure {
+    result.amount(figure) == meaning.change(record, figure, period)
+  }
+
   total = record.total_during(period)
   match record.kind {
     :sale(sale) => Bridge { profit: total, invoices: paid_during(sale.payments, period) - total }

@@ -3,12 +3,19 @@ import time { Date }
 // A month is a count from January of the year 0, so that months can be compared and subtracted.
 pub type Month = Int
 
-pub fn month_of(date: Date) -> Month { date.year * 12 + date.month - 1 }
+pub fn month_of(date: Date) -> Month {
+  // The other claims all rely on this, so it's pinned to the calendar.
+  claim result / 12 == date.year and result % 12 + 1 == date.month
+
+  date.year * 12 + date.month - 1
+}
 
 // A run of whole months. It takes in `start`, and stops just before `end`.
 pub data Period { start: Month, end: Month } where start < end
 
 pub fn Period.through(first: Month, last: Month) -> Period {
+  claim result.start == first and result.last() == last
+
   Period { start: first, end: last + 1 }
 }
 
@@ -22,11 +29,13 @@ pub fn Period.contains(self, other: Period) -> Bool { @start <= other.start and 
 
 // A day of a month, or its last day if it hasn't that many.
 pub fn day_in(month: Month, day: Int) -> Date {
+  claim month_of(result) == month
+  claim result.day == day.clamp(1, time.days_in_month(result.year, result.month))
+
   first = Date.of(month / 12, month % 12 + 1, 1) else panic("that month is off the calendar")
   first.with_day(day)
 }
 
-// The claims rely on month_of, so they couldn't notice a mistake in it.
 test "each month's days, and no others, belong to it" {
   month = 2024 * 12 + each(0..24)
   (first, last) = (day_in(month, 1), day_in(month, 31))

@@ -1,7 +1,7 @@
 // The promises that compare two sets of books, or two parts of the page. They're proved for any
 // records and any months, and none of this is built into the page.
 import ./bank { Books }
-import ./bridge { Bridge, build }
+import ./bridge { Bridge, build, steps }
 import ./period { Period }
 import ./records { Account, Sale }
 import ./statements { draw_up, for_account }
@@ -61,4 +61,11 @@ pub fn the_accounts_agree_with_the_bridge(books: Books, period: Period) -> Bool 
   claim result
 
   draw_up(books, period).together.outside == build(books, period).landing()
+}
+
+// A record's own bridge lists `steps`, so one that was missing there would hide part of its gap.
+pub fn the_steps_make_up_the_gap(own: Bridge) -> Bool {
+  claim result
+
+  steps.sum(step => own.amount(step)) == own.gap()
 }

@@ -36,9 +36,14 @@ pub fn headline(bridge: Bridge) -> List<Phrase> {
 
 // The sentence that names the three things that absorbed the most money.
 pub fn culprits(bridge: Bridge) -> List<Phrase> {
+  // Its links are to just those three, in their order.
+  claim result.filter_map(phrase => phrase.figure) == absorbers.top_three(bridge)
+
   named = absorbers.top_three(bridge)
   var phrases: List<Phrase> = [Phrase { text: opening(named.size) }]
   for i, figure in named {
+    invariant phrases.filter_map(phrase => phrase.figure) == named[..i]
+
     if i > 0 {
       phrases.push(Phrase { text: if i == named.size - 1 { " and " } else { ", " } })
     }
