@@ -34,10 +34,11 @@ pub fn events(record: Record, period: Period) -> List<Event> {
   found.filter(event => period.has(event.date)).sorted_by(event => event.date)
 }
 
-// The months of `span` from a record's date to its last event.
+// The months of `span` from a record's date, or a deposit that came before it, to its last event.
 pub fn lifetime(record: Record, span: Period) -> Period? {
-  last = try events(record, span).last()
-  Period.through(max(month_of(record.date), span.start), month_of(last.date))
+  told = events(record, span)
+  (first, last) = (try told.first(), try told.last())
+  Period.through(max(month_of(min(record.date, first.date)), span.start), month_of(last.date))
 }
 
 fn on_day(date: Date, what: Str, amount: Cents) -> Event {

@@ -1,4 +1,5 @@
-import ../rules/examples { months, tiny_books }
+import ../rules/bridge
+import ../rules/examples { day, months, paid, record, sale, tiny_books }
 
 fn named(reference: Str) -> Record {
   tiny_books().records.first_where(record => record.reference == reference)
@@ -26,4 +27,12 @@ test "a lifetime runs to the last event, and stays within the span" {
   expect lifetime(named("inn 1"), months(1, 12)) == months(1, 3)
   expect lifetime(named("inn 1"), months(2, 12)) == months(2, 3)
   expect lifetime(named("inn 1"), months(4, 12)) is none
+}
+
+test "a lifetime takes in a deposit, so that brushing it closes the invoice's gap" {
+  payments = [paid(day(1, 20), 2_00), paid(day(4, 1), 3_00)]
+  invoice = record("inn", day(3, 1), 5_00, sale("Inn", "Cups", day(3, 31), payments))
+  expect lifetime(invoice, months(1, 12)) == months(1, 4)
+  expect bridge.bridge_of(invoice, months(1, 4)).gap() == 0
+  expect lifetime(invoice, months(1, 2)) == months(1, 1)
 }
