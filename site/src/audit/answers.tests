@@ -5,9 +5,10 @@
 //     stet eval -v site/src/audit/answers.tests \
 //       'print("2025-01", "2025-12", figure: :stock, only: (:product, "Glassware"))'
 import time
+import ../rules/bank { Books }
 import ../rules/bridge { Figure }
 import ../rules/causes { Facet }
-import ../rules/records { Account, Cents }
+import ../rules/records { Account, Cents, Record }
 import ../shop/story
 import ./ledger { Ledger, Line, Months, Only }
 
@@ -25,13 +26,20 @@ pub fn dollars(amount: Cents, plus: Str = "") -> Text {
 
 pub fn change(amount: Cents) -> Text { dollars(amount, plus: "+") }
 
+// To the nearest dollar, with halves going away from zero, unless it's less than one.
+pub fn roughly(amount: Cents) -> Text {
+  if -100 < amount < 100 { return dollars(amount) }
+  nudged = dollars(amount + if amount < 0 { -50 } else { 50 })
+  nudged[..nudged.size - 3]
+}
+
 fn of_figure(figure: Figure, amount: Cents) -> Text {
   if figure == :profit { dollars(amount) } else { change(amount) }
 }
 
 fn total(lines: [Line]) -> Cents { lines.sum(line => line.amount) }
 
-const bars: List<Figure> = [:profit, :invoices, :stock, :bills, :equipment, :withdrawals, :cash]
+pub const bars: List<Figure> = [:profit, :invoices, :stock, :bills, :equipment, :withdrawals, :cash]
 
 pub fn bridge(ledger: Ledger, months: Months) -> List<Text> {
   bars.map(figure => of_figure(figure, ledger.figure(figure, months)))
@@ -42,13 +50,54 @@ pub fn bank_check(ledger: Ledger, months: Months) -> List<Text> {
   [dollars(row[0]), dollars(row[3]), change(row[3] - row[0])]
 }
 
-// The three that absorbed the most, largest first.
-pub fn culprits(ledger: Ledger, months: Months) -> List<Figure> {
-  var absorbing = bars
-    .filter(figure => figure != :cash and ledger.figure(figure, months) < 0)
-    .sorted_by(figure => ledger.figure(figure, months))
-  absorbing.truncate(3)
-  absorbing
+// The headline's two phrases.
+pub fn headline(ledger: Ledger, months: Months) -> List<Text> {
+  (profit, cash) = (ledger.figure(:profit, months), ledger.figure(:cash, months))
+  [
+    if profit < 0 { "lost {roughly(-profit)}" } else { "made {roughly(profit)} in profit" },
+    if cash < 0 { "cash fell by {roughly(-cash)}" } else { "cash rose by {roughly(cash)}" },
+  ]
+}
+
+const suspects: List<(Figure, Text)> = [
+  (:profit, "the loss itself"),
+  (:invoices, "unpaid invoices"),
+  (:stock, "extra stock"),
+  (:bills, "paying off supplier bills"),
+  (:equipment, "new equipment"),
+  (:withdrawals, "the owner’s withdrawals"),
+]
+
+pub fn culprits(ledger: Ledger, months: Months) -> Text {
+  named = suspects
+    .map(((figure, name)) => Line { label: name, amount: ledger.figure(figure, months) })
+    .filter(line => line.amount < 0)
+    .sorted_by(line => line.amount)
+    .map(line => "{line.label} ({roughly(-line.amount)})")
+  match named {
+    [] => "Nothing absorbed any money."
+    [a] => "Only one thing absorbed money: {a}."
+    [a, b] => "Only two things absorbed money: {a} and {b}."
+    [a, b, c, ..] => "The three things that absorbed the most money were {a}, {b} and {c}."
+  }
+}
+
+// Each month's tooltip on the timeline.
+pub fn timeline(ledger: Ledger, months: Months) -> List<Text> {
+  months.first.through(months.last).map(month => {
+    one = Months { first: month, last: month }
+    (profit, cash) = (ledger.figure(:profit, one), ledger.statement(none, one)[3])
+    name = "{time.month_names[month.month - 1]} {month.year}"
+    "{name}: profit {roughly(profit)}, closing cash {roughly(cash)}"
+  })
+}
+
+// The bridge in a record's sheet, which leaves out the steps that it has no part in.
+pub fn own_bridge(record: Record, months: Months) -> List<Text> {
+  own = Ledger(Books { opening_cash: 0, records: [record] })
+  bars
+    .filter(figure => figure is :profit | :cash or own.figure(figure, months) != 0)
+    .map(figure => "{figure.title} {of_figure(figure, own.figure(figure, months))}")
 }
 
 pub fn accounts(ledger: Ledger, months: Months) -> List<Text> {
@@ -120,6 +169,8 @@ pub fn not_listed(ledger: Ledger, months: Months, only: Only) -> Text? {
 pub fn print(first: Str, last: Str, figure: Figure = :gap, only: Only = none) {
   (ledger, months) = (Ledger(story.write_books()), Months(first, last))
   for at, amount in bridge(ledger, months) { Console.print("{bars[at].title} {amount}") }
+  print_part(headline(ledger, months) + [culprits(ledger, months)])
+  print_part(timeline(ledger, months))
   for facet in Facet.all { print_part(chart(ledger, facet, figure, months, only)) }
 
   print_part([tally(ledger, figure, months, only)] + records(ledger, figure, months, only))

@@ -18,21 +18,11 @@ fn pairs(tab: BrowserTab, left: Str, right: Str) -> List<Text> {
   List.filled_by(lefts.size, at => "{lefts[at]} {rights[at]}")
 }
 
-table named_in_sentence(figure: Figure) -> Str {
-  :profit      => "the loss itself"
-  :invoices    => "unpaid invoices"
-  :stock       => "extra stock"
-  :bills       => "paying off supplier bills"
-  :equipment   => "new equipment"
-  :withdrawals => "the owner’s withdrawals"
-  else         => "nothing that can be named"
-}
-
 fn expect_the_totals(tab: BrowserTab, ledger: Ledger, months: Months) {
   expect tab.texts(css(".step .amount")) == answers.bridge(ledger, months)
   expect tab.texts(css(".bank-check b")) == answers.bank_check(ledger, months)
-  expect tab.texts(css(".culprits button"))
-    == answers.culprits(ledger, months).map(figure => Text(named_in_sentence(figure)))
+  expect tab.texts(css("h1 strong")) == answers.headline(ledger, months)
+  expect tab.texts(css(".culprits")) == [answers.culprits(ledger, months)]
   expect tab.texts(css("#accounts tbody tr")) == answers.accounts(ledger, months)
   expect tab.texts(css(".moved"))[0].starts_with(answers.transfers(ledger, months))
   expect pairs(tab, ".late small", ".late .amount") == answers.overdue(ledger, months)
@@ -99,5 +89,27 @@ test "each step, and the smallest name in each of its charts, is as the ledger h
       expect_the_details(tab, ledger, figure, months, (facet, line.label))
       tab.click("Stop filtering by {line.label}")
     }
+  }
+}
+
+test "the timeline is as the ledger has it" {
+  tab = open_tab("/")
+  tips =
+    List.filled_by(24, at => tab.attribute(css(".month:nth-of-type({at + 1})"), "data-tip") else "")
+  expect tips == answers.timeline(Ledger(story.write_books()), Months("2025-01", "2026-12"))
+}
+
+test "the largest record of each step opens to its own bridge" {
+  (books, months) = (story.write_books(), Months("2026-10", "2026-12"))
+  (ledger, tab) = (Ledger(books), open_tab(address(months)))
+  for figure in answers.bars {
+    reference = ledger.by_record(figure, months)[0].label
+    record = books.records.first_where(one => one.reference == reference) else panic("it's listed")
+    tab.click(css("#step-{figure.name}"))
+    tab.click(reference)
+    expect tab.texts(css("dialog dl > div")) == answers.own_bridge(record, months)
+    is_gap = ledger.by_record(:gap, months).any(line => line.label == reference)
+    expect tab.count(css(".no-gap")) == if is_gap { 0 } else { 1 }
+    tab.click("Close")
   }
 }

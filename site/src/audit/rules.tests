@@ -7,9 +7,11 @@ import ../rules/causes { Facet }
 import ../rules/debts
 import ../rules/examples { tiny_books }
 import ../rules/period { Period, month_of }
-import ../rules/records { Account, Bought, Kind, Payment, Purchase, Record, Sale, Use }
+import ../rules/records { Account, Bought, Cents, Kind, Payment, Purchase, Record, Sale, Use }
 import ../rules/statements
 import ../shop/story
+import ../words/money
+import ./answers
 import ./ledger { Ledger, Line, Months }
 
 fn period_of(months: Months) -> Period {
@@ -82,6 +84,21 @@ test "the shop's books agree with the ledger for each of the 300 runs of months"
   all = Months("2025-01", "2026-12")
   expect period_of(all) == story.span
   expect_agreement(story.write_books(), all)
+}
+
+fn expect_the_same_writing(amount: Cents) {
+  expect [money.exact(amount), money.signed(amount), money.rounded(amount)]
+    == [answers.dollars(amount), answers.change(amount), answers.roughly(amount)]
+}
+
+test "any sum of money is written as the answers write it" (cents: i32) {
+  for amount in [Int(cents), Int(cents) * 100_003] { expect_the_same_writing(amount) }
+}
+
+test "so are the sums around a dollar, and around a thousand" {
+  for amount in -200..=200 {
+    for base in [-1_000_00, 0, 1_000_00] { expect_the_same_writing(base + amount) }
+  }
 }
 
 // Made-up books of any shape, with deposits, refunds, overpayments and transfers to the same

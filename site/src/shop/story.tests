@@ -1,5 +1,6 @@
 import ../rules/bridge
-import ../rules/records { Account }
+import ../rules/records { Account, Record }
+import ./cast { Product }
 
 test "the last quarter is the shop's best, and leaves too little for payroll" {
   books = write_books()
@@ -53,5 +54,36 @@ test "the bridge lands for each of the 300 runs of months that can be brushed" {
       period = Period { start: span.start + first, end: span.start + end }
       expect bridge.build(books, period).landing() == cash[end] - cash[first]
     }
+  }
+}
+
+// A record's note ends with how many of the goods it's for.
+fn units(record: Record) -> Int {
+  (record.note.cut_text(" × ").1 else "").to_int() else panic("it's for goods")
+}
+
+// The ledger takes each purchase's uses as given, so this works them out again from the sales.
+test "each unit that's sold uses up the oldest one on the shelf, on that day and at its cost" {
+  records = write_books().records
+  for product in Product.all {
+    // The day that each unit was sold, in order.
+    var sold = List<Date>()
+    for record in records {
+      if record.kind is :sale(sale) and sale.product == product.title {
+        sold.grow_by(units(record), record.date)
+      }
+    }
+
+    var used = List<Date>()
+    for record in records {
+      :purchase(purchase) = record.kind else continue
+      :stock(title, uses) = purchase.bought else continue
+      if title != product.title { continue }
+      expect record.total == units(record) * product.cost
+      expect uses.sum(use => use.amount) == min(units(record), sold.size - used.size) * product.cost
+      for use in uses { used.grow_by(use.amount / product.cost, use.date) }
+    }
+
+    expect not sold.is_empty() and used == sold
   }
 }
