@@ -33,7 +33,7 @@ pub fn roughly(amount: Cents) -> Text {
   nudged[..nudged.size - 3]
 }
 
-fn of_figure(figure: Figure, amount: Cents) -> Text {
+pub fn of_figure(figure: Figure, amount: Cents) -> Text {
   if figure == :profit { dollars(amount) } else { change(amount) }
 }
 
@@ -134,7 +134,12 @@ pub fn overdue(ledger: Ledger, months: Months) -> List<Text> {
   })
 }
 
-// A chart's heading and then all of its rows. A name doesn't narrow its own chart.
+// A name doesn't narrow its own chart.
+fn narrowing(facet: Facet, only: Only) -> Only {
+  if only is some((kind, _)) and kind == facet { none } else { only }
+}
+
+// A chart's heading and then all of its rows.
 pub fn chart(
   ledger: Ledger,
   facet: Facet,
@@ -142,11 +147,18 @@ pub fn chart(
   months: Months,
   only: Only,
 ) -> List<Text> {
-  narrowing = if only is some((kind, _)) and kind == facet { none } else { only }
-  lines = ledger.by_name(facet, figure, months, only: narrowing)
+  lines = ledger.by_name(facet, figure, months, only: narrowing(facet, only))
   if lines.is_empty() { return [facet.title] }
   rows = lines.map(line => "{line.label} {change(line.amount)}")
   ["{facet.title} {change(total(lines))}"] + rows
+}
+
+// The tooltip on a chart's total, for the part of the figure that it can't show.
+pub fn untied(ledger: Ledger, facet: Facet, figure: Figure, months: Months, only: Only) -> Text? {
+  kept = narrowing(facet, only)
+  rest = total(ledger.by_record(figure, months, only: kept))
+    - total(ledger.by_name(facet, figure, months, only: kept))
+  if rest == 0 { none } else { "Another {change(rest)} has no {facet.name}" }
 }
 
 pub fn tally(ledger: Ledger, figure: Figure, months: Months, only: Only) -> Text {
@@ -171,7 +183,10 @@ pub fn print(first: Str, last: Str, figure: Figure = :gap, only: Only = none) {
   for at, amount in bridge(ledger, months) { Console.print("{bars[at].title} {amount}") }
   print_part(headline(ledger, months) + [culprits(ledger, months)])
   print_part(timeline(ledger, months))
-  for facet in Facet.all { print_part(chart(ledger, facet, figure, months, only)) }
+  for facet in Facet.all {
+    print_part(chart(ledger, facet, figure, months, only))
+    if untied(ledger, facet, figure, months, only) is some(tip) { Console.print(tip) }
+  }
 
   print_part([tally(ledger, figure, months, only)] + records(ledger, figure, months, only))
   if not_listed(ledger, months, only) is some(sentence) { print_part([sentence]) }

@@ -39,6 +39,9 @@ fn expect_the_totals(tab: BrowserTab, ledger: Ledger, months: Months) {
 }
 
 fn expect_the_details(tab: BrowserTab, ledger: Ledger, figure: Figure, months: Months, only: Only) {
+  // The heading is the whole step, whichever name is being followed.
+  expect tab.texts(css("#breakdown h2"))
+    == ["{figure.title} {answers.of_figure(figure, ledger.figure(figure, months))}"]
   for facet in Facet.all {
     chart = "#by-{facet.name}"
     wanted = answers.chart(ledger, facet, figure, months, only)
@@ -52,6 +55,10 @@ fn expect_the_details(tab: BrowserTab, ledger: Ledger, figure: Figure, months: M
     fold = css("{chart} .more[aria-expanded=false]")
     if tab.count(fold) > 0 { tab.click(fold) }
     expect tab.texts(css("{chart} h3, {chart} .part")) == wanted
+    if wanted.size > 1 {
+      expect tab.attribute(css("{chart} h3 span"), "data-tip")
+        == answers.untied(ledger, facet, figure, months, only)
+    }
   }
 
   expect tab.texts(css(".tally")) == [answers.tally(ledger, figure, months, only)]

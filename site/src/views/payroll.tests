@@ -29,6 +29,7 @@ test "ticking overdue invoices tries out collecting them, and leaves the bridge 
   tab.click("Collect INV-1241 from Marigold Catering")
   expect shown_verdict(tab)
     == "With another $9,329.60, payroll would be covered, with $6,962.54 to spare."
+  expect tab.count(css(".payroll-badge.is-absorbed, .verdict.is-freed")) == 2
   expect tab.texts(css("#step-cash .amount")) == ["−$40,254.63"]
 
   wait(1s)
@@ -45,4 +46,16 @@ test "the ticks are forgotten when the months end somewhere else" {
   expect tab.is_checked("Collect INV-1233 from Grand Alder Hotel")
   tab.press_in("Last month", "left")
   expect not tab.is_checked("Collect INV-1233 from Grand Alder Hotel")
+}
+
+// The warning sign is drawn in three strokes, and the check mark in one.
+fn strokes_in_badge(tab: BrowserTab) -> Int {
+  (tab.attribute(css(".payroll-badge path"), "d") else "").bytes.count(command => command == 'M')
+}
+
+test "the badge has a warning sign only when payroll is short" {
+  tab = open_tab("/")
+  expect strokes_in_badge(tab) == 3
+  tab.click("2025")
+  expect strokes_in_badge(tab) == 1
 }

@@ -96,6 +96,15 @@ test "the keys move each part of the brush, and stop at the ends" {
   expect brushed(tab) == "March 2025"
 }
 
+test "the page keys move a quarter, and a browser's shortcut moves nothing" {
+  tab = open_tab("/?from=2025-07&to=2025-08")
+  tab.press_in("Chosen months", "PageUp")
+  expect brushed(tab) == "October to November 2025"
+  tab.press_in("First month", "PageDown")
+  for held in ["alt", "ctrl", "meta"] { tab.press_in("Last month", "{held}+up") }
+  expect brushed(tab) == "July to November 2025"
+}
+
 test "the winter makes a loss while the cash comes in" {
   tab = open_tab("/")
   tab.click("Winter loss")
@@ -125,6 +134,12 @@ test "the timeline draws each month's profit and the balance at its end" {
     tab.bounding_box(css(".month:nth-of-type(22) .bar")),
   )
   expect (bar.height - plot.height * 10_468.0 / (high - low)).abs() < 0.5
+  expect tab.texts(css(".gridlines span")) == ["$20,000", "$40,000"]
+  for i, line in tab.bounding_boxes(css(".gridlines span")) {
+    level = plot.y + plot.height * (high - 20_000.0 * F64(i + 1)) / (high - low)
+    expect (line.y + line.height - level).abs() < 1.0
+  }
+
   points = (tab.attribute(css("polyline"), "points") else "").split(' ').list()
   expect points.size == 25 and points[13] == "13,0.00" and points[24] == "24,83.07"
 }
