@@ -21,6 +21,14 @@ pub fn drag(before: Period, grip: Grip, spot: Spot, span: Period) -> Period {
   require span.contains(before)
   claim span.contains(result)
 
+  // A fresh brush takes in just the months from the one pressed to the pointer, either way round.
+  claim if grip is :fresh(pressed) and span.start <= pressed < span.end {
+    every month in span.start..span.end {
+      (result.start <= month < result.end)
+        == (pressed <= month <= spot.month or spot.month <= month <= pressed)
+    }
+  }
+
   match grip {
     :fresh(pressed) => {
       first = min(pressed, spot.month).clamp(span.start, span.last())
@@ -36,6 +44,7 @@ pub fn drag(before: Period, grip: Grip, spot: Spot, span: Period) -> Period {
 pub fn with_start(brushed: Period, start: Month, span: Period) -> Period {
   require span.contains(brushed)
   claim span.contains(result) and result.end == brushed.end
+  claim if span.start <= start < brushed.end { result.start == start }
 
   Period { ..brushed, start: start.clamp(span.start, brushed.last()) }
 }
@@ -43,6 +52,7 @@ pub fn with_start(brushed: Period, start: Month, span: Period) -> Period {
 pub fn with_end(brushed: Period, end: Month, span: Period) -> Period {
   require span.contains(brushed)
   claim span.contains(result) and result.start == brushed.start
+  claim if brushed.start < end <= span.end { result.end == end }
 
   Period { ..brushed, end: end.clamp(brushed.start + 1, span.end) }
 }
@@ -50,6 +60,9 @@ pub fn with_end(brushed: Period, end: Month, span: Period) -> Period {
 pub fn slide(brushed: Period, months: Int, span: Period) -> Period {
   require span.contains(brushed)
   claim span.contains(result) and result.end - result.start == brushed.end - brushed.start
+  claim if span.start <= brushed.start + months and brushed.end + months <= span.end {
+    result.start == brushed.start + months
+  }
 
   shift = months.clamp(span.start - brushed.start, span.end - brushed.end)
   Period { start: brushed.start + shift, end: brushed.end + shift }
