@@ -32,27 +32,59 @@ for 64 bits of cents, where the code stops with an error.
 - **No step is a balancing figure.** Each is the change in what it stands for, such as what customers
   owe, or the cost of what's on the shelves.
 - **An invoice that's raised and paid within the months leaves no gap.** It adds its total to profit,
-  and changes no step.
+  and changes no step. The "Not listed" sales are just those of the months that leave no gap, so each
+  of the months' sales is either counted there or listed.
 - **Moving money between the shop's own accounts is never income or spending.** It changes no figure
-  of any bridge. A withdrawal never changes profit.
-- The records that are found behind a figure are just those with a share in it, and they add up to
-  it. Splitting them by customer, supplier or product loses no cent, and gives each name its own
-  records' total.
-- The things picked for the sentence are the three that absorbed the most, largest first, or fewer if
+  of any bridge, and no account's "In less out". A withdrawal never changes profit.
+- **The table of accounts adds up.** Each row runs from its opening balance to its closing one, and
+  the last is the sum of the others. Its transfers come to zero, and its "In less out" is the bridge's
+  change in cash.
+- **The records behind a figure** are just those with a share in it, largest first, and they add up
+  to it. Following a name keeps just that name's records, and they come to its bar.
+- **A chart loses no name and no cent.** Each name whose records don't cancel out is there once, with
+  their total, in a row or in the fold. The largest come first, and a followed name is never folded.
+  With no name followed, the rows, the fold and what has no such name come to the step.
+- **The sentence links to the three things that absorbed the most,** largest first, or to fewer if
   fewer absorbed any.
+- **Payroll is called covered just when the cash meets the wages,** and what's spare or short is the
+  difference. Ticking invoices adds just what's unpaid on them.
+- **The overdue invoices** are just those that are unpaid after their due dates, largest first, each
+  with what's still owed. With what isn't late yet, and less anything paid ahead, they come to what
+  customers owed at the start plus what the unpaid invoices step absorbed.
 - Each step's bar starts at the amount where the last one ended. Moving the brush never empties it or
-  takes it off the timeline.
+  takes it off the timeline, and nor does editing the address. A new brush takes in just the months
+  from the one pressed to the pointer's.
 
-These are **only tested**:
+The proofs stop at the functions that work these out. No claim says that a view passes them the right
+months, or draws what they answer. So these are **only tested**:
 
-- Which month a date is in, and which customer, supplier or product a record names. The proofs take
-  both as given.
-- All that the page draws and says, including the charts' order and folding, the filter by name, the
-  search and the address. The page tests read back figures and bars, and compare them with answers
-  from a separate double-entry ledger.
-- Overdue invoices, the payroll check, a record's history, the table of accounts, and the count of
-  sales that leave no gap.
-- That the made-up books are sensible, with nothing overpaid and no account overdrawn at a month's end.
+- All that the page draws and says, including the sentence's words, how money is written, the search,
+  reading and writing the address, and which month the pointer is over.
+- Which customer, supplier or product a record names. The proofs only show that each invoice has a
+  customer and a product, each purchase in a step a supplier, and all stock a product.
+- Which wages are due next and when, how many days late an invoice is and whose it is, the count and
+  total of the transfers, and a record's history and the reason that it's listed.
+- That the made-up books are sensible: nothing is overpaid, no account is overdrawn at a month's end,
+  each record has its own reference, stock is used oldest first, and equipment wears evenly. The proofs
+  take the books as given.
+
+That a run of months isn't empty, and that the brush is given months on the timeline, is **checked at
+run time** wherever it isn't proved.
+
+### Where the tests' figures come from
+
+site/src/audit has a double-entry ledger, which shares no arithmetic with the page. The rules are
+compared with it for all 300 runs of the shop's months, and on generated books that have deposits,
+refunds and ties. The page is read back against it for each single month and each run from the first,
+and for every step in two runs of months. Those tests spell out none of the shop's figures.
+
+The other page tests do, so that they tell the shop's story. If the made-up books change, the ledger
+prints their figures again, and the top of audit/answers.tests shows how to pick a step or a name:
+
+    stet eval -v site/src/audit/answers.tests 'print("2026-10", "2026-12")'
+
+It doesn't print a record's own dates and amounts, which are in the books, or the wages for January
+2027, which come after the books end and are in shop/trading.stet.
 
 ## How it counts
 
@@ -65,15 +97,17 @@ These are **only tested**:
   may show only part of a figure, and its total's tooltip gives the rest.
 - The counter's takings are written up once a month, so the page only shows balances at months' ends.
   The payroll check compares that balance with the next payday's wages, and ignores other bills.
+  Exactly enough is covered. An invoice isn't overdue on the day that it's due.
 - The headline and its sentence are rounded to dollars. The bridge, charts and tables are exact.
 
 ## The code
 
 | In site/src | |
 |-|-|
-| rules/ | The books and the bridge. meaning.stet says what each figure means, for the claims, and promises.stet has the claims that compare two sets of books |
+| rules/ | The books and the bridge. meaning.stet says what each figure means, for the claims, and promises.stet has the claims that compare two sets of books, or two parts of the page |
 | shop/ | The made-up books, from a fixed seed |
-| words/, charts/ | Sentences and formats, and the charts' geometry |
+| words/, charts/ | Sentences and formats, and the charts' rows and geometry |
+| audit/ | The ledger, and the tests that compare the rules and the page with it |
 | choice.stet, dashboard.stet | What's chosen, and what follows from it |
 | views/ | The page, with each view's styles and tests beside it |
 
