@@ -95,7 +95,14 @@ pub fn settled_sales(records: [Record], period: Period, pick: Pick?) -> Tally {
 
   claim result.count == sales.size and result.total == sales.sum(sale => sale.total)
 
+  // A sale has no step but unpaid invoices, so that's the whole of its gap.
+  prove every record in records {
+    record.kind is not :sale(_)
+      or meaning.change(record, :gap, period) == meaning.change(record, :invoices, period)
+  }
+
   settled =
     records.filter(record => causes.follows(record, pick) and is_settled_within(record, period))
+  prove identical(settled, sales)
   Tally { count: settled.size, total: settled.sum(sale => sale.total) }
 }
