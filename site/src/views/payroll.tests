@@ -21,6 +21,13 @@ test "the best quarter ends short of payroll, and the first year doesn't" {
   ]
 }
 
+// November ends with $18,222.71. The rent takes $3,850.00 of it, and suppliers $15,734.55.
+test "money that rent and bills take by payday doesn't cover payroll" {
+  tab = open_tab("/?from=2026-11&to=2026-11")
+  expect shown_verdict(tab) == "Payroll is $8,646.44 short."
+  expect tab.texts(css(".payroll-badge")) == ["Next payroll is $8,646.44 short"]
+}
+
 test "ticking overdue invoices tries out collecting them, and leaves the bridge alone" {
   tab = open_tab("/")
   tab.click("Collect INV-1241 from Marigold Catering")
