@@ -114,15 +114,17 @@ pub fn transfers(ledger: Ledger, months: Months) -> Text {
   "{dollars(moved.sum())} moved between them, in {moved.size.with_noun("transfer", "transfers")}."
 }
 
-// The sentence on the next payroll, and its verdict.
+// The sentence on the next payroll, and its verdict. That goes by what the books show was really
+// paid out by the end of payday.
 pub fn payroll(ledger: Ledger, months: Months) -> List<Text>? {
   (date, wages) = try ledger.next_wages(months)
   cash = ledger.statement(none, months)[3]
   day = "{time.month_names[date.month - 1][..3]} {date.day}, {date.year}"
-  verdict = if cash >= wages {
-    "covered, with {dollars(cash - wages)} to spare"
+  paid = ledger.paid_out_by(months, date)
+  verdict = if cash >= paid {
+    "covered, with {dollars(cash - paid)} to spare"
   } else {
-    "{dollars(wages - cash)} short"
+    "{dollars(paid - cash)} short"
   }
 
   ["Wages of {dollars(wages)} are due on {day}, and the shop has {dollars(cash)}.", verdict]

@@ -214,3 +214,10 @@ pub fn Ledger.next_wages(self, months: Months) -> (Date, Cents)? {
     .map(record => (record.date, record.total))
     .min_by(((date, _)) => date)
 }
+
+// All that left the shop's accounts after the months, up to the end of `day`, whatever it was for.
+pub fn Ledger.paid_out_by(self, months: Months, day: Date) -> Cents {
+  @journal
+    .filter(entry => months.last.last_day() < entry.date <= day)
+    .sum(entry => max(-entry.effect(:cash), 0))
+}
