@@ -46,8 +46,9 @@ for 64 bits of cents, where the code stops with an error.
   With no name followed, the rows, the fold and what has no such name come to the step.
 - **The sentence links to the three things that absorbed the most,** largest first, or to fewer if
   fewer absorbed any.
-- **Payroll is called covered just when the cash meets the wages,** and what's spare or short is the
-  difference. Ticking invoices adds just what's unpaid on them.
+- **Payroll is called covered just when the cash meets all that's due by payday,** and what's spare
+  or short is the difference. That's the wages, the rent, and what's unpaid on each bill that's due
+  by then. Ticking invoices adds just what's unpaid on them.
 - **The overdue invoices** are just those that are unpaid after their due dates, largest first, each
   with what's still owed. With what isn't late yet, and less anything paid ahead, they come to what
   customers owed at the start plus what the unpaid invoices step absorbed.
@@ -62,8 +63,8 @@ months, or draws what they answer. So these are **only tested**:
   reading and writing the address, and which month the pointer is over.
 - Which customer, supplier or product a record names. The proofs only show that each invoice has a
   customer and a product, each purchase in a step a supplier, and all stock a product.
-- Which wages are due next and when, how many days late an invoice is and whose it is, the count and
-  total of the transfers, and a record's history and the reason that it's listed.
+- Which wages and rent are due next and when, how many days late an invoice is and whose it is, the
+  count and total of the transfers, and a record's history and the reason that it's listed.
 - That the made-up books are sensible: nothing is overpaid, no account is overdrawn at a month's end,
   each record has its own reference, stock is used oldest first, and equipment wears evenly. The proofs
   take the books as given.
@@ -83,8 +84,8 @@ prints their figures again, and the top of audit/answers.tests shows how to pick
 
     stet eval -v site/src/audit/answers.tests 'print("2026-10", "2026-12")'
 
-It doesn't print a record's own dates and amounts, which are in the books, or the wages for January
-2027, which come after the books end and are in shop/trading.stet.
+It doesn't print a record's own dates and amounts, which are in the books, or the payroll verdict
+for January 2027, which comes after the books end. Its wages and rent are in shop/trading.stet.
 
 ## How it counts
 
@@ -96,8 +97,9 @@ It doesn't print a record's own dates and amounts, which are in the books, or th
 - Sales have a customer, and purchases a supplier, but wages and withdrawals have neither. So a chart
   may show only part of a figure, and its total's tooltip gives the rest.
 - The counter's takings are written up once a month, so the page only shows balances at months' ends.
-  The payroll check compares that balance with the next payday's wages, and ignores other bills.
-  Exactly enough is covered. An invoice isn't overdue on the day that it's due.
+  The payroll check compares that balance, in all three accounts, with what's due by the end of the
+  next payday. It counts on no money coming in. Exactly enough is covered.
+- An invoice isn't overdue on the day that it's due.
 - The headline and its sentence are rounded to dollars. The bridge, charts and tables are exact.
 
 ## The code

@@ -127,7 +127,8 @@ pub fn payroll(ledger: Ledger, months: Months) -> List<Text>? {
     "{dollars(paid - cash)} short"
   }
 
-  ["Wages of {dollars(wages)} are due on {day}, and the shop has {dollars(cash)}.", verdict]
+  due = "Wages of {dollars(wages)} are due on {day}, and {dollars(paid - wages)} of rent and bills"
+  ["{due} by then. The shop has {dollars(cash)}.", verdict]
 }
 
 pub fn overdue(ledger: Ledger, months: Months) -> List<Text> {

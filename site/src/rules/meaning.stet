@@ -1,7 +1,7 @@
 // What each figure means, in exact arithmetic, for the claims to compare the code with. The code
 // adds up what happened during some months. This takes the other road: it says where things stood
 // at each end, as a balance sheet would, and subtracts. None of it is built into the page.
-import time
+import time { Date }
 import ./bridge { Figure }
 import ./period { Month, Period, month_of }
 import ./records { Account, Payment, Record, Use }
@@ -96,6 +96,13 @@ pub spec fn total_not_overdue(records: [Record], month: Month) -> Int {
 
 pub spec fn total_owed(records: [Record], month: Month) -> Int {
   records.sum(record => owed(record, month))
+}
+
+// What the shop still owed on a bill as `month` began, if it's due by the end of `day`. Paying
+// ahead on one bill doesn't make up for another.
+pub spec fn falling_due(record: Record, month: Month, day: Date) -> Int {
+  :purchase(purchase) = record.kind else return 0
+  if purchase.due <= day { max(standing(record, :bills, month), 0) } else { 0 }
 }
 
 spec fn dated_before(record: Record, month: Month) -> Int {

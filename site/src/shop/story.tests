@@ -10,14 +10,14 @@ test "the last quarter is the shop's best, and leaves too little for payroll" {
   }
 
   expect best.landing() < 0
-  expect books.cash(span.end) < trading.payroll(span.end)
+  expect books.cash(span.end) < trading.first_payday(span.end).wages
 }
 
-test "no account is overdrawn at the end of a month, and no other payroll is out of reach" {
+test "no account is overdrawn at the end of a month, and only the last ends with less than the wages" {
   books = write_books()
   for month in span.start..=span.end {
     expect Account.all.all(account => books.balance(account, month) >= 0)
-    expect month == span.end or books.cash(month) >= trading.payroll(month)
+    expect month == span.end or books.cash(month) >= trading.first_payday(month).wages
   }
 }
 

@@ -1,6 +1,7 @@
 // An ordinary month at the made-up shop.
 import random { Rng }
 import time { Date }
+import ../rules/payroll { Payday }
 import ../rules/period { Month, day_in }
 import ../rules/records { Cents }
 import ./cast { Customer, Product, seasons, trade_percent }
@@ -77,20 +78,25 @@ pub fn restock(edit clerk: Clerk, month: Month, orders: [Order]) {
 }
 
 pub fn pay_running_costs(edit clerk: Clerk, edit rng: Rng, month: Month) {
-  clerk.bill(day_in(month, 1), "Market Row Estates", "Rent", 3_850_00, :running_cost, 0)
+  clerk.bill(day_in(month, 1), "Market Row Estates", "Rent", rent, :running_cost, 0)
   power = rng.between(480_00, 790_00)
   clerk.bill(day_in(month, 24), "City Power & Water", "Utilities", power, :running_cost, 21)
   advertising = rng.between(500_00, 900_00) * busyness(month) / 100
   clerk.bill(day_in(month, 12), "Paper Kite Studio", "Advertising", advertising, :running_cost, 30)
   for day in paydays {
-    clerk.write("PAY", day_in(month, day), "Payroll", payroll(month), :wages(:checking))
+    clerk.write("PAY", day_in(month, day), "Payroll", wages(month), :wages(:checking))
   }
 }
 
-pub const paydays = [2, 17]
+const rent = 3_850_00
+const paydays = [2, 17]
+
+pub fn first_payday(month: Month) -> Payday {
+  Payday { date: day_in(month, paydays[0]), wages: wages(month), rent }
+}
 
 // The shop's second year brought a raise, and its last autumn another pair of hands.
-pub fn payroll(month: Month) -> Cents {
+fn wages(month: Month) -> Cents {
   if month >= 2026 * 12 + 9 { 7_284_60 } else if month >= 2026 * 12 { 5_462_15 } else { 4_918_40 }
 }
 

@@ -32,7 +32,7 @@ section { outline: none; scroll-margin: 1rem }
   background: repeating-linear-gradient(135deg, var(--freed) 0 5px, color-mix(in srgb, var(--freed) 65%, var(--card)) 5px 10px);
 }
 
-.wages {
+.needed {
   position: absolute;
   inset: -1.2rem auto -0.2rem 0;
   padding-right: 0.3rem;

@@ -2,18 +2,17 @@ import icons { Icon }
 import ../dashboard
 import ../rules/debts { Debt }
 import ../rules/payroll
-import ../rules/period { day_in }
 import ../rules/records { Cents }
 import ../shop/trading
 import ../words/dates
 import ../words/money
 import ../words/verdicts
 
-// The first payroll after the brushed months, and the cash that there is to meet it.
-live payday = day_in(dashboard.period.end, trading.paydays[0])
-live wages = trading.payroll(dashboard.period.end)
+// The first payday after the brushed months, all that's due by then, and the cash to meet it.
+live payday = trading.first_payday(dashboard.period.end)
+live needed = payroll.needed_by(@payday, dashboard.books.records, dashboard.period)
 live cash = dashboard.books.cash(dashboard.period.end)
-live verdict = payroll.verdict(@cash, @wages)
+live verdict = payroll.verdict(@cash, @needed)
 
 pub view PayrollBadge() {
   <button
@@ -32,7 +31,8 @@ pub view Payroll() {
   <section class="panel" id="payroll" tabindex="-1" aria-label="The next payroll">
     <h2>"Can the shop make payroll?"</h2>
     <p>
-      "Wages of " <b>{money.exact(@wages)}</b> " are due on {dates.day(@payday)}, and the shop has "
+      "Wages of " <b>{money.exact(@payday.wages)}</b> " are due on {dates.day(@payday.date)}, and "
+      <b>{money.exact(@needed - @payday.wages)}</b> " of rent and bills by then. The shop has "
       <b>{money.exact(@cash)}</b> "."
     </p>
     <WhatIf key={dashboard.period.end}/>
@@ -43,7 +43,7 @@ pub view Payroll() {
 view WhatIf() {
   var ticked = Set<Text>()
   live late = debts.overdue(dashboard.books.records, dashboard.period)
-  live outlook = payroll.outlook(@cash, @wages, @late, @ticked)
+  live outlook = payroll.outlook(@cash, @needed, @late, @ticked)
 
   fn tick(reference: Str, is_ticked: Bool) {
     if is_ticked { _ = @ticked.add(reference) } else { _ = @ticked.swap_remove(reference) }
@@ -75,12 +75,12 @@ view WhatIf() {
 }
 
 view Meter(collected: Cents) {
-  whole = F64(max(@cash + collected, @wages)) / 100.0
+  whole = F64(max(@cash + collected, @needed)) / 100.0
 
   <div class="meter" aria-hidden="true">
     <span class="in-hand" style.width="{F64(@cash) / whole}%"></span>
     <span class="collected" style.width="{F64(collected) / whole}%"></span>
-    <span class="wages" style.width="{F64(@wages) / whole}%">"Wages"</span>
+    <span class="needed" style.width="{F64(@needed) / whole}%">"Due"</span>
   </div>
 }
 

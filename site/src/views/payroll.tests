@@ -6,14 +6,18 @@ fn shown_verdict(tab: BrowserTab) -> Text { tab.texts(css(".verdict")).join("") 
 
 test "the best quarter ends short of payroll, and the first year doesn't" {
   tab = open_tab("/")
-  tab.click("Next payroll is $2,367.06 short")
+  tab.click("Next payroll is $13,124.56 short")
   expect tab.is_focused(css("#payroll"))
-  expect tab.is_visible("Wages of $7,284.60 are due on Jan 2, 2027, and the shop has $4,917.54.")
-  expect shown_verdict(tab) == "Payroll is $2,367.06 short."
+
+  // The books end before this payday. They have $6,907.50 of bills that are due by it.
+  expect tab.is_visible(
+    "Wages of $7,284.60 are due on Jan 2, 2027, and $10,757.50 of rent and bills by then. The shop has $4,917.54."
+  )
+  expect shown_verdict(tab) == "Payroll is $13,124.56 short."
   expect tab.count(css(".payroll-badge.is-absorbed, .verdict.is-absorbed")) == 2
   tab.click("2025")
   expect tab.count(css(".payroll-badge.is-freed, .verdict.is-freed")) == 2
-  expect tab.is_visible("Next payroll is covered, with $31,759.32 to spare")
+  expect tab.is_visible("Next payroll is covered, with $19,884.52 to spare")
   expect tab.texts(css(".late label")) == [
     "Grand Alder Hotel INV-1127, 17 days overdue $9,248.00",
     "Grand Alder Hotel INV-1129, 13 days overdue $1,270.02",
@@ -31,17 +35,21 @@ test "money that rent and bills take by payday doesn't cover payroll" {
 test "ticking overdue invoices tries out collecting them, and leaves the bridge alone" {
   tab = open_tab("/")
   tab.click("Collect INV-1241 from Marigold Catering")
-  expect shown_verdict(tab) == "With another $1,496.00, payroll would be $871.06 short."
+  expect shown_verdict(tab) == "With another $1,496.00, payroll would be $11,628.56 short."
   tab.click("Collect INV-1233 from Grand Alder Hotel")
   tab.click("Collect INV-1241 from Marigold Catering")
+  expect shown_verdict(tab) == "With another $9,329.60, payroll would be $3,794.96 short."
+  tab.click("Collect INV-1238 from Grand Alder Hotel")
   expect shown_verdict(tab)
-    == "With another $9,329.60, payroll would be covered, with $6,962.54 to spare."
+    == "With another $20,572.40, payroll would be covered, with $7,447.84 to spare."
   expect tab.count(css(".payroll-badge.is-absorbed, .verdict.is-freed")) == 2
   expect tab.texts(css("#step-cash .amount")) == ["−$40,254.63"]
 
   wait(1s)
-  dollar = tab.bounding_box(css(".meter")).width / 14_247.14
-  for (part, amount) in [(".in-hand", 4_917.54), (".collected", 9_329.60), (".wages", 7_284.60)] {
+  dollar = tab.bounding_box(css(".meter")).width / 25_489.94
+  for (part, amount) in [
+    (".in-hand", 4_917.54), (".collected", 20_572.40), (".needed", 18_042.10),
+  ] {
     expect (tab.bounding_box(css(part)).width - amount * dollar).abs() < 1.0
   }
 }
