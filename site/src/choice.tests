@@ -28,6 +28,25 @@ test "Back undoes a click, and then a whole drag" {
   expect shown(tab) == ["October to December 2026"]
 }
 
+test "Back undoes just the last months that were chosen with the keyboard" {
+  tab = open_tab("/")
+  tab.press_in("Winter loss", "enter")
+  tab.press_in("All", "enter")
+  tab.back()
+  expect shown(tab) == ["January to February 2026"]
+}
+
+test "scrolling with a finger that lands on the timeline leaves nothing for Back to undo" {
+  tab = open_tab("/")
+  tab.click("Winter loss")
+  tab.finger_down(css(".track"), 15.0, 90.0)
+  tab.finger_move(css(".track"), 17.0, -60.0)
+  tab.finger_up()
+  expect shown(tab) == ["January to February 2026"]
+  tab.back()
+  expect shown(tab) == ["October to December 2026"]
+}
+
 test "an address that makes no sense shows the best quarter" {
   query = each(
     "from=2026-05&to=2026-04",
