@@ -1,4 +1,4 @@
-import test_tabs { BrowserTab, css, open_tab }
+import test_tabs { BrowserTab, css, open_tab, wait }
 
 with test_tabs
 
@@ -45,6 +45,60 @@ test "scrolling with a finger that lands on the timeline leaves nothing for Back
   expect shown(tab) == ["January to February 2026"]
   tab.back()
   expect shown(tab) == ["October to December 2026"]
+}
+
+// The first three change nothing.
+type Move = drag_and_return | escape | scroll | click | enter | arrow | step | drag
+
+// Each `turn` drags over other months, so that making the same move twice chooses something new.
+fn make(tab: BrowserTab, move: Move, turn: Int) {
+  track = css(".track")
+  x = 135.0 + 30.0 * F64(turn)
+  preset = if shown(tab)[0] == "January to February 2026" { "Best quarter" } else { "Winter loss" }
+  match move {
+    :click => tab.click(preset)
+    :enter => tab.press_in(preset, "enter")
+    :arrow => tab.press_in("First month", "left")
+    :step => tab.press_in(css("#step-stock"), "enter")
+    :drag | :escape => {
+      tab.point_at(track, x, 30.0)
+      tab.pointer_down()
+      tab.point_at(track, x + 60.0, 30.0)
+      if move == :escape { tab.press("escape") }
+      tab.pointer_up()
+    }
+    :drag_and_return => {
+      wait(200ms)
+      (box, left) = (tab.bounding_box(css(".whole")), tab.bounding_box(track).x)
+      tab.point_at(track, box.x - left + 10.0, 8.0)
+      tab.pointer_down()
+      for to in [300.0, box.x - left + 10.0] { tab.point_at(track, to, 8.0) }
+      tab.pointer_up()
+    }
+    :scroll => {
+      tab.finger_down(track, x + 60.0, 90.0)
+      tab.finger_move(track, x + 62.0, 50.0)
+      tab.finger_up()
+    }
+  }
+}
+
+test "whichever move follows which, Back goes through just what they changed, one at a time" {
+  set_time_limit(120s)
+  one = each(Move.all)
+  tab = open_tab("/?from=2026-05&to=2026-06")
+  var earlier = List<List<Text>>()
+  for turn, move in [one] + Move.all[Int(one)..].flat_map(other => [other, one]) {
+    before = shown(tab)
+    make(tab, move, turn)
+    expect (shown(tab) == before) == (move is :drag_and_return | :escape | :scroll)
+    if shown(tab) != before { earlier.push(before) }
+  }
+
+  for wanted in earlier.reversed() {
+    tab.back()
+    expect shown(tab) == wanted
+  }
 }
 
 test "an address that makes no sense shows the best quarter" {
