@@ -12,7 +12,8 @@ invoices, stock, supplier bills, equipment and the owner's withdrawals.
   invoice's gap closes.
 - **Tick overdue invoices** to see whether chasing them would cover payroll.
 
-The months, the step and the name are in the address, so Back and shared links work.
+The months, the step and the name are in the address, so shared links work, and Back undoes one
+change: a click, a key or a whole drag.
 
 It's written in Stet, whose pages are experimental, and it has only been tried in Chromium. It has no
 server and stores nothing. Its tests and `stet run` need Node 22.15 or later.

@@ -11,9 +11,12 @@ pub live books = story.write_books()
 
 // The address is the only place where the choice is kept, so Back, a reload and a link all work.
 live chosen = choice.read(name => router.query(name))
-pub live period = @chosen.period
+pub live period = @dragged else @chosen.period
 pub live figure = @chosen.figure
 pub live pick = @chosen.pick
+
+// The months under a drag. They aren't chosen until it's let go, so Back never stops on them.
+var dragged: Period? = none
 
 pub var opened: Record? = none
 
@@ -26,11 +29,11 @@ pub live picked_causes = causes.narrowed(@all_causes, @pick)
 
 pub fn chart(facet: Facet) -> causes.Split { causes.chart(@all_causes, facet, @pick) }
 
-// All the moves of one drag are a single step for Back to undo.
+pub fn preview_months(months: Period?) { @dragged = months }
+
 pub fn choose_months(months: Period) {
-  if months != @period {
-    router.step(Choice { ..@chosen, period: months }.address(), name: "brush")
-  }
+  @dragged = none
+  if months != @chosen.period { router.step(Choice { ..@chosen, period: months }.address()) }
 }
 
 // Choosing the figure that's already chosen goes back to the whole gap. The pick goes too, since

@@ -2,12 +2,12 @@ import ../charts/brush { Grip, Spot }
 import ../rules/period { Month, Period }
 import ../words/dates
 
-// A drag that's under way. `before` is what was brushed as it began, to go back to if it's
-// canceled.
+// A drag that's under way. `before` is what was brushed as it began.
 data Drag { pointer: Int, grip: Grip, before: Period }
 
-// Lays a brush over `children`, which draw the months of `span` at equal widths.
-pub view MonthBrush(span: Period, brushed: Period, on.brush: Period, children: view()) {
+// Lays a brush over `children`, which draw the months of `span` at equal widths. `on.preview` is
+// told the months under a drag, or none if it's canceled, and `on.brush` those that are settled on.
+pub view MonthBrush(span: Period, brushed: Period, on.preview: Period?, on.brush: Period, children: view()) {
   var drag: Drag? = none
 
   // A press on a part of the brush is noted here, on its way to the track.
@@ -30,19 +30,26 @@ pub view MonthBrush(span: Period, brushed: Period, on.brush: Period, children: v
     if not event.touch { follow(event) }
   }
 
+  // This is none unless the event's pointer is the one that's dragging.
+  fn dragged_to(event: PointerEvent) -> Period? {
+    held = try @drag
+    if held.pointer != event.id { return none }
+    brush.drag(held.before, held.grip, spot(event), span)
+  }
+
   fn follow(event: PointerEvent) {
-    if @drag is some(drag) and drag.pointer == event.id {
-      on.brush(brush.drag(drag.before, drag.grip, spot(event), span))
-    }
+    if dragged_to(event) is some(months) { on.preview(months) }
   }
 
   fn release(event: PointerEvent) {
-    follow(event)
-    if @drag?.pointer == event.id { @drag = none }
+    months = dragged_to(event) else return
+    @drag = none
+    on.brush(months)
   }
 
   fn cancel() {
-    if @drag.take() is some(drag) { on.brush(drag.before) }
+    @drag = none
+    on.preview(none)
   }
 
   task cancel_on_escape {

@@ -42,7 +42,12 @@ pub view Timeline() {
         }
       </div>
     </header>
-    <MonthBrush span={span} brushed={dashboard.period} on.brush={dashboard.choose_months(value)}>
+    <MonthBrush
+      span={span}
+      brushed={dashboard.period}
+      on.preview={dashboard.preview_months(value)}
+      on.brush={dashboard.choose_months(value)}
+    >
       <div class="columns-of-months">
         <span class="gridlines" aria-hidden="true">
           for amount in gridlines {
