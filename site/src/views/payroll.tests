@@ -63,6 +63,16 @@ test "the ticks are forgotten when the months end somewhere else" {
   expect not tab.is_checked("Collect INV-1233 from Grand Alder Hotel")
 }
 
+test "the ticks are kept when a finger scrolls from the timeline" {
+  tab = open_tab("/")
+  tab.click("Collect INV-1233 from Grand Alder Hotel")
+  tab.click("Best quarter")
+  tab.finger_down(css(".track"), 15.0, 30.0)
+  tab.finger_move(css(".track"), 17.0, 100.0)
+  tab.finger_up()
+  expect tab.is_checked("Collect INV-1233 from Grand Alder Hotel")
+}
+
 // The warning sign is drawn in three strokes, and the check mark in one.
 fn strokes_in_badge(tab: BrowserTab) -> Int {
   (tab.attribute(css(".payroll-badge path"), "d") else "").bytes.count(command => command == 'M')
