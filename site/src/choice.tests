@@ -101,6 +101,20 @@ test "whichever move follows which, Back goes through just what they changed, on
   }
 }
 
+test "a move that chooses nothing leaves the whole page as it was" {
+  tab = open_tab("/?step=invoices")
+  tab.click(css("#by-customer .more"))
+  tab.type("Search the records", "INV")
+  tab.click("Next page")
+  tab.click("Collect INV-1233 from Grand Alder Hotel")
+  tab.click("Best quarter")
+  before = tab.screen()
+  for move in [Move.drag_and_return, :escape, :scroll] {
+    make(tab, move, 0)
+    expect tab.screen() == before
+  }
+}
+
 test "an address that makes no sense shows the best quarter" {
   query = each(
     "from=2026-05&to=2026-04",
