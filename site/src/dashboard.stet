@@ -10,12 +10,13 @@ import ./shop/story
 pub live books = story.write_books()
 
 // The address is the only place where the choice is kept, so Back, a reload and a link all work.
-live chosen = choice.read(name => router.query(name))
+pub live chosen = choice.read(name => router.query(name))
 pub live period = @dragged else @chosen.period
 pub live figure = @chosen.figure
 pub live pick = @chosen.pick
 
 // The months under a drag. They aren't chosen until it's let go, so Back never stops on them.
+// Whatever starts over with new months should follow `chosen`, since a drag can be canceled.
 var dragged: Period? = none
 
 pub var opened: Record? = none

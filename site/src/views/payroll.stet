@@ -35,7 +35,7 @@ pub view Payroll() {
       <b>{money.exact(@needed - @payday.wages)}</b> " of rent and bills by then. The shop has "
       <b>{money.exact(@cash)}</b> "."
     </p>
-    <WhatIf key={dashboard.period.end}/>
+    <WhatIf key={dashboard.chosen.period.end}/>
   </section>
 }
 

@@ -54,7 +54,7 @@ pub view RecordTable() {
 
   // The largest records are on the first page, so that's where each new question starts.
   task turn_back {
-    restart on dashboard.period, dashboard.figure, dashboard.pick
+    restart on dashboard.chosen
 
     @query.page = 1
   }
