@@ -122,6 +122,9 @@ test "an address that makes no sense shows the best quarter" {
     "from=2026-12&to=2027-01",
     "from=2026-13&to=soon&step=magic&by=color&name=red",
     "from=2025-01&by=customer",
+    "by=customer&name=",
+    "by=customer&name=Copper%20pans",
+    "by=customer&name=Grand%20Alder",
   )
   expect shown(open_tab("/?{query}")) == ["October to December 2026"]
 }
