@@ -3,6 +3,7 @@ import time { Date }
 import ./rules/bridge { Figure }
 import ./rules/causes { Facet, Pick }
 import ./rules/period { Month, Period, month_of }
+import ./rules/records { Record }
 import ./shop/story { span }
 
 pub data Choice { period: Period, figure: Figure, pick: Pick? }
@@ -16,9 +17,12 @@ pub fn Choice.address(self) -> Href {
 }
 
 // Anyone can edit an address, so each part that makes no sense is left as the page first has it.
-pub fn read(query: fn(Str) -> Text?) -> Choice {
+pub fn read(records: [Record], query: fn(Str) -> Text?) -> Choice {
   // The brush relies on this.
   claim span.contains(result.period)
+
+  // Only a customer, supplier or product that's in the books is ever followed.
+  claim result.pick is none or any record in records { causes.is_followed(record, result.pick) }
 
   Choice {
     period: read_period(query("from"), query("to")) else story.best_quarter,

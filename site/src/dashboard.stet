@@ -10,7 +10,7 @@ import ./shop/story
 pub live books = story.write_books()
 
 // The address is the only place where the choice is kept, so Back, a reload and a link all work.
-pub live chosen = choice.read(name => router.query(name))
+pub live chosen = choice.read(@books.records, name => router.query(name))
 pub live period = @dragged else @chosen.period
 pub live figure = @chosen.figure
 pub live pick = @chosen.pick
