@@ -56,6 +56,7 @@ for 64 bits of cents, where the code stops with an error.
 - Each step's bar starts at the amount where the last one ended. Moving the brush never empties it or
   takes it off the timeline, and nor does editing the address. A new brush takes in just the months
   from the one pressed to the pointer's.
+- An address can only follow a customer, supplier or product that's in the books.
 
 The proofs stop at the functions that work these out. No claim says that a view passes them the right
 months, or draws what they answer. So these are **only tested**:

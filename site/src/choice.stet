@@ -27,7 +27,7 @@ pub fn read(records: [Record], query: fn(Str) -> Text?) -> Choice {
   Choice {
     period: read_period(query("from"), query("to")) else story.best_quarter,
     figure: Figure.from_name(query("step") else "") else :gap,
-    pick: read_pick(query("by"), query("name")),
+    pick: read_pick(records, query("by"), query("name")),
   }
 }
 
@@ -36,8 +36,9 @@ fn read_period(from: Text?, to: Text?) -> Period? {
   if span.start <= first <= last < span.end { Period.through(first, last) } else { none }
 }
 
-fn read_pick(facet: Text?, name: Text?) -> Pick? {
-  Pick { facet: try Facet.from_name(try facet), name: try name }
+fn read_pick(records: [Record], facet: Text?, name: Text?) -> Pick? {
+  pick = Pick { facet: try Facet.from_name(try facet), name: try name }
+  if records.any(record => causes.follows(record, pick)) { pick } else { none }
 }
 
 fn write_month(month: Month) -> Text { "{month / 12}-{(month % 12 + 1).zero_pad(2)}" }
