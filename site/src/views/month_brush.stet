@@ -7,7 +7,13 @@ data Drag { pointer: Int, grip: Grip, before: Period }
 
 // Lays a brush over `children`, which draw the months of `span` at equal widths. `on.preview` is
 // told the months under a drag, or none if it's canceled, and `on.brush` those that are settled on.
-pub view MonthBrush(span: Period, brushed: Period, on.preview: Period?, on.brush: Period, children: view()) {
+pub view MonthBrush(
+  span: Period,
+  brushed: Period,
+  on.preview: Period?,
+  on.brush: Period,
+  children: view(),
+) {
   var drag: Drag? = none
 
   // A press on a part of the brush is noted here, on its way to the track.
