@@ -1,4 +1,4 @@
-import test_tabs { BrowserTab, css, open_tab, wait }
+import test_tabs { BrowserTab, css, open_tab, role, wait }
 
 with test_tabs
 
@@ -22,6 +22,13 @@ test "the whole gap is split three ways, with the smallest names folded into one
   expect chart(tab, "supplier")[..3]
     == ["Suppliers −$29,998.30", "Brindle Copperworks −$18,593.51", "Northside Motors −$17,717.50"]
   expect chart(tab, "product")[..2] == ["Products −$60,079.51", "Copper pans −$27,298.36"]
+}
+
+test "the keyboard can find out what a chart's total leaves out" {
+  tab = open_tab("/")
+  tab.press_in(css("#step-cash"), "tab")
+  wait(1s)
+  expect tab.texts(role(:tooltip)) == ["Another −$49,498.30 has no customer"]
 }
 
 test "clicking a step filters all three charts" {
