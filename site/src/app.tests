@@ -1,6 +1,7 @@
 // The figures that the page tests spell out come from the double-entry ledger in audit/. The top of
 // audit/answers.tests says how to print them again.
 import test_tabs { css, open_tab }
+import ./rules/bridge { Figure }
 
 with test_tabs
 
@@ -83,6 +84,13 @@ test "the page fits each screen, and the timeline holds still while the words ab
     expect tab.bounding_box(css(".track")).y == top
     expect not tab.overflows_horizontally(css("html"))
   }
+}
+
+// A month's tooltip is let off, since brushing that month with the keys shows the same figures.
+test "whatever has a tooltip can be reached with the keyboard" {
+  tab = open_tab("/?step={each(Figure.all).name}")
+  expect tab.count(css(".month[data-tip]")) == 24
+  expect tab.texts(css(`:is([data-tip], [title]):not(.month, button, input, [tabindex="0"])`)) == []
 }
 
 test "clicking and typing at random breaks nothing" {
