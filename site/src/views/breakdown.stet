@@ -68,6 +68,7 @@ view Chart(facet: Facet, split: Split, axis: Scale) {
       {facet.title} " "
       if not @parts.is_empty() {
         <span
+          tabindex={if split.untied != 0 { 0 }}
           data-tip={
             if split.untied != 0 { "Another {money.signed(split.untied)} has no {facet.name}" }
           }
