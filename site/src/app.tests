@@ -77,13 +77,19 @@ test "a step can be chosen on the bridge or in the sentence, and choosing it aga
 test "the page fits each screen, and the timeline holds still while the words above it change" {
   set_time_limit(120s)
   tab = open_tab("/")
-  tab.resize(each(360, 390, 820, 1280), 800)
+  tab.resize(each(320, 360, 390, 820, 1280), 800)
   top = tab.bounding_box(css(".track")).y
   for preset in ["Winter loss", "2025", "2026", "All"] {
     tab.click(preset)
     expect tab.bounding_box(css(".track")).y == top
     expect not tab.overflows_horizontally(css("html"))
   }
+}
+
+test "the bridge doesn't run into the records where the charts first fit beside it" {
+  tab = open_tab("/")
+  tab.resize(1120, 800)
+  expect not tab.bounding_box(css(".bank-check")).overlaps(tab.bounding_box(css("#records")))
 }
 
 // A month's tooltip is let off, since brushing that month with the keys shows the same figures.
