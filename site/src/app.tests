@@ -92,6 +92,18 @@ test "the bridge doesn't run into the records where the charts first fit beside 
   expect not tab.bounding_box(css(".bank-check")).overlaps(tab.bounding_box(css("#records")))
 }
 
+// The layout changes at whole rems, so this tries each one from a small phone up.
+test "at every width the page fits, and no panel lies over another" {
+  set_time_limit(120s)
+  tab = open_tab("/")
+  for rems in 20..=90 {
+    tab.resize(rems * 16, 800)
+    expect not tab.overflows_horizontally(css("html, .panel > header"))
+    panels = tab.bounding_boxes(css(".headline, .panel"))
+    for at, panel in panels { expect not panels[..at].any(other => other.overlaps(panel)) }
+  }
+}
+
 // A month's tooltip is let off, since brushing that month with the keys shows the same figures.
 test "whatever has a tooltip can be reached with the keyboard" {
   tab = open_tab("/?step={each(Figure.all).name}")
