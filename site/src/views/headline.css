@@ -42,3 +42,7 @@ h1 strong { color: var(--tone); font-weight: 600 }
   .eyebrow { gap: 0.7rem }
   .culprits { font-size: 0.95rem }
 }
+
+@media (width < 22.5rem) {
+  .headline { min-height: 17.5rem }
+}

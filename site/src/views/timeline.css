@@ -69,3 +69,7 @@ polyline { stroke: var(--cash); stroke-width: 2.25; stroke-linejoin: round }
   .segmented button { padding-inline: 0.5rem; font-size: 0.8rem }
   .month:not(:nth-of-type(3n + 1)) .label { visibility: hidden }
 }
+
+@container (width < 18.5rem) {
+  .segmented button { padding-inline: 0.25rem }
+}
