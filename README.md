@@ -29,7 +29,7 @@ These are **proved**, for any books and any run of months. They don't cover a su
 for 64 bits of cents, where the code stops with an error.
 
 - **The bridge lands on the change in cash, to the cent.** That's the change in the three accounts'
-  balances, which are added up apart from the bridge.
+  balances, which are added up apart from the bridge, and count the opening cash once.
 - **No step is a balancing figure.** Each is the change in what it stands for, such as what customers
   owe, or the cost of what's on the shelves.
 - **An invoice that's raised and paid within the months leaves no gap.** It adds its total to profit,
@@ -55,7 +55,7 @@ for 64 bits of cents, where the code stops with an error.
   customers owed at the start plus what the unpaid invoices step absorbed.
 - Each step's bar starts at the amount where the last one ended. Moving the brush never empties it or
   takes it off the timeline, and nor does editing the address. A new brush takes in just the months
-  from the one pressed to the pointer's.
+  from the one pressed to the pointer's, and a dragged edge follows the pointer while there's room.
 - An address can only follow a customer, supplier or product that's in the books.
 
 The proofs stop at the functions that work these out. No claim says that a view passes them the right

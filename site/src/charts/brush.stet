@@ -29,6 +29,17 @@ pub fn drag(before: Period, grip: Grip, spot: Spot, span: Period) -> Period {
     }
   }
 
+  // An edge follows the pointer while there's room, and the other edge stays where it is.
+  claim if grip is :start and span.start <= spot.edge < before.end {
+    result.start == spot.edge and result.end == before.end
+  }
+
+  claim if grip is :end and before.start < spot.edge <= span.end {
+    result.start == before.start and result.end == spot.edge
+  }
+
+  claim if grip is :whole(_) { result.end - result.start == before.end - before.start }
+
   match grip {
     :fresh(pressed) => {
       first = min(pressed, spot.month).clamp(span.start, span.last())
@@ -63,6 +74,10 @@ pub fn slide(brushed: Period, months: Int, span: Period) -> Period {
   claim if span.start <= brushed.start + months and brushed.end + months <= span.end {
     result.start == brushed.start + months
   }
+
+  // Pushed past an end of the timeline, it stops at that end.
+  claim if brushed.start + months < span.start { result.start == span.start }
+  claim if brushed.end + months > span.end { result.end == span.end }
 
   shift = months.clamp(span.start - brushed.start, span.end - brushed.end)
   Period { start: brushed.start + shift, end: brushed.end + shift }

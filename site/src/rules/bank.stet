@@ -20,6 +20,9 @@ fn Books.opening(self, account: Account) -> Cents {
 
 // What all of the shop's accounts held as `month` began.
 pub fn Books.cash(self, month: Month) -> Cents {
+  // The opening cash is counted once. The bridge wouldn't notice, but the payroll check would.
+  claim result == @opening_cash + meaning.total_held(@records, month)
+
   @balance(:checking, month) + @balance(:savings, month) + @balance(:till, month)
 }
 

@@ -145,7 +145,7 @@ pub proof fn steps_add_up(records: [Record], period: Period) {
   if records.size > 0 { steps_add_up(records[..records.size - 1], period) }
 }
 
-spec fn total_held(records: [Record], month: Month) -> Int {
+pub spec fn total_held(records: [Record], month: Month) -> Int {
   total_in_account(records, :checking, month)
     + total_in_account(records, :savings, month)
     + total_in_account(records, :till, month)
