@@ -9,7 +9,7 @@ invoices, stock, supplier bills, equipment and the owner's withdrawals.
 - **Click a step** to filter the charts of customers, suppliers and products, and **click a name** to
   follow it down to the invoices and purchases responsible.
 - **Open a record** to see its history and its own small bridge. Brush its whole life, and a paid
-  invoice's gap closes.
+  invoice's gap closes, unless it was raised before the timeline begins.
 - **Tick overdue invoices** to see whether chasing them would cover payroll.
 
 The months, the step and the name are in the address, so shared links work, and Back undoes one
@@ -22,6 +22,23 @@ server and stores nothing. Its tests and `stet run` need Node 22.15 or later.
     stet test           # runs the tests
     stet prove          # proves the claims
     stet release        # writes the site to site/dist
+
+## Open questions for the owner
+
+The spec doesn't settle these.
+
+- **Should rent and bills come before wages?** Here they do, since the shop pays each on its due
+  date. So five paydays are short, and the last by $13,124.56. Against wages alone, only the last
+  would be, by $2,367.06, but four would be called covered on days when the books are overdrawn.
+- **Should the made-up shop stay in credit within each month?** Its counter takings arrive on the
+  last day, so its accounts together go below zero in 13 of the 24 months, by $49,579.36 at worst.
+  The page shows only months' ends. Daily takings would ease that, and change most of its figures.
+- **Should the sentence rank equipment by its price?** It uses the bridge's step, which is less wear.
+  By price, it would name other things, or in another order, in 44 of the 300 runs of months.
+- **Should a phone show what a chart's total leaves out?** That's in a tooltip, which a tap doesn't
+  open. It could be a line under each chart.
+- **Should the search find amounts?** It reads only references, words and dates, so "19,540.95"
+  finds nothing.
 
 ## The rules that it keeps
 
@@ -62,14 +79,15 @@ The proofs stop at the functions that work these out. No claim says that a view 
 months, or draws what they answer. So these are **only tested**:
 
 - All that the page draws and says, including the sentence's words, how money is written, the search,
-  reading and writing the address, and which month the pointer is over.
+  reading and writing the address, what Back undoes, and which month the pointer is over.
 - Which customer, supplier or product a record names. The proofs only show that each invoice has a
   customer and a product, each purchase in a step a supplier, and all stock a product.
 - Which wages and rent are due next and when, how many days late an invoice is and whose it is, the
   count and total of the transfers, and a record's history and the reason that it's listed.
 - That the made-up books are sensible: nothing is overpaid, no account is overdrawn at a month's end,
   each record has its own reference, stock is used oldest first, and equipment wears evenly. The proofs
-  take the books as given.
+  take the books as given. The reasons in the list also count on nothing being paid before it's
+  billed, and would call a deposit an "earlier invoice collected".
 
 That a run of months isn't empty, and that the brush is given months on the timeline, is **checked at
 run time** wherever it isn't proved.
