@@ -23,23 +23,6 @@ server and stores nothing. Its tests and `stet run` need Node 22.15 or later.
     stet prove          # proves the claims
     stet release        # writes the site to site/dist
 
-## Open questions for the owner
-
-The spec doesn't settle these.
-
-- **Should rent and bills come before wages?** Here they do, since the shop pays each on its due
-  date. So five paydays are short, and the last by $13,124.56. Against wages alone, only the last
-  would be, by $2,367.06, but four would be called covered on days when the books are overdrawn.
-- **Should the made-up shop stay in credit within each month?** Its counter takings arrive on the
-  last day, so its accounts together go below zero in 13 of the 24 months, by $49,579.36 at worst.
-  The page shows only months' ends. Daily takings would ease that, and change most of its figures.
-- **Should the sentence rank equipment by its price?** It uses the bridge's step, which is less wear.
-  By price, it would name other things, or in another order, in 44 of the 300 runs of months.
-- **Should a phone show what a chart's total leaves out?** That's in a tooltip, which a tap doesn't
-  open. It could be a line under each chart.
-- **Should the search find amounts?** It reads only references, words and dates, so "19,540.95"
-  finds nothing.
-
 ## The rules that it keeps
 
 These are **proved**, for any books and any run of months. They don't cover a sum that's too large
@@ -113,14 +96,33 @@ for January 2027, which comes after the books end. Its wages and rent are in sho
   equipment as it wears, evenly over five years. There's no tax, and there are no loans.
 - The equipment step is what was bought, less wear, so it's positive when nothing was bought. A bill
   that's unpaid is in the supplier bills step, whatever it was for.
-- A loss absorbs money too, so it can be one of the three things that the sentence names.
-- Sales have a customer, and purchases a supplier, but wages and withdrawals have neither. So a chart
-  may show only part of a figure, and its total's tooltip gives the rest.
-- The counter's takings are written up once a month, so the page only shows balances at months' ends.
-  The payroll check compares that balance, in all three accounts, with what's due by the end of the
-  next payday. It counts on no money coming in. Exactly enough is covered.
+- The sentence ranks each thing by its step, so that it agrees with the bridge, and calls equipment
+  "new equipment less wear". A loss absorbs money too, so it can be one of the three things.
+- Sales have a customer, and purchases a supplier, but wages and withdrawals have neither. So a chart's
+  total is that of its names, and it ends with the exact remainder, as "No customer", "No supplier" or
+  "No product". That line is never folded and can't be followed. It's absent when it's zero, or the
+  chart has no names. When a name is followed, the other two remainders cover just its records.
+- The payroll check compares the balance at the months' end, in all three accounts, with what's due
+  by the end of the next payday. Rent and bills that are due by then come before wages. It counts on
+  no money coming in. Exactly enough is covered.
 - An invoice isn't overdue on the day that it's due.
 - The headline and its sentence are rounded to dollars. The bridge, charts and tables are exact.
+
+One limit of the made-up books is that the counter's takings arrive on a month's last day, so the books
+can be overdrawn within a month. They are in 13 of the 24, by $49,579.36 at worst. The page only shows
+balances at months' ends.
+
+## How it brushes and searches
+
+- A tap or a click on an edge's handle, or on the top bar, changes nothing. A dragged edge moves by the
+  distance dragged, to the nearest month, wherever its handle was taken hold of.
+- A finger begins a drag only once it's at least 5 pixels sideways from where it landed, and further
+  sideways than up or down. Away from the handles, one that's lifted within 5 pixels of where it
+  landed chooses the month that it landed on. Any other touch that never became a drag changes nothing.
+- A record is found when every searched word matches it. A word matches any part of its reference,
+  date or words. One that has a digit also matches if the record's full amount or effect, in dollars
+  and cents, begins with it, even where a phone hides the full amount. For that, dollar signs, commas
+  and a leading +, - or − are ignored.
 
 ## The code
 
