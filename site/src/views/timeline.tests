@@ -143,3 +143,46 @@ test "the timeline draws each month's profit and the balance at its end" {
   points = (tab.attribute(css("polyline"), "points") else "").split(' ').list()
   expect points.size == 25 and points[13] == "13,0.00" and points[24] == "24,83.07"
 }
+
+// A point in the window, as the track's own coordinates, which stay put while a handle moves.
+fn on_track(tab: BrowserTab, x: F64, y: F64) -> (F64, F64) {
+  box = tab.bounding_box(css(track))
+  (x - box.x, y - box.y)
+}
+
+// The points 1 pixel inside a handle's left rim and its right rim.
+fn rims(tab: BrowserTab, handle: Str) -> List<(F64, F64)> {
+  box = tab.bounding_box(handle)
+  [1.0, box.width - 1.0].map(inside => on_track(tab, box.x + inside, box.y + box.height / 2.0))
+}
+
+// Puts a finger on a point of the track, slides it, and leaves it there.
+fn touch(tab: BrowserTab, at: (F64, F64), right: F64 = 0.0, down: F64 = 0.0) {
+  tab.finger_down(css(track), at.0, at.1)
+  if (right, down) != (0.0, 0.0) { tab.finger_move(css(track), at.0 + right, at.1 + down) }
+}
+
+fn open_at(width: Int, address: Str) -> BrowserTab {
+  tab = open_tab(address)
+  tab.resize(width, 800)
+  wait(200ms)
+  tab
+}
+
+const second_half = "/?from=2025-07&to=2025-12"
+
+test "on a phone, a tap on either rim of a handle changes nothing" {
+  tab = open_at(each(390, 320), second_half)
+  for rim in rims(tab, "First month") + rims(tab, "Last month") {
+    touch(tab, rim)
+    tab.finger_up()
+    expect (brushed(tab), tab.address()) == ("July to December 2025", second_half)
+  }
+}
+
+test "on a phone, an edge that's dragged a month by either rim moves a month" {
+  tab = open_at(each(390, 320), second_half)
+  touch(tab, rims(tab, "First month")[each(0, 1)], right: x_of(tab, 1.0))
+  tab.finger_up()
+  expect brushed(tab) == "August to December 2025"
+}
