@@ -186,3 +186,70 @@ test "on a phone, an edge that's dragged a month by either rim moves a month" {
   tab.finger_up()
   expect brushed(tab) == "August to December 2025"
 }
+
+type Pointer = mouse | finger
+
+fn Pointer.press(self, tab: BrowserTab, at: (F64, F64)) {
+  if self == :finger { return touch(tab, at) }
+  tab.point_at(css(track), at.0, at.1)
+  tab.pointer_down()
+}
+
+fn Pointer.move(self, tab: BrowserTab, x: F64, y: F64) {
+  if self == :finger { tab.finger_move(css(track), x, y) } else { tab.point_at(css(track), x, y) }
+}
+
+fn Pointer.lift(self, tab: BrowserTab) {
+  if self == :finger { tab.finger_up() } else { tab.pointer_up() }
+}
+
+// Five points, evenly spread from one of a handle's rims to the other.
+fn holds(tab: BrowserTab, handle: Str) -> List<(F64, F64)> {
+  [left, right] = rims(tab, handle) else panic("a handle has two rims")
+  List.filled_by(5, i => (left.0 + (right.0 - left.0) * F64(i) / 4.0, left.1))
+}
+
+test "a press anywhere on any handle changes no months, and leaves nothing for Back to undo" {
+  set_time_limit(120s)
+  (tab, pointer) = (open_at(each(320, 1280), second_half), each(Pointer.all))
+  tab.click("Winter loss")
+  wait(200ms)
+  for handle in ["First month", "Last month", "Chosen months"] {
+    for hold in holds(tab, handle) {
+      pointer.press(tab, hold)
+      expect brushed(tab) == "January to February 2026"
+      pointer.lift(tab)
+      expect brushed(tab) == "January to February 2026"
+    }
+  }
+
+  tab.back()
+  expect tab.address() == second_half
+}
+
+// The first and the last month, counted from January 2025.
+fn edges(tab: BrowserTab) -> List<Int?> {
+  ["First month", "Last month"].map(handle => {
+    (try (try tab.attribute(handle, "aria-valuenow")).to_int()) - 2025 * 12
+  })
+}
+
+test "an edge moves by the nearest whole number of months, wherever its handle is held" {
+  set_time_limit(120s)
+  (tab, pointer) = (open_at(each(320, 1280), second_half), each(Pointer.all))
+  month = x_of(tab, 1.0)
+  for handle in ["First month", "Last month"] {
+    for hold in holds(tab, handle) {
+      pointer.press(tab, hold)
+      for (distance, months) in [(2.4, 2), (0.6, 1), (-0.4, 0), (-1.6, -2), (0.4, 0)] {
+        pointer.move(tab, hold.0 + distance * month, hold.1)
+        expect edges(tab)
+          == if handle == "First month" { [6 + months, 11] } else { [6, 11 + months] }
+      }
+
+      pointer.lift(tab)
+      expect tab.address() == second_half
+      wait(200ms)
+    }
+  }
+}
