@@ -55,14 +55,15 @@ for 64 bits of cents, where the code stops with an error.
   customers owed at the start plus what the unpaid invoices step absorbed.
 - Each step's bar starts at the amount where the last one ended. Moving the brush never empties it or
   takes it off the timeline, and nor does editing the address. A new brush takes in just the months
-  from the one pressed to the pointer's, and a dragged edge follows the pointer while there's room.
+  from the one pressed to the pointer's, and an edge moves as far as it's dragged while there's room.
 - An address can only follow a customer, supplier or product that's in the books.
 
 The proofs stop at the functions that work these out. No claim says that a view passes them the right
 months, or draws what they answer. So these are **only tested**:
 
 - All that the page draws and says, including the sentence's words, how money is written, the search,
-  reading and writing the address, what Back undoes, and which month the pointer is over.
+  reading and writing the address, what Back undoes, which month the pointer is over, and how many
+  months it's been dragged.
 - Which customer, supplier or product a record names. The proofs only show that each invoice has a
   customer and a product, each purchase in a step a supplier, and all stock a product.
 - Which wages and rent are due next and when, how many days late an invoice is and whose it is, the

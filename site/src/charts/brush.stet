@@ -4,15 +4,17 @@ import ../rules/period { Month, Period }
 // What the pointer has hold of. A `fresh` brush and the `whole` one remember the month pressed on.
 pub type Grip = fresh(Month) | start | end | whole(Month)
 
-// Where the pointer is: the month that it's over, and the month whose beginning is nearest to it.
-pub data Spot { month: Month, edge: Month }
+// Where the pointer is: the month that it's over, and how far it's been dragged, to the nearest
+// month.
+pub data Spot { month: Month, moved: Int }
 
-// `fraction` is how far along the timeline the pointer is, and may be beyond either end.
-pub fn spot_at(fraction: F64, span: Period) -> Spot {
-  months = fraction * F64(span.length())
+// `along` is how far along the timeline the pointer is, and `dragged` how far to the right of where
+// it was pressed. Both are fractions of the timeline's width, and may go beyond either end.
+pub fn spot_at(along: F64, dragged: F64, span: Period) -> Spot {
+  length = span.length()
   Spot {
-    month: span.start + months.floor().to_int_clamped(0, span.length() - 1),
-    edge: span.start + months.round().to_int_clamped(0, span.length()),
+    month: span.start + (along * F64(length)).floor().to_int_clamped(0, length - 1),
+    moved: (dragged * F64(length)).round().to_int_clamped(-length, length),
   }
 }
 
@@ -29,13 +31,13 @@ pub fn drag(before: Period, grip: Grip, spot: Spot, span: Period) -> Period {
     }
   }
 
-  // An edge follows the pointer while there's room, and the other edge stays where it is.
-  claim if grip is :start and span.start <= spot.edge < before.end {
-    result.start == spot.edge and result.end == before.end
+  // An edge moves as far as it's dragged while there's room, and the other edge stays where it is.
+  claim if grip is :start and span.start <= before.start + spot.moved < before.end {
+    result.start == before.start + spot.moved and result.end == before.end
   }
 
-  claim if grip is :end and before.start < spot.edge <= span.end {
-    result.start == before.start and result.end == spot.edge
+  claim if grip is :end and before.start < before.end + spot.moved <= span.end {
+    result.start == before.start and result.end == before.end + spot.moved
   }
 
   claim if grip is :whole(_) { result.end - result.start == before.end - before.start }
@@ -45,8 +47,8 @@ pub fn drag(before: Period, grip: Grip, spot: Spot, span: Period) -> Period {
       first = min(pressed, spot.month).clamp(span.start, span.last())
       Period.through(first, max(pressed, spot.month).clamp(first, span.last()))
     }
-    :start => with_start(before, spot.edge, span)
-    :end => with_end(before, spot.edge, span)
+    :start => with_start(before, before.start + spot.moved, span)
+    :end => with_end(before, before.end + spot.moved, span)
     :whole(pressed) => slide(before, spot.month - pressed, span)
   }
 }

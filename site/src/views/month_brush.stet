@@ -2,8 +2,8 @@ import ../charts/brush { Grip, Spot }
 import ../rules/period { Month, Period }
 import ../words/dates
 
-// A drag that's under way. `before` is what was brushed as it began.
-data Drag { pointer: Int, grip: Grip, before: Period }
+// A drag that's under way. `before` is what was brushed as it began, and `x` where it was pressed.
+data Drag { pointer: Int, grip: Grip, before: Period, x: F64 }
 
 // Lays a brush over `children`, which draw the months of `span` at equal widths. `on.preview` is
 // told the months under a drag, or none if it's canceled, and `on.brush` those that are settled on.
@@ -19,7 +19,9 @@ pub view MonthBrush(
   // A press on a part of the brush is noted here, on its way to the track.
   var pressed_part: Grip? = none
 
-  fn spot(event: PointerEvent) -> Spot { brush.spot_at(event.x / event.width, span) }
+  fn spot(event: PointerEvent, dragged: F64 = 0.0) -> Spot {
+    brush.spot_at(event.x / event.width, dragged / event.width, span)
+  }
 
   fn press(event: PointerEvent) {
     part = @pressed_part.take()
@@ -30,7 +32,7 @@ pub view MonthBrush(
       none => :fresh(spot(event).month)
     }
 
-    @drag = Drag { pointer: event.id, grip, before: brushed }
+    @drag = Drag { pointer: event.id, grip, before: brushed, x: event.client_x }
 
     // A finger may only be starting to scroll the page.
     if not event.touch { follow(event) }
@@ -40,7 +42,7 @@ pub view MonthBrush(
   fn dragged_to(event: PointerEvent) -> Period? {
     held = try @drag
     if held.pointer != event.id { return none }
-    brush.drag(held.before, held.grip, spot(event), span)
+    brush.drag(held.before, held.grip, spot(event, dragged: event.client_x - held.x), span)
   }
 
   fn follow(event: PointerEvent) {
