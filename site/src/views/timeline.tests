@@ -253,3 +253,25 @@ test "an edge moves by the nearest whole number of months, wherever its handle i
     }
   }
 }
+
+test "a finger that's starting to scroll shows no other month" {
+  tab = open_at(390, "/")
+  touch(tab, (x_of(tab, 3.5), 30.0), right: 1.0, down: 6.0)
+  expect brushed(tab) == "October to December 2026"
+  tab.finger_up()
+  expect (brushed(tab), tab.address()) == ("October to December 2026", "/")
+}
+
+test "a tap chooses a month, and a level drag previews months until it's let go" {
+  tab = open_at(390, "/")
+  april = (x_of(tab, 3.5), 30.0)
+  touch(tab, april)
+  tab.finger_up()
+  expect (brushed(tab), tab.address()) == ("April 2025", "/?from=2025-04&to=2025-04&step=gap")
+  tab.back()
+  wait(200ms)
+  touch(tab, april, right: x_of(tab, 3.0))
+  expect (brushed(tab), tab.address()) == ("April to July 2025", "/")
+  tab.finger_up()
+  expect tab.address() == "/?from=2025-04&to=2025-07&step=gap"
+}
