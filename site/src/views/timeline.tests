@@ -275,3 +275,58 @@ test "a tap chooses a month, and a level drag previews months until it's let go"
   tab.finger_up()
   expect tab.address() == "/?from=2025-04&to=2025-07&step=gap"
 }
+
+// Where a finger lands: a pixel or two short of May 2025, so that a slip to the right is over it.
+// It's on a whole pixel of the window, so that each slide is exact.
+fn end_of_april(tab: BrowserTab, y: F64) -> (F64, F64) {
+  box = tab.bounding_box(css(track))
+  on_track(tab, (box.x + x_of(tab, 4.0)).floor() - 1.0, (box.y + y).floor())
+}
+
+const slides: List<(Int, Int)> =
+  [-6, -4, 0, 3, 4, 5, 6].flat_map(right => { [-7, 0, 4, 5, 6].map(down => (right, down)) })
+
+fn is_a_drag(right: Int, down: Int) -> Bool { right.abs() >= 5 and right.abs() > down.abs() }
+
+test "whichever way a finger slides, only a drag shows months, and only a drag or a tap chooses" {
+  set_time_limit(120s)
+  (tab, before) = (open_at(390, "/"), "October to December 2026")
+  landing = end_of_april(tab, 30.0)
+  for (right, down) in slides {
+    dragged = if right > 0 { "April to May 2025" } else { "April 2025" }
+    previewed: Text = if is_a_drag(right, down) { dragged } else { before }
+    is_a_tap = not is_a_drag(right, down) and right * right + down * down <= 25
+    touch(tab, landing, right: F64(right), down: F64(down))
+    expect (right, down, brushed(tab)) == (right, down, previewed)
+    tab.finger_up()
+    expect (right, down, brushed(tab))
+      == (right, down, if is_a_tap { "April 2025" } else { previewed })
+    if is_a_tap or is_a_drag(right, down) { tab.back() }
+    wait(200ms)
+    expect tab.address() == "/"
+  }
+}
+
+test "a finger that never begins a drag doesn't move a handle, however narrow the months" {
+  set_time_limit(120s)
+  address = "/?from=2025-02&to=2025-08"
+  tab = open_at(320, address)
+  landing = each(rims(tab, "First month")[0], rims(tab, "Last month")[1], end_of_april(tab, 8.0))
+  for (right, down) in [(4.9, 0.0), (-4.9, 0.0), (4.0, 4.0), (7.0, 8.0), (-7.0, -8.0)] {
+    touch(tab, landing, right: right, down: down)
+    expect brushed(tab) == "February to August 2025"
+    tab.finger_up()
+    expect tab.address() == address
+  }
+}
+
+test "a finger's drag goes on once it's begun, wherever the finger then goes" {
+  tab = open_at(390, "/")
+  (x, y) = (x_of(tab, 3.5), 30.0)
+  touch(tab, (x, y), right: x_of(tab, 3.0))
+  tab.finger_move(css(track), x + x_of(tab, 1.0), y + 40.0)
+  expect brushed(tab) == "April to May 2025"
+  tab.finger_move(css(track), x, y + 40.0)
+  tab.finger_up()
+  expect brushed(tab) == "April 2025"
+}
