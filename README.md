@@ -56,14 +56,17 @@ for 64 bits of cents, where the code stops with an error.
 - Each step's bar starts at the amount where the last one ended. Moving the brush never empties it or
   takes it off the timeline, and nor does editing the address. A new brush takes in just the months
   from the one pressed to the pointer's, and an edge moves as far as it's dragged while there's room.
+- **Pressing a handle and letting go without moving chooses nothing.** A finger shows no months until
+  it's 5 pixels sideways, and further sideways than up or down. Short of that, it chooses only by a tap
+  away from the handles, and then just the month that it landed on.
 - An address can only follow a customer, supplier or product that's in the books.
 
 The proofs stop at the functions that work these out. No claim says that a view passes them the right
 months, or draws what they answer. So these are **only tested**:
 
 - All that the page draws and says, including the sentence's words, how money is written, the search,
-  reading and writing the address, what Back undoes, which month the pointer is over, and how many
-  months it's been dragged.
+  reading and writing the address, what Back undoes, which month or handle the pointer is over, and how
+  far it's been dragged, in pixels and in months.
 - Which customer, supplier or product a record names. The proofs only show that each invoice has a
   customer and a product, each purchase in a step a supplier, and all stock a product.
 - Which wages and rent are due next and when, how many days late an invoice is and whose it is, the

@@ -1,9 +1,16 @@
 import ../charts/brush { Grip, Spot }
+import ../charts/press { Press, Travel }
 import ../rules/period { Month, Period }
 import ../words/dates
 
-// A drag that's under way. `before` is what was brushed as it began, and `x` where it was pressed.
-data Drag { pointer: Int, grip: Grip, before: Period, x: F64 }
+// The pointer that's down, and where in the window it was pressed.
+data Hold { pointer: Int, x: F64, y: F64, press: Press }
+
+// This is none if the event is another pointer's.
+fn Hold.travel_to(self, event: PointerEvent) -> Travel? {
+  if event.id != @pointer { return none }
+  Travel { right: event.client_x - @x, down: event.client_y - @y }
+}
 
 // Lays a brush over `children`, which draw the months of `span` at equal widths. `on.preview` is
 // told the months under a drag, or none if it's canceled, and `on.brush` those that are settled on.
@@ -14,7 +21,7 @@ pub view MonthBrush(
   on.brush: Period,
   children: view(),
 ) {
-  var drag: Drag? = none
+  var hold: Hold? = none
 
   // A press on a part of the brush is noted here, on its way to the track.
   var pressed_part: Grip? = none
@@ -25,43 +32,44 @@ pub view MonthBrush(
 
   fn press(event: PointerEvent) {
     part = @pressed_part.take()
-    if event.button != 0 or @drag is not none { return }
+    if event.button != 0 or @hold is not none { return }
     grip: Grip = match part {
       some(:whole(_)) => :whole(spot(event).month)
       some(edge) => edge
       none => :fresh(spot(event).month)
     }
 
-    @drag = Drag { pointer: event.id, grip, before: brushed, x: event.client_x }
-
-    // A finger may only be starting to scroll the page.
-    if not event.touch { follow(event) }
-  }
-
-  // This is none unless the event's pointer is the one that's dragging.
-  fn dragged_to(event: PointerEvent) -> Period? {
-    held = try @drag
-    if held.pointer != event.id { return none }
-    brush.drag(held.before, held.grip, spot(event, dragged: event.client_x - held.x), span)
+    @hold = Hold {
+      pointer: event.id,
+      x: event.client_x,
+      y: event.client_y,
+      press: Press { grip, before: brushed, is_finger: event.touch },
+    }
+    follow(event)
   }
 
   fn follow(event: PointerEvent) {
-    if dragged_to(event) is some(months) { on.preview(months) }
+    edit held = @hold else return
+    travel = held.travel_to(event) else return
+    months = held.press.follow(travel, spot(event, dragged: travel.right), span) else return
+    on.preview(months)
   }
 
   fn release(event: PointerEvent) {
-    months = dragged_to(event) else return
-    @drag = none
-    on.brush(months)
+    edit held = @hold else return
+    travel = held.travel_to(event) else return
+    chosen = held.press.release(travel, spot(event, dragged: travel.right), span)
+    @hold = none
+    if chosen is some(months) { on.brush(months) }
   }
 
   fn cancel() {
-    @drag = none
+    @hold = none
     on.preview(none)
   }
 
   task cancel_on_escape {
-    run while @drag is not none
+    run while @hold is not none
 
     await Window.wait_for_key("Escape")
     cancel()
@@ -72,7 +80,7 @@ pub view MonthBrush(
     on.pointerdown={press(event)}
     on.pointermove={follow(event)}
     on.pointerup={release(event)}
-    on.pointercancel={if @drag?.pointer == event.id { cancel() }}
+    on.pointercancel={if @hold?.pointer == event.id { cancel() }}
   >
     children()
     <div
