@@ -14,6 +14,13 @@ test "the page opens on the best quarter, and says where its money went" {
   ]
 }
 
+test "the sentence gives the van's step, and says that it's less wear" {
+  tab = open_tab("/?from=2026-10&to=2026-10")
+  expect tab.texts(css(".culprits")) == [
+    "The three things that absorbed the most money were new equipment less wear ($18,028), unpaid invoices ($9,969) and the owner’s withdrawals ($4,500).",
+  ]
+}
+
 test "the bridge lands on the change in the accounts" {
   tab = open_tab("/")
   expect tab.texts(css(".step")) == [
@@ -83,6 +90,17 @@ test "the page fits each screen, and the timeline holds still while the words ab
     tab.click(preset)
     expect tab.bounding_box(css(".track")).y == top
     expect not tab.overflows_horizontally(css("html"))
+  }
+}
+
+test "at every width, the longest sentence doesn't push the timeline down" {
+  set_time_limit(120s)
+  (usual, longest) = (open_tab("/"), open_tab("/?from=2025-05&to=2026-07"))
+  expect longest.texts(css(".culprits button"))
+    == ["the owner’s withdrawals", "new equipment less wear", "paying off supplier bills"]
+  for rems in 20..=90 {
+    for tab in [usual, longest] { tab.resize(rems * 16, 800) }
+    expect longest.bounding_box(css(".track")).y == usual.bounding_box(css(".track")).y
   }
 }
 

@@ -64,7 +64,7 @@ const suspects: List<(Figure, Text)> = [
   (:invoices, "unpaid invoices"),
   (:stock, "extra stock"),
   (:bills, "paying off supplier bills"),
-  (:equipment, "new equipment"),
+  (:equipment, "new equipment less wear"),
   (:withdrawals, "the owner’s withdrawals"),
 ]
 

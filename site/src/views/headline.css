@@ -36,6 +36,11 @@ h1 strong { color: var(--tone); font-weight: 600 }
   .culprits { min-height: 2lh }
 }
 
+/* A little wider, and the longest sentence fits on one line if it's slightly smaller. */
+@media (78rem <= width < 82rem) {
+  .culprits { font-size: 0.96rem }
+}
+
 @media (width < 46rem) {
   .eyebrow { flex-direction: column-reverse; align-items: start }
   .headline { min-height: 14rem }
@@ -44,5 +49,5 @@ h1 strong { color: var(--tone); font-weight: 600 }
 }
 
 @media (width < 22.5rem) {
-  .headline { min-height: 17.5rem }
+  .headline { min-height: 18rem }
 }

@@ -67,7 +67,7 @@ table culprit(figure: Figure) -> Str {
   :invoices     => "unpaid invoices"
   :stock        => "extra stock"
   :bills        => "paying off supplier bills"
-  :equipment    => "new equipment"
+  :equipment    => "new equipment less wear"
   :withdrawals  => "the owner’s withdrawals"
   :cash or :gap => "everything together"
 }

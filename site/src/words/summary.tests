@@ -23,5 +23,5 @@ test "the sentence names as many things as absorbed money, up to three" {
     equipment: -4_00,
     withdrawals: -3_00,
   }))
-    == "The three things that absorbed the most money were new equipment ($4), the owner’s withdrawals ($3) and unpaid invoices ($2)."
+    == "The three things that absorbed the most money were new equipment less wear ($4), the owner’s withdrawals ($3) and unpaid invoices ($2)."
 }
