@@ -44,7 +44,8 @@ for 64 bits of cents, where the code stops with an error.
   to it. Following a name keeps just that name's records, and they come to its bar.
 - **A chart loses no name and no cent.** Each name whose records don't cancel out is there once, with
   their total, in a row or in the fold. The largest come first, and a followed name is never folded.
-  With no name followed, the rows, the fold and what has no such name come to the step.
+  The rows, the fold and the remainder come to the step, or to the followed name's bar when that's in
+  another chart.
 - **The sentence links to the three things that absorbed the most,** largest first, or to fewer if
   fewer absorbed any.
 - **Payroll is called covered just when the cash meets all that's due by payday,** and what's spare

@@ -53,7 +53,7 @@ h1, h2, h3, p, ul, ol, dl, dd { margin: 0 }
 
 @media (width >= 70rem) {
   /* The bridge stays in sight, and doesn't stretch, when a long chart is unfolded beside it. */
-  .board > .stack { position: sticky; top: 1rem; min-height: min-content; max-height: 40rem }
+  .board > .stack { position: sticky; top: 1rem; min-height: min-content; max-height: 44rem }
   .pair { grid-template-columns: minmax(0, 1fr) minmax(0, 1.25fr) }
   .board { grid-template-columns: minmax(0, 1.8fr) minmax(0, 1fr) }
 }

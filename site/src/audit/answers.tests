@@ -142,7 +142,7 @@ fn narrowing(facet: Facet, only: Only) -> Only {
   if only is some((kind, _)) and kind == facet { none } else { only }
 }
 
-// A chart's heading and then all of its rows.
+// A chart's heading, all of its rows, and the part of the figure that none of them has.
 pub fn chart(
   ledger: Ledger,
   facet: Facet,
@@ -150,18 +150,13 @@ pub fn chart(
   months: Months,
   only: Only,
 ) -> List<Text> {
-  lines = ledger.by_name(facet, figure, months, only: narrowing(facet, only))
-  if lines.is_empty() { return [facet.title] }
-  rows = lines.map(line => "{line.label} {change(line.amount)}")
-  ["{facet.title} {change(total(lines))}"] + rows
-}
-
-// The tooltip on a chart's total, for the part of the figure that it can't show.
-pub fn untied(ledger: Ledger, facet: Facet, figure: Figure, months: Months, only: Only) -> Text? {
   kept = narrowing(facet, only)
-  rest = total(ledger.by_record(figure, months, only: kept))
-    - total(ledger.by_name(facet, figure, months, only: kept))
-  if rest == 0 { none } else { "Another {change(rest)} has no {facet.name}" }
+  lines = ledger.by_name(facet, figure, months, only: kept)
+  if lines.is_empty() { return [facet.title] }
+  var rows = lines.map(line => "{line.label} {change(line.amount)}")
+  rest = total(ledger.by_record(figure, months, only: kept)) - total(lines)
+  if rest != 0 { rows.push("No {facet.name} {change(rest)}") }
+  ["{facet.title} {change(total(lines))}"] + rows
 }
 
 pub fn tally(ledger: Ledger, figure: Figure, months: Months, only: Only) -> Text {
@@ -186,11 +181,7 @@ pub fn print(first: Str, last: Str, figure: Figure = :gap, only: Only = none) {
   for at, amount in bridge(ledger, months) { Console.print("{bars[at].title} {amount}") }
   print_part(headline(ledger, months) + [culprits(ledger, months)])
   print_part(timeline(ledger, months))
-  for facet in Facet.all {
-    print_part(chart(ledger, facet, figure, months, only))
-    if untied(ledger, facet, figure, months, only) is some(tip) { Console.print(tip) }
-  }
-
+  for facet in Facet.all { print_part(chart(ledger, facet, figure, months, only)) }
   print_part([tally(ledger, figure, months, only)] + records(ledger, figure, months, only))
   if not_listed(ledger, months, only) is some(sentence) { print_part([sentence]) }
   print_part(accounts(ledger, months) + [transfers(ledger, months)])

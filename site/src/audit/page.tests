@@ -54,11 +54,7 @@ fn expect_the_details(tab: BrowserTab, ledger: Ledger, figure: Figure, months: M
 
     fold = css("{chart} .more[aria-expanded=false]")
     if tab.count(fold) > 0 { tab.click(fold) }
-    expect tab.texts(css("{chart} h3, {chart} .part")) == wanted
-    if wanted.size > 1 {
-      expect tab.attribute(css("{chart} h3 span"), "data-tip")
-        == answers.untied(ledger, facet, figure, months, only)
-    }
+    expect tab.texts(css("{chart} h3, {chart} .part, {chart} .remainder")) == wanted
   }
 
   expect tab.texts(css(".tally")) == [answers.tally(ledger, figure, months, only)]

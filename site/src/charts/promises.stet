@@ -22,6 +22,28 @@ pub fn a_chart_adds_up_to_its_step(
     == build(books, period).amount(figure)
 }
 
+// With a name followed, its own chart still comes to the step, and the other two come to its bar.
+pub fn a_chart_adds_up_when_a_name_is_followed(
+  books: Books,
+  figure: Figure,
+  period: Period,
+  facet: Facet,
+  pick: Pick,
+  is_unfolded: Bool,
+) -> Bool {
+  claim result
+
+  found = largest_first(behind(books.records, figure, period))
+  split = chart(found, facet, pick)
+  drawn = lay_out(split.ranked(), if pick.facet == facet { pick.name } else { none }, is_unfolded)
+  readable = drawn.shown.sum(part => part.amount) + drawn.rest + split.untied
+  if pick.facet == facet { return readable == build(books, period).amount(figure) }
+
+  // The other charts are drawn from just the name's records.
+  prove readable == causes.caused_by(found, pick.facet, pick.name)
+  readable == (chart(found, pick.facet, pick).amounts.get(pick.name) else 0)
+}
+
 // Following a name lists records that come to its bar.
 pub fn a_bar_is_its_records(found: [Cause], pick: Pick) -> Bool {
   claim result

@@ -32,7 +32,7 @@ h2 b { color: var(--tone) }
   display: flex;
   flex-direction: column;
   min-width: 0;
-  min-height: calc(5 * var(--row-height) + 1.75rem);
+  min-height: calc(6 * var(--row-height) + 1.75rem);
 }
 
 h3 {
@@ -56,7 +56,7 @@ h3 {
   font-size: 0.8rem;
 }
 
-.part, .more {
+.part, .more, .remainder {
   display: grid;
   grid-template-columns: 8.6rem minmax(0, 1fr) 5.6rem;
   align-items: center;
@@ -79,7 +79,8 @@ h3 {
 }
 
 .is-passed-over .bar { opacity: 0.35 }
-.more { color: var(--muted-foreground) }
+.more, .remainder { color: var(--muted-foreground) }
+.remainder > :first-child { font-style: italic }
 .more > :first-child { display: flex; align-items: center; gap: 0.2rem }
 
 .name { overflow: hidden; text-overflow: ellipsis; white-space: nowrap }

@@ -66,16 +66,7 @@ view Chart(facet: Facet, split: Split, axis: Scale) {
   <div class="chart" id="by-{facet.name}" role="group" aria-label={facet.title}>
     <h3>
       {facet.title} " "
-      if not @parts.is_empty() {
-        <span
-          tabindex={if split.untied != 0 { 0 }}
-          data-tip={
-            if split.untied != 0 { "Another {money.signed(split.untied)} has no {facet.name}" }
-          }
-        >
-          {money.signed(@laid_out.total)}
-        </span>
-      }
+      if not @parts.is_empty() { <span>{money.signed(@laid_out.total)}</span> }
     </h3>
     if @parts.is_empty() { <p class="nothing">"No {facet.name} has a part in this."</p> }
     for part in @laid_out.shown { <NameRow facet={facet} part={part} axis={axis}/> }
@@ -92,6 +83,12 @@ view Chart(facet: Facet, split: Split, axis: Scale) {
           <span class="amount">{money.signed(@laid_out.rest)}</span>
         }
       </button>
+    }
+    if not @parts.is_empty() and split.untied != 0 {
+      <p class="remainder">
+        <span>"No {facet.name}"</span>
+        <span class="amount">{money.signed(split.untied)}</span>
+      </p>
     }
   </div>
 }

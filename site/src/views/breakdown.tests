@@ -1,4 +1,4 @@
-import test_tabs { BrowserTab, css, open_tab, role, wait }
+import test_tabs { BrowserTab, css, open_tab, wait }
 
 with test_tabs
 
@@ -16,19 +16,73 @@ test "the whole gap is split three ways, with the smallest names folded into one
     "Saffron Cook School −$1,316.22",
     "Bistro Lune −$1,249.50",
     "2 more −$314.57",
+    "No customer −$49,498.30",
   ]
-  expect tab.attribute(css("#by-customer h3 span"), "data-tip")
-    == "Another −$49,498.30 has no customer"
   expect chart(tab, "supplier")[..3]
     == ["Suppliers −$29,998.30", "Brindle Copperworks −$18,593.51", "Northside Motors −$17,717.50"]
   expect chart(tab, "product")[..2] == ["Products −$60,079.51", "Copper pans −$27,298.36"]
 }
 
-test "the keyboard can find out what a chart's total leaves out" {
+// A chart's first line and its last.
+fn ends(tab: BrowserTab, facet: Str) -> List<Text> {
+  lines = chart(tab, facet)
+  [lines[0], lines[lines.size - 1]]
+}
+
+// What someone would get by adding up the amounts that they can read under a chart's heading.
+fn added_up(tab: BrowserTab, facet: Str) -> Int {
+  tab.texts(css("#by-{facet} .amount")).sum(amount => {
+    cents = amount.replace("−", "-").replace("$", "").replace(",", "").replace(".", "")
+    cents.to_int() else panic("it's an amount")
+  })
+}
+
+test "each chart ends with what it leaves out, and adds up whether it's folded or not" {
   tab = open_tab("/")
-  tab.press_in(css("#step-cash"), "tab")
-  wait(1s)
-  expect tab.texts(role(:tooltip)) == ["Another −$49,498.30 has no customer"]
+  tab.resize(each(390, 1280), 800)
+  for _ in ["folded", "unfolded"] {
+    expect ends(tab, "customer") == ["Customers −$46,576.21", "No customer −$49,498.30"]
+    expect ends(tab, "supplier") == ["Suppliers −$29,998.30", "No supplier −$66,076.21"]
+    expect ends(tab, "product") == ["Products −$60,079.51", "No product −$35,995.00"]
+    for facet in ["customer", "supplier", "product"] {
+      expect added_up(tab, facet) == -96_074_51
+      tab.click(css("#by-{facet} .more"))
+    }
+  }
+}
+
+test "a remainder can't be followed, and no tooltip repeats it" {
+  tab = open_tab("/")
+  tab.click(css("#by-customer .remainder"))
+  expect tab.address() == "/"
+  expect tab.count(css("#breakdown :is([data-tip], [tabindex], button.remainder)")) == 0
+}
+
+test "with a name followed, the other charts' remainders cover just its records" {
+  tab = open_tab("/")
+  click_name(tab, "Copper pans")
+  expect ends(tab, "customer") == ["Customers −$8,704.85", "No customer −$18,593.51"]
+  expect ends(tab, "supplier") == ["Suppliers −$18,593.51", "No supplier −$8,704.85"]
+  expect ends(tab, "product") == ["Products −$60,079.51", "No product −$35,995.00"]
+  expect ["customer", "supplier", "product"].map(facet => added_up(tab, facet))
+    == [-27_298_36, -27_298_36, -96_074_51]
+}
+
+test "a chart has no remainder when that's zero, or when it has no names" {
+  tab = open_tab("/?step=bills")
+  expect tab.texts(css(".remainder")) == ["No product +$287.72"]
+  expect added_up(tab, "supplier") == 9_141_62
+  expect ends(tab, "product") == ["Products +$8,853.90", "No product +$287.72"]
+  expect chart(tab, "customer") == ["Customers", "No customer has a part in this."]
+}
+
+test "a name stays under the pointer when following it takes another chart's remainder away" {
+  tab = open_tab("/")
+  row = css(".part", showing: "Brindle Copperworks")
+  below_top = tab.bounding_box(row).y - tab.bounding_box(css("#breakdown")).y
+  tab.click(row)
+  expect tab.count(css("#by-customer .remainder")) == 0
+  expect tab.bounding_box(row).y - tab.bounding_box(css("#breakdown")).y == below_top
 }
 
 test "clicking a step filters all three charts" {
@@ -63,13 +117,13 @@ test "a name narrows the other charts and not its own, until another step is cho
 }
 
 test "a picked name stays in sight when its chart is folded, and is counted once" {
-  tab = open_tab("/")
+  (tab, remainder) = (open_tab("/"), "No customer −$49,498.30")
   tab.click(css("#by-customer .more"))
   expect chart(tab, "customer")[5..]
-    == ["Pike Street Bakery −$593.37", "The Ferry Inn +$278.80", "Show fewer"]
+    == ["Pike Street Bakery −$593.37", "The Ferry Inn +$278.80", "Show fewer", remainder]
   click_name(tab, "The Ferry Inn")
   tab.click("Show fewer")
-  expect chart(tab, "customer")[5..] == ["The Ferry Inn +$278.80", "1 more −$593.37"]
+  expect chart(tab, "customer")[5..] == ["The Ferry Inn +$278.80", "1 more −$593.37", remainder]
 }
 
 test "a name can still be let go in months that it has no part in" {
