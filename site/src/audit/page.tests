@@ -95,6 +95,22 @@ test "each step, and the smallest name in each of its charts, is as the ledger h
   }
 }
 
+test "searching for a record's effect lists just the records that have that amount" {
+  set_time_limit(120s)
+  (books, months) = (story.write_books(), Months("2025-01", "2026-12"))
+  lines = Ledger(books).by_record(:profit, months)
+  totals = Map.of(books.records, record => (record.reference, record.total))
+  tab = open_tab("{address(months)}&step=profit")
+  for at in 0..lines.size by 20 {
+    size = lines[at].amount.abs()
+    same = lines.filter(line => line.amount.abs() == size or totals.get(line.label) == size)
+    tab.type("Search the records", answers.change(lines[at].amount))
+    expect tab.texts(css("#records .row-link"))
+      == same[..min(same.size, 10)].map(line => line.label)
+    expect tab.texts(css(".tally b")) == [answers.dollars(same.sum(line => line.amount))]
+  }
+}
+
 test "the timeline is as the ledger has it" {
   tab = open_tab("/")
   tips =

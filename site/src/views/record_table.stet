@@ -1,4 +1,5 @@
 import fields
+import locale
 import time { Date }
 import extra/data_table { Query }
 import ../dashboard
@@ -9,6 +10,7 @@ import ../words/dates
 import ../words/figures
 import ../words/money
 import ../words/reasons
+import ../words/search
 
 data Row {
   reference: Text,
@@ -18,6 +20,7 @@ data Row {
   why: Text,
   total: Cents,
   amount: Cents,
+  found_by: Text = "",
 }
 
 Row is fields.Fields
@@ -35,11 +38,21 @@ fn row_for(cause: Cause) -> Row {
   }
 }
 
+// The table only looks for text, and anywhere in a field. So a row that's to be found by the start
+// of an amount is given the search itself, in a field that's searched and never drawn.
+fn Row.marked(self, query: Query) -> Row {
+  words = query.search_words()
+  if words.is_empty() { return self }
+  text = "{@reference} {@date} {locale.date(@date)} {@who} {@what} {@why}"
+  is_found = search.finds(words, text, [@total, @amount])
+  Row { ..self, found_by: if is_found { query.search } else { "" } }
+}
+
 pub view RecordTable() {
   var query = Query { page_size: 10 }
 
   live columns = [
-    data_table.column("reference", "Record"),
+    data_table.column("reference", "Record", also_shows: ["found_by"]),
     data_table.column("date", "Dated"),
     data_table.column("who", "Who"),
     data_table.column("what", "What"),
@@ -48,8 +61,9 @@ pub view RecordTable() {
     data_table.column("amount", "Effect", cell_class: "card-top", searchable: false),
   ]
   live rows = dashboard.picked_causes.map(cause => row_for(cause))
+  live marked = @rows.map(row => row.marked(@query))
   live table =
-    data_table.table(@rows, row => row.reference, @columns, @query, on.query: @query = value)
+    data_table.table(@marked, row => row.reference, @columns, @query, on.query: @query = value)
   live matching = @table.matching_rows()
 
   // The largest records are on the first page, so that's where each new question starts.

@@ -36,6 +36,57 @@ test "a name and a search each narrow the records and their total" {
   expect tally(tab) == "Unpaid invoices, Grand Alder Hotel: 0 records found, coming to $0.00"
 }
 
+// The references of the records that a search finds, on the first page.
+fn found(tab: BrowserTab, search: Str) -> List<Text> {
+  tab.type("Search the records", search)
+  tab.texts(css("#records .row-link"))
+}
+
+test "a search finds the start of a full amount or an effect, on a phone too" {
+  tab = open_tab("/")
+  tab.resize(each(390, 1280), 800)
+  for search in ["19,540.95", "19540.95", "-$19,540.9", "−$19,540.95"] {
+    expect found(tab, search) == ["BILL-1284"]
+  }
+
+  for search in ["18650", "17,717.50"] { expect found(tab, search) == ["BILL-1263"] }
+  expect found(tab, "540.95") == []
+  expect tab.is_visible("Clear filters")
+}
+
+test "every word has to match, by an amount or by the text" {
+  tab = open_tab("/")
+  expect found(tab, "4913") == ["INV-1257", "INV-1243"]
+  expect tally(tab) == "The whole gap: 2 records found, coming to −$9,826.52"
+  expect found(tab, "4913 oak") == ["INV-1243"]
+  expect found(tab, "4913 913") == []
+  expect found(tab, "$4,500") == ["DRAW-1026", "DRAW-1027", "DRAW-1029"]
+  expect tally(tab) == "The whole gap: 3 records found, coming to −$13,500.00"
+}
+
+test "a number is still found in the text, as well as in the amounts" {
+  tab = open_tab("/")
+  expect found(tab, "1,284") == ["BILL-1284"]
+  expect found(tab, "540") == ["INV-1238"]
+  expect found(tab, "1,249") == ["INV-1249", "BILL-1249", "INV-1256"]  // The last is $1,249.50.
+}
+
+// The table finds a word by itself, and words/search has to agree once there's an amount beside it.
+test "a word finds a record beside one of its amounts just when it does alone" {
+  set_time_limit(120s)
+  tab = open_tab("/?step=stock&by=product&name=Copper%20pans")
+  words = [
+    "BILL-1284", "bill−1,284", "1.284", ",284", "12,84", "1,284,", "1284.0", "2,026-12",
+    "2026-12-04", "DÉC", "4,", "12/4", "brindle", "copperworkscopper", "×", "165", "shelf", "oak",
+    "540", "9,540", "1954095", "$", ".", "-", "+",
+  ]
+
+  for word in words {
+    is_found = found(tab, word).has("BILL-1284")
+    expect (word, found(tab, "{word} 19,540.95").has("BILL-1284")) == (word, is_found)
+  }
+}
+
 test "an invoice leaves the list once the months take in its payment" {
   tab = open_tab("/")
   tab.click("2025")
