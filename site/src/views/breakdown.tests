@@ -159,3 +159,9 @@ test "withdrawals have no names, so their records are charted" {
   click_name(tab, "Dec 18, 2026")
   expect tab.texts(css("dialog h2")) == ["Year-end withdrawal"]
 }
+
+test "at 820 pixels, the withdrawals' chart fills its panel" {
+  tab = open_tab("/?step=withdrawals")
+  tab.resize(820, 800)
+  expect tab.bounding_box(css("#by-record")).width == tab.bounding_box(css(".summary")).width
+}
