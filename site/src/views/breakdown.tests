@@ -1,4 +1,5 @@
 import test_tabs { BrowserTab, css, open_tab, wait }
+import ../rules/bridge { Figure }
 
 with test_tabs
 
@@ -164,4 +165,20 @@ test "at 820 pixels, the withdrawals' chart fills its panel" {
   tab = open_tab("/?step=withdrawals")
   tab.resize(820, 800)
   expect tab.bounding_box(css("#by-record")).width == tab.bounding_box(css(".summary")).width
+}
+
+// The widths are those on each side of every change in the panel's layout.
+test "whichever step is chosen, its charts reach from one side of the panel to the other" {
+  set_time_limit(120s)
+  tab = open_tab("/")
+  for figure in Figure.all {
+    tab.visit("/?step={figure.name}")
+    for width in [320, 735, 736, 1119, 1120, 1440] {
+      tab.resize(width, 800)
+      (inside, charts) = (tab.bounding_box(css(".summary")), tab.bounding_boxes(css(".chart")))
+      short_by = charts.map(box => inside.x + inside.width - box.x - box.width)
+      expect (figure, width, charts[0].x == inside.x and short_by.any(gap => gap.abs() < 1.0))
+        == (figure, width, true)
+    }
+  }
 }
