@@ -114,4 +114,5 @@ h3 {
 
 @media (46rem <= width < 70rem) {
   section.panel { grid-template-columns: repeat(2, minmax(0, 1fr)) }
+  #by-record { grid-column: 1 / -1 }
 }
