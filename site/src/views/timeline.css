@@ -51,6 +51,8 @@ polyline { stroke: var(--cash); stroke-width: 2.25; stroke-linejoin: round }
   line-height: 1.2;
 }
 
+.gridlines small { font-size: inherit }
+
 .legend { display: flex; gap: 1.1rem; font-size: 0.75rem; line-height: 1 }
 .legend span { display: flex; align-items: center; gap: 0.35rem }
 

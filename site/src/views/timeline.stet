@@ -51,7 +51,9 @@ pub view Timeline() {
       <div class="columns-of-months">
         <span class="gridlines" aria-hidden="true">
           for amount in gridlines {
-            <span style.bottom="{@axis.percent(amount)}%">{money.rounded(amount)}</span>
+            <span style.bottom="{@axis.percent(amount)}%">
+              <small>{money.rounded(amount)}</small>
+            </span>
           }
         </span>
         for i, profit in @profits key i {

@@ -144,6 +144,12 @@ test "the timeline draws each month's profit and the balance at its end" {
   expect points.size == 25 and points[13] == "13,0.00" and points[24] == "24,83.07"
 }
 
+test "the amounts on the axis aren't over the spring of 2025" {
+  tab = open_tab("/")
+  april = tab.bounding_box(css(".month:nth-of-type(4)"))
+  expect not tab.bounding_boxes(css(".gridlines small")).any(label => label.overlaps(april))
+}
+
 // A point in the window, as the track's own coordinates, which stay put while a handle moves.
 fn on_track(tab: BrowserTab, x: F64, y: F64) -> (F64, F64) {
   box = tab.bounding_box(css(track))
