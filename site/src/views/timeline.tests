@@ -150,6 +150,23 @@ test "the amounts on the axis aren't over the spring of 2025" {
   expect not tab.bounding_boxes(css(".gridlines small")).any(label => label.overlaps(april))
 }
 
+// With every month brushed, there's a handle at each end of the chart.
+test "at every width, each amount is beside its line, in the panel, and clear of all that's drawn" {
+  set_time_limit(120s)
+  tab = open_tab("/?from=2025-01&to=2026-12")
+  for rems in 20..=90 {
+    tab.resize(rems * 16, 800)
+    panel = tab.bounding_box(css("[aria-label=Months]"))
+    drawn = tab.bounding_boxes(css(".month, polyline, .edge"))
+    lines = tab.bounding_boxes(css(".gridlines span"))
+    for i, label in tab.bounding_boxes(css(".gridlines small")) {
+      expect drawn.filter(box => box.overlaps(label)) == []
+      expect panel.x < label.x and lines[i].x - label.x - label.width < 16.0
+      expect (label.y + label.height / 2.0 - lines[i].y).abs() < 1.5
+    }
+  }
+}
+
 // A point in the window, as the track's own coordinates, which stay put while a handle moves.
 fn on_track(tab: BrowserTab, x: F64, y: F64) -> (F64, F64) {
   box = tab.bounding_box(css(track))
