@@ -41,17 +41,19 @@ line, polyline { fill: none; vector-effect: non-scaling-stroke }
 line { stroke: var(--input) }
 polyline { stroke: var(--cash); stroke-width: 2.25; stroke-linejoin: round }
 
-.gridlines span {
+.gridlines span { position: absolute; inset-inline: 0; border-bottom: 1px solid var(--border) }
+
+/* The amounts hang in a margin to the left of the months, beyond the reach of the brush's handle. */
+.beside-axis { margin-left: 3rem }
+
+.gridlines small {
   position: absolute;
-  inset-inline: 0;
-  padding-left: 13%;
-  border-bottom: 1px solid var(--border);
+  right: calc(100% + 0.7rem);
+  translate: 0 -50%;
   color: var(--muted-foreground);
   font-size: 0.62rem;
   line-height: 1.2;
 }
-
-.gridlines small { font-size: inherit }
 
 .legend { display: flex; gap: 1.1rem; font-size: 0.75rem; line-height: 1 }
 .legend span { display: flex; align-items: center; gap: 0.35rem }
@@ -69,6 +71,7 @@ polyline { stroke: var(--cash); stroke-width: 2.25; stroke-linejoin: round }
 /* On a phone there's only room to name the first month of each quarter. */
 @container (width < 40rem) {
   .segmented button { padding-inline: 0.5rem; font-size: 0.8rem }
+  .beside-axis { margin-left: 2.5rem }
   .month:not(:nth-of-type(3n + 1)) .label { visibility: hidden }
 }
 

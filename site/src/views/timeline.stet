@@ -42,26 +42,28 @@ pub view Timeline() {
         }
       </div>
     </header>
-    <MonthBrush
-      span={span}
-      brushed={dashboard.period}
-      on.preview={dashboard.preview_months(value)}
-      on.brush={dashboard.choose_months(value)}
-    >
-      <div class="columns-of-months">
-        <span class="gridlines" aria-hidden="true">
-          for amount in gridlines {
-            <span style.bottom="{@axis.percent(amount)}%">
-              <small>{money.rounded(amount)}</small>
-            </span>
+    <div class="beside-axis">
+      <MonthBrush
+        span={span}
+        brushed={dashboard.period}
+        on.preview={dashboard.preview_months(value)}
+        on.brush={dashboard.choose_months(value)}
+      >
+        <div class="columns-of-months">
+          <span class="gridlines" aria-hidden="true">
+            for amount in gridlines {
+              <span style.bottom="{@axis.percent(amount)}%">
+                <small>{money.rounded(amount)}</small>
+              </span>
+            }
+          </span>
+          for i, profit in @profits key i {
+            <MonthColumn month={span.start + i} profit={profit} closing={@balances[i + 1]}/>
           }
-        </span>
-        for i, profit in @profits key i {
-          <MonthColumn month={span.start + i} profit={profit} closing={@balances[i + 1]}/>
-        }
-        <CashLine/>
-      </div>
-    </MonthBrush>
+          <CashLine/>
+        </div>
+      </MonthBrush>
+    </div>
     <p class="legend hint">
       <span class="is-profit">"Profit in the month"</span>
       <span class="is-cash">"Cash in the bank"</span>
