@@ -120,10 +120,12 @@ balances at months' ends.
 ## How it brushes and searches
 
 - A tap or a click on an edge's handle, or on the top bar, changes nothing. A dragged edge moves by the
-  distance dragged, to the nearest month, wherever its handle was taken hold of.
+  distance dragged, to the nearest month, wherever its handle was taken hold of. The top bar moves a
+  month each time that the pointer crosses into another.
 - A finger begins a drag only once it's at least 5 pixels sideways from where it landed, and further
   sideways than up or down. Away from the handles, one that's lifted within 5 pixels of where it
   landed chooses the month that it landed on. Any other touch that never became a drag changes nothing.
+  A pen works as a mouse does.
 - A record is found when every searched word matches it. A word matches any part of its reference,
   date or words. One that has a digit also matches if the record's full amount or effect, in dollars
   and cents, begins with it, even where a phone hides the full amount. For that, dollar signs, commas
@@ -135,7 +137,7 @@ balances at months' ends.
 |-|-|
 | rules/ | The books and the bridge. meaning.stet says what each figure means, for the claims, and promises.stet has the claims that compare two sets of books, or two parts of the page |
 | shop/ | The made-up books, from a fixed seed |
-| words/, charts/ | Sentences and formats, and the charts' rows and geometry |
+| words/, charts/ | Sentences, formats and the search, the charts' rows and geometry, and the brush's rules |
 | audit/ | The ledger, and the tests that compare the rules and the page with it |
 | choice.stet, dashboard.stet | What's chosen, and what follows from it |
 | views/ | The page, with each view's styles and tests beside it |
