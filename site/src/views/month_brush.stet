@@ -45,6 +45,7 @@ pub view MonthBrush(
       y: event.client_y,
       press: Press { grip, before: brushed, is_finger: event.touch },
     }
+
     follow(event)
   }
 
