@@ -109,13 +109,45 @@ for January 2027, which comes after the books end. Its wages and rent are in sho
   chart has no names. When a name is followed, the other two remainders cover just its records.
 - The payroll check compares the balance at the months' end, in all three accounts, with what's due
   by the end of the next payday. Rent and bills that are due by then come before wages. It counts on
-  no money coming in. Exactly enough is covered.
+  no expected money. Exactly enough is covered. Its verdict and meter follow the plan, and its first
+  sentence and the badge don't.
 - An invoice isn't overdue on the day that it's due.
 - The headline and its sentence are rounded to dollars. The bridge, charts and tables are exact.
 
 One limit of the made-up books is that the counter's takings arrive on a month's last day, so the books
 can be overdrawn within a month. They are in 13 of the 24, by $49,579.36 at worst. The page only shows
 balances at months' ends.
+
+## How it looks ahead
+
+The look-ahead is the cash at the end of each day of the month after the brushed ones, starting from
+all three accounts' closing balance. Nothing in the books that's dated after the brushed months
+changes it. Whatever falls after its month is left out, and so are new orders and new invoices.
+
+- **Going out** are the rent on the 1st, wages on the 2nd and 17th, the $4,500 withdrawal on the 25th,
+  and what's unpaid on each bill, on its due date, or the 1st if that's past.
+- **Expected in,** unless the switch is off, are the counter's takings and what's owed on each invoice
+  that isn't overdue. That comes on its due date plus its customer's usual lateness, and no earlier
+  than the 1st.
+- Usual lateness is the average of the days from due date to last payment, over the customer's
+  invoices that were paid in full by the months' end, with early ones negative. It's rounded up, and
+  it's zero if it's negative or there are none.
+- The takings are those of the same month a year before, or of the last brushed month if the books,
+  which begin in September 2024, don't go back that far. By day d of n, d/n of them have come, rounded
+  down to the cent.
+- Only balances at a day's end count, so the opening balance is never the lowest. Zero isn't below
+  zero, and of equally low days the earliest is named.
+
+**The plan** changes no bridge and no account.
+
+- A ticked overdue invoice comes in on the 1st, whether or not the switch is on.
+- A listed bill can be put off by 7, 14 or 30 days, counted from the day that it's listed on with no
+  plan. One that's pushed past the month stays in sight, and isn't counted.
+- The withdrawal can be skipped. Wages and rent can't be moved.
+- Clearing the plan leaves the switch alone, and so does choosing a different last month, which also
+  clears it. While a drag is over a different last month, the page shows that month with no plan.
+- In an address, a part that names no overdue invoice, listed bill or delay is ignored, and a repeat
+  counts once. A bill that's given two delays takes the first.
 
 ## How it brushes and searches
 
