@@ -54,8 +54,8 @@ pub view RecordTable() {
   live columns = [
     data_table.column("reference", "Record", also_shows: ["found_by"]),
     data_table.column("date", "Dated"),
-    data_table.column("who", "Who"),
-    data_table.column("what", "What"),
+    data_table.column("who", "Who", cell_class: "words"),
+    data_table.column("what", "What", cell_class: "words"),
     data_table.column("why", "Why it’s here", cell_class: "wrap"),
     data_table.column("total", "Full amount", cell_class: "wide-only", searchable: false),
     data_table.column("amount", "Effect", cell_class: "card-top", searchable: false),

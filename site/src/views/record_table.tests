@@ -112,3 +112,19 @@ test "a new question starts from the first page" {
   tab.click(css("#step-stock"))
   expect rows(tab)[0].starts_with("BILL-1284")
 }
+
+// These addresses have long names and descriptions. The cards end at 768 pixels.
+test "at every width, the effects are inside the panel and each reference is on one line" {
+  set_time_limit(120s)
+  tab = open_tab(each("/", "/?from=2025-01&to=2026-12", "/?from=2026-03&to=2026-03&step=equipment"))
+  for width in [320, 390, 769, 820, 850, 900] + List.filled_by(28, i => 704 + 16 * i) {
+    tab.resize(width, 800)
+    inside = tab.bounding_box(css("#records > header"))
+    effects = tab.bounding_boxes(css("#records .effect"))
+    expect not effects.is_empty()
+    expect (width, effects.filter(box => box.x + box.width > inside.x + inside.width + 0.5))
+      == (width, [])
+    expect (width, tab.bounding_boxes(css("#records .row-link")).filter(box => box.height > 30.0))
+      == (width, [])
+  }
+}
