@@ -133,3 +133,13 @@ test "clicking and typing at random breaks nothing" {
   set_time_limit(120s)
   open_tab("/").run_random_steps(80)
 }
+
+// The columns are narrowest just above 712 pixels, and just above 1120, where the charts join them.
+test "at every width, each step's name fits in its own column" {
+  set_time_limit(120s)
+  tab = open_tab("/")
+  for width in List.filled_by(20, i => 704 + 2 * i) + List.filled_by(71, i => 320 + 16 * i) {
+    tab.resize(width, 800)
+    expect (width, tab.overflows_horizontally(css(".step .name"))) == (width, false)
+  }
+}

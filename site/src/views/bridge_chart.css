@@ -19,10 +19,11 @@ section { container-type: inline-size; grid-template-rows: auto 1fr auto }
 .step[aria-pressed="true"] { --behind: color-mix(in srgb, var(--fill) 11%, var(--card)) }
 .has-choice .step[aria-pressed="false"]:not(:hover) .bar { opacity: 0.4 }
 
+/* A name shrinks with a narrow column, since wrapping it would lift that one step's bar. */
 .name {
   grid-area: name;
   margin-top: 0.6rem;
-  font-size: 0.8rem;
+  font-size: min(0.8rem, 1.8cqi);
   font-weight: 600;
   white-space: nowrap;
 }
@@ -101,7 +102,7 @@ section { container-type: inline-size; grid-template-rows: auto 1fr auto }
     text-align: start;
   }
 
-  .name { margin: 0 }
+  .name { margin: 0; font-size: 0.8rem }
   .caption { visibility: hidden; white-space: nowrap }
   .plot { align-self: stretch }
   .plot::before { inset: 0 auto 0 var(--zero); border: 0; border-left: 1px solid var(--input) }
