@@ -1,0 +1,98 @@
+// All that the books can tell about the month after a period, as they stood when it ended. Days are
+// numbered from that month's 1st.
+import time
+import ./bank { Books }
+import ./debts { Debt }
+import ./meaning
+import ./period { Month, Period, day_in, month_of }
+import ./records { Cents, Record, paid_during }
+
+pub data Bill { reference: Text, supplier: Text, unpaid: Cents, day: Int }
+  where unpaid > 0 and 1 <= day <= 31
+
+// An invoice that isn't overdue, and the day that it's expected on.
+pub data Receipt { debt: Debt, usual_lateness: Int, day: Int } where day >= 1
+
+// What the counter took in the month that stands in for this one.
+pub data Takings { counter: Text, like: Month, total: Cents }
+
+pub data Prospects {
+  month: Month,
+  cash: Cents,
+  bills: List<Bill>,
+  overdue: List<Debt>,
+  receipts: List<Receipt>,
+  takings: Takings,
+}
+
+// `counter` is the customer that the counter's takings are written up under.
+pub fn after(books: Books, period: Period, counter: Str) -> Prospects {
+  Prospects {
+    month: period.end,
+    cash: books.cash(period.end),
+    bills: bills_due(books.records, period),
+    overdue: debts.overdue(books.records, period),
+    receipts: receipts_due(books.records, period),
+    takings: likely_takings(books.records, period, counter),
+  }
+}
+
+// The unpaid bills that are due by the end of the month after the period.
+pub fn bills_due(records: [Record], period: Period) -> List<Bill> {
+  records.filter_map(record => bill_on(record, period))
+}
+
+fn bill_on(record: Record, period: Period) -> Bill? {
+  :purchase(purchase) = record.kind else return none
+  so_far = Period { start: Int.min_value(), end: period.end }
+  unpaid = record.total_during(so_far) - paid_during(purchase.payments, so_far)
+  if unpaid <= 0 or month_of(purchase.due) > period.end { return none }
+  day = if month_of(purchase.due) < period.end { 1 } else { purchase.due.day }
+  Bill { reference: record.reference, supplier: purchase.supplier, unpaid, day }
+}
+
+// Some of these fall after the month.
+fn receipts_due(records: [Record], period: Period) -> List<Receipt> {
+  settled = records.filter_map(record => settlement_of(record, period.end))
+  records
+    .filter_map(record => debts.debt_on(record, period))
+    .filter(debt => debt.days_overdue <= 0)
+    .map(debt => receipt_for(debt, usual_lateness(settled, debt.customer)))
+}
+
+fn receipt_for(debt: Debt, usual_lateness: Int) -> Receipt {
+  Receipt { debt, usual_lateness, day: max(usual_lateness - debt.days_overdue, 1) }
+}
+
+// An invoice that was paid in full. `days_late` is negative if that was before it was due.
+data Settlement { customer: Text, days_late: Int }
+
+// This is none unless the record is a sale that had been raised and paid in full as `month` began.
+fn settlement_of(record: Record, month: Month) -> Settlement? {
+  :sale(sale) = record.kind else return none
+  made = sale.payments.filter(payment => month_of(payment.date) < month)
+  if month_of(record.date) >= month or made.sum(payment => payment.amount) < record.total {
+    return none
+  }
+
+  days_late = try made.map(payment => time.days_between(sale.due, payment.date)).max()
+  Settlement { customer: sale.customer, days_late }
+}
+
+fn usual_lateness(settled: [Settlement], customer: Str) -> Int {
+  theirs = settled.filter(one => one.customer == customer)
+  if theirs.is_empty() { return 0 }
+  max(theirs.sum(one => one.days_late).ceil_div(theirs.size), 0)
+}
+
+fn likely_takings(records: [Record], period: Period, counter: Str) -> Takings {
+  year_before = period.end - 12
+  goes_back = records.any(record => month_of(record.date) <= year_before)
+  like = if goes_back { year_before } else { period.last() }
+  Takings { counter, like, total: records.sum(record => taken(record, like, counter)) }
+}
+
+fn taken(record: Record, month: Month, counter: Str) -> Cents {
+  :sale(sale) = record.kind else return 0
+  if sale.customer == counter and month_of(record.date) == month { record.total } else { 0 }
+}
