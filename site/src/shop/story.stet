@@ -98,7 +98,8 @@ fn write_one_offs(edit clerk: Clerk, month: Month) {
 }
 
 fn pay_the_owner(edit clerk: Clerk, month: Month) {
-  clerk.write("DRAW", day_in(month, 25), "Monthly withdrawal", 4_500_00, :withdrawal(:checking))
+  date = day_in(month, trading.withdrawal_day)
+  clerk.write("DRAW", date, "Monthly withdrawal", trading.withdrawal, :withdrawal(:checking))
   if month < month_of(on(2026, 10, 1)) {
     clerk.write(
       "MOVE",

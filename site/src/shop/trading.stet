@@ -1,11 +1,14 @@
 // An ordinary month at the made-up shop.
 import random { Rng }
 import time { Date }
+import ../rules/forecast { Routine }
 import ../rules/payroll { Payday }
 import ../rules/period { Month, day_in }
 import ../rules/records { Cents }
 import ./cast { Customer, Product, seasons, trade_percent }
 import ./clerk { Clerk, Order }
+
+pub const counter = "Shop counter"
 
 // The counter's takings are written up once a month for each product.
 pub fn counter_sales(edit rng: Rng, month: Month) -> List<Order> {
@@ -13,7 +16,7 @@ pub fn counter_sales(edit rng: Rng, month: Month) -> List<Order> {
   for product in Product.all {
     orders.push(Order {
       date: day_in(month, 31),
-      customer: "Shop counter",
+      customer: counter,
       product,
       units: expected_units(product, month) * rng.between(88, 112) / 100,
       price: product.price,
@@ -78,7 +81,7 @@ pub fn restock(edit clerk: Clerk, month: Month, orders: [Order]) {
 }
 
 pub fn pay_running_costs(edit clerk: Clerk, edit rng: Rng, month: Month) {
-  clerk.bill(day_in(month, 1), "Market Row Estates", "Rent", rent, :running_cost, 0)
+  clerk.bill(day_in(month, 1), landlord, "Rent", rent, :running_cost, 0)
   power = rng.between(480_00, 790_00)
   clerk.bill(day_in(month, 24), "City Power & Water", "Utilities", power, :running_cost, 21)
   advertising = rng.between(500_00, 900_00) * busyness(month) / 100
@@ -88,11 +91,18 @@ pub fn pay_running_costs(edit clerk: Clerk, edit rng: Rng, month: Month) {
   }
 }
 
+const landlord = "Market Row Estates"
 const rent = 3_850_00
 const paydays = [2, 17]
+pub const withdrawal = 4_500_00
+pub const withdrawal_day = 25
 
 pub fn first_payday(month: Month) -> Payday {
   Payday { date: day_in(month, paydays[0]), wages: wages(month), rent }
+}
+
+pub fn routine(month: Month) -> Routine {
+  Routine { payday: first_payday(month), second_payday: paydays[1], withdrawal, withdrawal_day, landlord }
 }
 
 // The shop's second year brought a raise, and its last autumn another pair of hands.

@@ -1,0 +1,48 @@
+import ./examples { day, months, tiny_books }
+import ./plan { Delay }
+
+// The tiny books end February with $470.00. The forge is owed $150.00, which is past due, and the
+// landlord $70.00 on March 1. The inn is late with $200.01 and $90.00, and the cafe took $400.00.
+fn march(plan: Plan, is_expecting: Bool = false) -> Forecast {
+  routine = Routine {
+    payday: Payday { date: day(3, 2), wages: 100_00, rent: 50_00 },
+    second_payday: 17,
+    withdrawal: 20_00,
+    withdrawal_day: 25,
+    landlord: "Landlord",
+  }
+
+  build(prospects.after(tiny_books(), months(2, 2), "Cafe"), routine, plan, is_expecting)
+}
+
+fn dated(lines: [Line]) -> List<(Int, Cents)> { lines.map(line => (line.day, line.amount)) }
+
+test "a day that ends at zero isn't below it, and the earliest of the lowest days is named" {
+  ahead = march(Plan {})
+  expect dated(ahead.lines)
+    == [(1, -50_00), (1, -150_00), (1, -70_00), (2, -100_00), (17, -100_00), (25, -20_00)]
+  expect [1, 2, 16, 17, 24, 25, 31].map(number => ahead.balance_on(number))
+    == [200_00, 100_00, 100_00, 0, 0, -20_00, -20_00]
+  expect (ahead.first_day_below_zero(), ahead.lowest_day()) == (25, 25)
+  skipped = march(Plan { skips_withdrawal: true })
+  expect (skipped.first_day_below_zero(), skipped.lowest_day(), skipped.closing()) == (none, 17, 0)
+}
+
+test "the takings arrive evenly, rounded down to the cent" {
+  (with_them, without) = (march(Plan {}, is_expecting: true), march(Plan {}))
+  expect [1, 2, 30, 31].map(number => with_them.balance_on(number) - without.balance_on(number))
+    == [12_90, 25_80, 387_09, 400_00]
+}
+
+test "a ticked invoice comes on the 1st, if it's overdue" {
+  ahead = march(Plan { chased: Set.of(["inn 1", "inn 2", "cafe"]) })
+  expect ahead.balance_on(1) == 490_01
+  expect ahead.lines.count(line => line.item is :chased(_)) == 2
+}
+
+test "a bill that's past due is put off from the 1st" {
+  plan = Plan { delays: Map.of(["pans"], reference => (reference, Delay.month)) }
+  ahead = march(plan)
+  expect dated(ahead.lines).last() == (31, -150_00) and ahead.pushed.is_empty()
+  expect ahead.closing() == march(Plan {}).closing()
+}

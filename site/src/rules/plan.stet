@@ -1,0 +1,24 @@
+// What the owner means to do about next month. It only tries out an idea, and is never in the books.
+import ./prospects { Bill }
+import ./records { Cents }
+
+pub table Delay | days: Int {
+  week      | 7
+  fortnight | 14
+  month     | 30
+}
+
+// `chased` has the references of the ticked overdue invoices, and `delays` those of bills.
+pub data Plan {
+  chased: Set<Text> = Set(),
+  delays: Map<Text, Delay> = Map(),
+  skips_withdrawal: Bool = false,
+}
+
+// The day that a bill is paid on, which may be past the month's last.
+pub fn Plan.day_for(self, bill: Bill) -> Int { bill.day + (@delays.get(bill.reference)?.days else 0) }
+
+// What's due by the end of `day`, and is put off until after it.
+pub fn Plan.put_off_past(self, bills: [Bill], day: Int) -> Cents {
+  bills.sum(bill => if bill.day <= day < @day_for(bill) { bill.unpaid } else { 0 })
+}
