@@ -6,12 +6,17 @@ import ../rules/bridge { Figure }
 import ../rules/causes { Facet }
 import ../rules/debts
 import ../rules/examples { tiny_books }
+import ../rules/forecast
 import ../rules/period { Period, month_of }
+import ../rules/plan { Delay, Plan }
+import ../rules/prospects
 import ../rules/records { Account, Bought, Cents, Kind, Payment, Purchase, Record, Sale, Use }
 import ../rules/statements
 import ../shop/story
+import ../shop/trading
 import ../words/money
 import ./answers
+import ./diary { Entry, Intent }
 import ./ledger { Ledger, Line, Months }
 
 fn period_of(months: Months) -> Period {
@@ -123,9 +128,9 @@ type Moves = List<(Day, Amount, Account)> where it.size <= 3
 
 type Sort =
   | sale(customer: Name, product: Name, due: Day, paid: Moves)
-  | stock(supplier: Name, product: Name, paid: Moves, used: Moves)
-  | equipment(supplier: Name, paid: Moves, used: Moves)
-  | running_cost(supplier: Name, paid: Moves)
+  | stock(supplier: Name, product: Name, due: Day, paid: Moves, used: Moves)
+  | equipment(supplier: Name, due: Day, paid: Moves, used: Moves)
+  | running_cost(supplier: Name, due: Day, paid: Moves)
   | wages(Account)
   | withdrawal(Account)
   | transfer(Account, Account)
@@ -138,30 +143,114 @@ fn uses(moves: Moves) -> List<Use> {
   moves.map(((day, amount, _)) => Use { date: day.date(), amount })
 }
 
-fn purchase(supplier: Name, take bought: Bought, paid: Moves) -> Kind {
-  due = Day.year_end.date()
-  :purchase(Purchase { supplier: supplier.name, bought, due, payments: payments(paid) })
+fn purchase(supplier: Name, take bought: Bought, due: Day, paid: Moves) -> Kind {
+  :purchase(Purchase { supplier: supplier.name, bought, due: due.date(), payments: payments(paid) })
 }
 
 fn Sort.kind(self) -> Kind {
   match self {
     :sale(customer, product, due, paid) =>
       examples.sale(customer.name, product.name, due.date(), payments(paid))
-    :stock(supplier, product, paid, used) =>
-      purchase(supplier, :stock(product.name, uses(used)), paid)
-    :equipment(supplier, paid, used) => purchase(supplier, :equipment(uses(used)), paid)
-    :running_cost(supplier, paid) => purchase(supplier, :running_cost, paid)
+    :stock(supplier, product, due, paid, used) =>
+      purchase(supplier, :stock(product.name, uses(used)), due, paid)
+    :equipment(supplier, due, paid, used) => purchase(supplier, :equipment(uses(used)), due, paid)
+    :running_cost(supplier, due, paid) => purchase(supplier, :running_cost, due, paid)
     :wages(from) => :wages(from)
     :withdrawal(from) => :withdrawal(from)
     :transfer(from, to) => :transfer(from, to)
   }
 }
 
-test "any books agree with the ledger" (opening_cash: Amount, sketch: List<(Day, Amount, Sort)>) {
+fn sketched(opening_cash: Cents, sketch: [(Day, Amount, Sort)]) -> Books {
   var books = Books { opening_cash, records: [] }
   for at, (day, total, sort) in sketch {
     books.records.push(examples.record("R{at}", day.date(), total, sort.kind()))
   }
 
-  expect_agreement(books, Months("2027-11", "2028-03"))
+  books
+}
+
+test "any books agree with the ledger" (opening_cash: Amount, sketch: List<(Day, Amount, Sort)>) {
+  expect_agreement(sketched(opening_cash, sketch), Months("2027-11", "2028-03"))
+}
+
+// Deals `moves` out to the records in turn, whether or not they're listed, or even bills.
+fn dealt(books: Books, moves: [(Bool, Delay?)], skips_withdrawal: Bool) -> Plan {
+  var plan = Plan { skips_withdrawal }
+  if moves.is_empty() { return plan }
+  for at, record in books.records {
+    (is_ticked, delay) = moves[at % moves.size]
+    if is_ticked { plan.chased.add(record.reference) }
+    if delay is some(one) { plan.delays[record.reference] = one }
+  }
+
+  plan
+}
+
+fn as_entries(lines: [forecast.Line], first: Date) -> List<Entry> {
+  lines.filter_map(line => {
+    label: Text = match line.item {
+      :rent => "Rent"
+      :wages => "Wages"
+      :withdrawal => "Withdrawal"
+      :bill(bill) => bill.reference
+      :chased(reference) | :expected(reference, _) => reference
+      :takings(_) => return none
+    }
+
+    Entry { date: try first.plus_days(line.day - 1), label, who: line.who, amount: line.amount }
+  })
+}
+
+fn in_order(entries: [Entry]) -> List<Entry> { entries.sorted_by(one => (one.date, one.label[..])) }
+
+fn expect_the_same_month_ahead(books: Books, last: YearMonth, counter: Str, plan: Plan) {
+  period = period_of(Months { first: last, last })
+  (known, routine) = (prospects.after(books, period, counter), trading.routine(period.end))
+  first = routine.payday.date.with_day(1)
+  for is_expecting in [false, true] {
+    ahead = forecast.build(known, routine, plan, is_expecting)
+    wanted = diary.write(books, last, routine.payday.wages, counter, Intent {
+      ticked: books.records.map(record => record.reference).filter(one => plan.chased.has(one)),
+      days_put_off: Map.of(plan.delays.keys(), one => (one, plan.delays.get(one)?.days else 0)),
+      skips_withdrawal: plan.skips_withdrawal,
+      is_expecting,
+    })
+
+    expect ahead.opening == wanted.opening
+    expect in_order(as_entries(ahead.lines, first)) == in_order(wanted.entries)
+    expect in_order(as_entries(ahead.pushed, first)) == in_order(wanted.pushed)
+    expect ahead.lines.first_where(line => line.item is :takings(_))?.amount == wanted.takings
+    expect ahead.balances == wanted.balances.map(((_, balance)) => balance)
+    expect ahead.first_day_below_zero() == wanted.first_below_zero()?.day
+    expect ahead.lowest_day() == wanted.lowest().0.day
+  }
+}
+
+test "each of the shop's months looks ahead as the diary does" (
+  moves: List<(Bool, Delay?)>,
+  skips: Bool,
+) {
+  set_time_limit(120s)
+  (books, all) = (story.write_books(), Months("2025-01", "2026-12"))
+  for last in all.first.through(all.last) {
+    expect trading.routine(period_of(Months { ..all, last }).end).payday.wages
+      == diary.wages_after(books, last)
+    expect_the_same_month_ahead(books, last, "Shop counter", dealt(books, moves, skips))
+  }
+}
+
+// The later months are a year after the sketch's, so that its takings stand in for theirs.
+test "any books look ahead as the diary does" (
+  opening_cash: Amount,
+  sketch: List<(Day, Amount, Sort)>,
+  moves: List<(Bool, Delay?)>,
+  skips: Bool,
+) {
+  books = sketched(opening_cash + 3_850_00, sketch)
+  for months in [Months("2027-11", "2028-03"), Months("2028-10", "2029-01")] {
+    for last in months.first.through(months.last) {
+      expect_the_same_month_ahead(books, last, "ash", dealt(books, moves, skips))
+    }
+  }
 }
