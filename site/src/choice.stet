@@ -2,18 +2,28 @@
 import time { Date }
 import ./rules/bridge { Figure }
 import ./rules/causes { Facet, Pick }
+import ./rules/debts { Debt }
 import ./rules/period { Month, Period, month_of }
+import ./rules/plan { Plan }
 import ./rules/records { Record }
 import ./shop/story { span }
 
-pub data Choice { period: Period, figure: Figure, pick: Pick? }
+pub data Choice { period: Period, figure: Figure, pick: Pick?, plan: Plan }
 
+// A plan is written as in `chase=INV-1238_INV-1233`.
 pub fn Choice.address(self) -> Href {
   (from, to) = (write_month(@period.start), write_month(@period.last()))
-  match @pick {
-    some(pick) => "?from={from}&to={to}&step={@figure.name}&by={pick.facet.name}&name={pick.name}"
-    none => "?from={from}&to={to}&step={@figure.name}"
-  }
+  var address: Href = "?from={from}&to={to}&step={@figure.name}"
+  if @pick is some(pick) { address = "{address}&by={pick.facet.name}&name={pick.name}" }
+  var chased = List<Text>()
+  for reference in @plan.chased { chased.push(reference) }
+  if not chased.is_empty() { address = "{address}&chase={chased.join("_")}" }
+  address
+}
+
+// A plan is for the month after the last one, so it's no use for any other.
+pub fn Choice.with_months(self, period: Period) -> Choice {
+  Choice { ..self, period, plan: if period.end == @period.end { @plan } else { Plan {} } }
 }
 
 // Anyone can edit an address, so each part that makes no sense is left as the page first has it.
@@ -24,10 +34,12 @@ pub fn read(records: [Record], query: fn(Str) -> Text?) -> Choice {
   // Only a customer, supplier or product that's in the books is ever followed.
   claim result.pick is none or any record in records { causes.is_followed(record, result.pick) }
 
+  period = read_period(query("from"), query("to")) else story.best_quarter
   Choice {
-    period: read_period(query("from"), query("to")) else story.best_quarter,
+    period,
     figure: Figure.from_name(query("step") else "") else :gap,
     pick: read_pick(records, query("by"), query("name")),
+    plan: Plan { chased: read_chased(debts.overdue(records, period), query("chase") else "") },
   }
 }
 
@@ -39,6 +51,15 @@ fn read_period(from: Text?, to: Text?) -> Period? {
 fn read_pick(records: [Record], facet: Text?, name: Text?) -> Pick? {
   pick = Pick { facet: try Facet.from_name(try facet), name: try name }
   if records.any(record => causes.follows(record, pick)) { pick } else { none }
+}
+
+fn read_chased(overdue: [Debt], text: Str) -> Set<Text> {
+  var chased = Set<Text>()
+  for reference in text.split('_') {
+    if overdue.any(debt => debt.reference == reference) { chased.add(reference) }
+  }
+
+  chased
 }
 
 fn write_month(month: Month) -> Text { "{month / 12}-{(month % 12 + 1).zero_pad(2)}" }

@@ -128,3 +128,37 @@ test "an address that makes no sense shows the best quarter" {
   )
   expect shown(open_tab("/?{query}")) == ["October to December 2026"]
 }
+
+const hotel = "Collect INV-1233 from Grand Alder Hotel"
+
+fn verdict(tab: BrowserTab) -> Text { tab.texts(css(".verdict b")).join("") }
+
+test "the ticks are in the address, and Back undoes one" {
+  tab = open_tab("/")
+  tab.click(hotel)
+  tab.click("Collect INV-1238 from Grand Alder Hotel")
+  expect tab.address() == "/?from=2026-10&to=2026-12&step=gap&chase=INV-1233_INV-1238"
+  expect verdict(open_tab(tab.address())) == "covered, with $7,447.84 to spare"
+  tab.back()
+  expect verdict(tab) == "$3,794.96 short" and tab.count(css(".late :checked")) == 1
+  tab.back()
+  expect not tab.is_checked(hotel)
+}
+
+test "a tick that names no overdue invoice is ignored, and a repeat counts once" {
+  tab = open_tab("/?chase=INV-1252_INV-1233__BILL-1285_INV-123_INV-1233")
+  expect verdict(tab) == "$3,794.96 short"
+  tab.click(hotel)
+  expect tab.address() == "/?from=2026-10&to=2026-12&step=gap"
+}
+
+test "a drag over another last month shows it with no plan, and canceling brings the plan back" {
+  tab = open_tab("/?chase=INV-1233")
+  tab.point_at(css(".edge.end"), 4.0, 40.0)
+  tab.pointer_down()
+  tab.point_at(css(".month:nth-of-type(23)"), 25.0, 40.0)
+  expect shown(tab) == ["October to November 2026"] and not tab.is_checked(hotel)
+  tab.press("escape")
+  tab.pointer_up()
+  expect shown(tab) == ["October to December 2026"] and tab.is_checked(hotel)
+}

@@ -4,6 +4,7 @@ import ./choice { Choice }
 import ./rules/bridge { Figure }
 import ./rules/causes { Facet, Pick }
 import ./rules/period { Period }
+import ./rules/plan { Plan }
 import ./rules/records { Record }
 import ./shop/story
 
@@ -14,6 +15,9 @@ pub live chosen = choice.read(@books.records, name => router.query(name))
 pub live period = @dragged else @chosen.period
 pub live figure = @chosen.figure
 pub live pick = @chosen.pick
+
+// Under a drag, this is the plan that letting go would leave.
+pub live plan = @chosen.with_months(@period).plan
 
 // The months under a drag. They aren't chosen until it's let go, so Back never stops on them.
 // Whatever starts over with new months should follow `chosen`, since a drag can be canceled.
@@ -34,7 +38,7 @@ pub fn preview_months(months: Period?) { @dragged = months }
 
 pub fn choose_months(months: Period) {
   @dragged = none
-  if months != @chosen.period { router.step(Choice { ..@chosen, period: months }.address()) }
+  if months != @chosen.period { router.step(@chosen.with_months(months).address()) }
 }
 
 // Choosing the figure that's already chosen goes back to the whole gap. The pick goes too, since
@@ -47,6 +51,16 @@ pub fn toggle_figure(clicked: Figure) {
 pub fn toggle_pick(clicked: Pick) {
   next: Pick? = if @pick == clicked { none } else { clicked }
   router.step(Choice { ..@chosen, pick: next }.address())
+}
+
+pub fn chase(reference: Str, is_chased: Bool) {
+  var next = copy @chosen.plan
+  if is_chased { next.chased.add(reference) } else { next.chased.swap_remove(reference) }
+  choose_plan(next)
+}
+
+fn choose_plan(next: Plan) {
+  if next != @chosen.plan { router.step(Choice { ..@chosen, plan: next }.address()) }
 }
 
 pub fn open_record(reference: Str) {

@@ -35,19 +35,14 @@ pub view Payroll() {
       <b>{money.exact(@needed - @payday.wages)}</b> " of rent and bills by then. The shop has "
       <b>{money.exact(@cash)}</b> "."
     </p>
-    <WhatIf key={dashboard.chosen.period.end}/>
+    <WhatIf/>
   </section>
 }
 
 // Ticking an invoice only tries out an idea. It changes nothing in the books.
 view WhatIf() {
-  var ticked = Set<Text>()
   live late = debts.overdue(dashboard.books.records, dashboard.period)
-  live outlook = payroll.outlook(@cash, @needed, @late, @ticked)
-
-  fn tick(reference: Str, is_ticked: Bool) {
-    if is_ticked { _ = @ticked.add(reference) } else { _ = @ticked.swap_remove(reference) }
-  }
+  live outlook = payroll.outlook(@cash, @needed, @late, dashboard.plan.chased)
 
   <Meter collected={@outlook.collected}/>
   <p class="verdict {verdicts.tone(@outlook.verdict)}" role="status">
@@ -66,8 +61,8 @@ view WhatIf() {
       for debt in @late key debt.reference {
         <LateInvoice
           debt={debt}
-          is_ticked={@ticked.has(debt.reference)}
-          on.tick={tick(debt.reference, value)}
+          is_ticked={dashboard.plan.chased.has(debt.reference)}
+          on.tick={dashboard.chase(debt.reference, value)}
         />
       }
     </div>

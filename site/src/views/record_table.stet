@@ -68,7 +68,7 @@ pub view RecordTable() {
 
   // The largest records are on the first page, so that's where each new question starts.
   task turn_back {
-    restart on dashboard.chosen
+    restart on dashboard.chosen.period, dashboard.figure, dashboard.pick
 
     @query.page = 1
   }

@@ -128,3 +128,11 @@ test "at every width, the effects are inside the panel and each reference is on 
       == (width, [])
   }
 }
+
+test "a change of plan leaves the list on its page" {
+  tab = open_tab("/")
+  tab.click("Next page")
+  second_page = rows(tab)
+  tab.click("Collect INV-1233 from Grand Alder Hotel")
+  expect rows(tab) == second_page
+}
