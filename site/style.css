@@ -55,6 +55,8 @@ h1, h2, h3, p, ul, ol, dl, dd { margin: 0 }
   /* The bridge stays in sight, and doesn't stretch, when a long chart is unfolded beside it. */
   .board > .stack { position: sticky; top: 1rem; min-height: min-content; max-height: 44rem }
   .pair { grid-template-columns: minmax(0, 1fr) minmax(0, 1.25fr) }
+  /* The look-ahead is right under the payroll check's ticks, whether or not the accounts are beside them. */
+  .pair > #look-ahead { grid-area: 2 / 1 / auto / -1 }
   .board { grid-template-columns: minmax(0, 1.8fr) minmax(0, 1fr) }
 }
 

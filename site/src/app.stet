@@ -7,6 +7,7 @@ import ./views/accounts { Accounts }
 import ./views/breakdown { Breakdown }
 import ./views/bridge_chart { BridgeChart }
 import ./views/headline { Headline }
+import ./views/look_ahead { LookAhead }
 import ./views/payroll { Payroll }
 import ./views/record_sheet { RecordSheet }
 import ./views/record_table { RecordTable }
@@ -31,7 +32,7 @@ view Page() {
         <Breakdown/>
       </div>
       <RecordTable/>
-      <div class="pair"><Payroll/><Accounts/></div>
+      <div class="pair"><Payroll/><LookAhead/><Accounts/></div>
     </main>
     if dashboard.opened is some(record) { <RecordSheet record={record}/> }
     <tooltips.Tooltips/>

@@ -8,7 +8,7 @@ import ./rules/plan { Plan }
 import ./rules/records { Record }
 import ./shop/story { span }
 
-pub data Choice { period: Period, figure: Figure, pick: Pick?, plan: Plan }
+pub data Choice { period: Period, figure: Figure, pick: Pick?, plan: Plan, is_expecting: Bool }
 
 // A plan is written as in `chase=INV-1238_INV-1233`.
 pub fn Choice.address(self) -> Href {
@@ -18,6 +18,7 @@ pub fn Choice.address(self) -> Href {
   var chased = List<Text>()
   for reference in @plan.chased { chased.push(reference) }
   if not chased.is_empty() { address = "{address}&chase={chased.join("_")}" }
+  if not @is_expecting { address = "{address}&expected=off" }
   address
 }
 
@@ -40,6 +41,7 @@ pub fn read(records: [Record], query: fn(Str) -> Text?) -> Choice {
     figure: Figure.from_name(query("step") else "") else :gap,
     pick: read_pick(records, query("by"), query("name")),
     plan: Plan { chased: read_chased(debts.overdue(records, period), query("chase") else "") },
+    is_expecting: query("expected") != "off",
   }
 }
 

@@ -3,10 +3,13 @@ import router
 import ./choice { Choice }
 import ./rules/bridge { Figure }
 import ./rules/causes { Facet, Pick }
+import ./rules/forecast
 import ./rules/period { Period }
 import ./rules/plan { Plan }
+import ./rules/prospects
 import ./rules/records { Record }
 import ./shop/story
+import ./shop/trading
 
 pub live books = story.write_books()
 
@@ -18,6 +21,7 @@ pub live pick = @chosen.pick
 
 // Under a drag, this is the plan that letting go would leave.
 pub live plan = @chosen.with_months(@period).plan
+pub live is_expecting = @chosen.is_expecting
 
 // The months under a drag. They aren't chosen until it's let go, so Back never stops on them.
 // Whatever starts over with new months should follow `chosen`, since a drag can be canceled.
@@ -31,6 +35,10 @@ pub live totals = bridge.build(@books, @period)
 live all_causes = causes.largest_first(causes.behind(@books.records, @figure, @period))
 
 pub live picked_causes = causes.narrowed(@all_causes, @pick)
+
+pub live known = prospects.after(@books, @period, trading.counter)
+pub live routine = trading.routine(@period.end)
+pub live ahead = forecast.build(@known, @routine, @plan, @is_expecting)
 
 pub fn chart(facet: Facet) -> causes.Split { causes.chart(@all_causes, facet, @pick) }
 
@@ -62,6 +70,8 @@ pub fn chase(reference: Str, is_chased: Bool) {
 fn choose_plan(next: Plan) {
   if next != @chosen.plan { router.step(Choice { ..@chosen, plan: next }.address()) }
 }
+
+pub fn expect_money(is_on: Bool) { router.step(Choice { ..@chosen, is_expecting: is_on }.address()) }
 
 pub fn open_record(reference: Str) {
   @opened = @books.records.first_where(record => record.reference == reference)

@@ -17,6 +17,11 @@ pub fn rounded(amount: Cents) -> Text {
   "{minus(amount)}${((amount.abs() + 50) / 100).with_commas()}"
 }
 
+// The class that gives a balance its color.
+pub fn tone(balance: Cents) -> Literal {
+  if balance < 0 { "is-absorbed" } else { "is-cash" }
+}
+
 fn minus(amount: Cents) -> Str {
   if amount < 0 { "−" } else { "" }
 }
@@ -26,3 +31,4 @@ expect exact(-7) == "−$0.07"
 expect [signed(5_00), signed(0), signed(-5_00)] == ["+$5.00", "$0.00", "−$5.00"]
 expect [rounded(1_999_49), rounded(1_999_50), rounded(-1_50)] == ["$1,999", "$2,000", "−$2"]
 expect rounded(30) == "$0.30"
+expect tone(-1) == "is-absorbed" and tone(0) == "is-cash"

@@ -1,0 +1,61 @@
+import ../dashboard
+import ../rules/records { Cents }
+import ../words/dates
+import ../words/money
+
+live ahead = dashboard.ahead
+
+pub view LookAhead() {
+  <section class="panel" id="look-ahead" aria-label="The month ahead">
+    <header>
+      <h2>"Looking ahead to {dates.month_and_year(@ahead.month)}"</h2>
+      <p class="hint">"New orders and new invoices aren’t counted."</p>
+    </header>
+    <div class="overview">
+      <Warning/>
+      <dl class="balances">
+        <Balance title="Opening" amount={@ahead.opening}/>
+        for day in dashboard.routine.paydays() {
+          <Balance
+            title="Payday, {dates.short_day(@ahead.month, day)}"
+            amount={@ahead.balance_on(day)}
+          />
+        }
+        <Balance title="Closing" amount={@ahead.closing()}/>
+      </dl>
+      <Controls/>
+    </div>
+  </section>
+}
+
+view Warning() {
+  lowest = @ahead.lowest_day()
+
+  <p class="warning-ahead {money.tone(@ahead.balance_on(lowest))}" role="status">
+    if @ahead.first_day_below_zero() is some(day) {
+      "Cash is first below zero on " <b>{dates.short_day(@ahead.month, day)}</b> ". "
+    } else {
+      "No day ends below zero. "
+    }
+    "The lowest balance is " <b>{money.exact(@ahead.balance_on(lowest))}</b>
+    ", on {dates.short_day(@ahead.month, lowest)}."
+  </p>
+}
+
+view Balance(title: Str, amount: Cents) {
+  <div class={money.tone(amount)}><dt>{title}</dt><dd>{money.exact(amount)}</dd></div>
+}
+
+view Controls() {
+  <div class="controls">
+    <label>
+      <input
+        type="checkbox"
+        role="switch"
+        checked={dashboard.is_expecting}
+        on.change={dashboard.expect_money(checked)}
+      />
+      "Count expected money"
+    </label>
+  </div>
+}
