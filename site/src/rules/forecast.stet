@@ -28,6 +28,15 @@ pub type Item =
 // A payment, which is negative, or a receipt. The takings' day is the last, when they've all come.
 pub data Line { day: Int, who: Text, item: Item, amount: Cents }
 
+// This is none unless the line is an invoice or a bill.
+pub fn Line.reference(self) -> Text? {
+  match @item {
+    :bill(bill) => bill.reference
+    :chased(reference) | :expected(reference, _) => reference
+    :rent | :wages | :withdrawal | :takings(_) => none
+  }
+}
+
 // `pushed` has the bills that the plan puts off past the month, and `balances[0]` is the 1st's.
 pub data Forecast {
   month: Month,

@@ -19,3 +19,10 @@ label { display: flex; align-items: center; gap: 0.6rem; margin: 0; font-weight:
 @container (width >= 28rem) {
   .balances { grid-template-columns: repeat(4, minmax(0, 1fr)) }
 }
+
+/* The overview stays in sight while the list beside it is worked through. */
+@media (width >= 70rem) {
+  section.panel { grid-template-columns: minmax(0, 1fr) minmax(0, 1.25fr); column-gap: 2.5rem }
+  section.panel > header { grid-column: 1 / -1 }
+  .overview { position: sticky; top: 1rem; align-self: start }
+}

@@ -2,6 +2,7 @@ import ../dashboard
 import ../rules/records { Cents }
 import ../words/dates
 import ../words/money
+import ./ahead_table { AheadTable }
 
 live ahead = dashboard.ahead
 
@@ -25,6 +26,7 @@ pub view LookAhead() {
       </dl>
       <Controls/>
     </div>
+    <AheadTable/>
   </section>
 }
 

@@ -60,10 +60,62 @@ test "February 2025 has no February before it in the books" {
   tab = open_tab("/?from=2025-01&to=2025-01")
   expect warning(tab) == "No day ends below zero. The lowest balance is $19,407.13, on Feb 2."
   expect (balances(tab)[0], balances(tab)[3]) == ("$31,734.27", "$23,093.99")
+  expect lines(tab).last()
+    == "Feb 1–28 Shop counter Takings as in January 2025, arriving evenly +$14,042.25"
 }
 
 test "October 2026 is looked at as it stood in September" {
   tab = open_tab("/?from=2026-07&to=2026-09")
   expect warning(tab) == "No day ends below zero. The lowest balance is $27,023.61, on Oct 2."
   expect (balances(tab)[0], balances(tab)[3]) == ("$45,172.17", "$44,258.11")
+}
+
+fn lines(tab: BrowserTab) -> List<Text> {
+  tab.texts(css(".lines :is(.when, .party, .sum)")).chunks(3).map(cells => cells.join(" "))
+}
+
+// The seven bills come to $22,687.76. INV-1252 is due on Jan 7, but the hotel is usually 27 days
+// late.
+test "January's payments and receipts are listed by date" {
+  tab = open_tab("/")
+  expect lines(tab) == [
+    "Jan 1 Market Row Estates Rent −$3,850.00",
+    "Jan 1 Dunmore Foundry BILL-1275 −$1,235.40",
+    "Jan 1 Heron Blade Co. BILL-1276 −$3,138.60",
+    "Jan 1 Clearwater Glass BILL-1278 −$2,533.50",
+    "Jan 2 Staff Wages −$7,284.60",
+    "Jan 6 Bistro Lune INV-1256 usually 1 day late +$1,249.50",
+    "Jan 9 Heron Blade Co. BILL-1285 −$9,415.80",
+    "Jan 11 Paper Kite Studio BILL-1283 −$1,089.64",
+    "Jan 14 City Power & Water BILL-1282 −$586.57",
+    "Jan 16 Kiln Lane Pottery BILL-1277 −$4,688.25",
+    "Jan 17 Staff Wages −$7,284.60",
+    "Jan 17 Marigold Catering INV-1249 usually 12 days late +$2,196.40",
+    "Jan 18 Marigold Catering INV-1251 usually 12 days late +$3,475.57",
+    "Jan 18 Saffron Cook School INV-1255 usually on time +$2,336.40",
+    "Jan 19 The Ferry Inn INV-1253 usually 7 days late +$902.70",
+    "Jan 25 The owner Withdrawal −$4,500.00",
+    "Jan 1–31 Shop counter Takings as in January 2026, arriving evenly +$15,154.75",
+  ]
+}
+
+test "October's lines have its own wages and takings, and no van" {
+  tab = open_tab("/?from=2026-07&to=2026-09")
+  expect lines(tab).filter(line => line.contains("Wages"))
+    == ["Oct 2 Staff Wages −$7,284.60", "Oct 17 Staff Wages −$7,284.60"]
+  expect lines(tab).reversed()[..2] == [
+    "Oct 1–31 Shop counter Takings as in October 2025, arriving evenly +$29,242.15",
+    "Oct 31 The Ferry Inn INV-1226 usually 7 days late +$1,181.50",
+  ]
+  expect not lines(tab).any(line => line.contains("Northside Motors"))
+}
+
+test "an invoice or a bill in the list opens its record" {
+  tab = open_tab("/?chase=INV-1238")
+  expect lines(tab).has("Jan 1 Grand Alder Hotel INV-1238 overdue, and ticked +$11,242.80")
+  for reference in ["INV-1238", "INV-1249", "BILL-1285"] {
+    tab.click("Open {reference}")
+    expect tab.attribute(css("dialog"), "aria-label") == reference
+    tab.click("Close")
+  }
 }
