@@ -1,4 +1,5 @@
 .overview { display: grid; grid-template-columns: minmax(0, 1fr); gap: 0.8rem; container-type: inline-size }
+.warning-ahead span { display: block }
 .warning-ahead b { color: var(--tone); white-space: nowrap }
 
 .balances { display: grid; grid-template-columns: repeat(2, minmax(0, 1fr)); gap: 0.5rem 1rem }

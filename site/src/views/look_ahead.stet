@@ -2,6 +2,7 @@ import ../dashboard
 import ../rules/records { Cents }
 import ../words/dates
 import ../words/money
+import ./ahead_chart { AheadChart }
 import ./ahead_table { AheadTable }
 
 live ahead = dashboard.ahead
@@ -14,6 +15,7 @@ pub view LookAhead() {
     </header>
     <div class="overview">
       <Warning/>
+      <AheadChart/>
       <dl class="balances">
         <Balance title="Opening" amount={@ahead.opening}/>
         for day in dashboard.routine.paydays() {
@@ -39,8 +41,10 @@ view Warning() {
     } else {
       "No day ends below zero. "
     }
-    "The lowest balance is " <b>{money.exact(@ahead.balance_on(lowest))}</b>
-    ", on {dates.short_day(@ahead.month, lowest)}."
+    <span>
+      "The lowest balance is " <b>{money.exact(@ahead.balance_on(lowest))}</b>
+      ", on {dates.short_day(@ahead.month, lowest)}."
+    </span>
   </p>
 }
 
