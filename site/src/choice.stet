@@ -4,13 +4,14 @@ import ./rules/bridge { Figure }
 import ./rules/causes { Facet, Pick }
 import ./rules/debts { Debt }
 import ./rules/period { Month, Period, month_of }
-import ./rules/plan { Plan }
+import ./rules/plan { Delay, Plan }
+import ./rules/prospects { Bill }
 import ./rules/records { Record }
 import ./shop/story { span }
 
 pub data Choice { period: Period, figure: Figure, pick: Pick?, plan: Plan, is_expecting: Bool }
 
-// A plan is written as in `chase=INV-1238_INV-1233`.
+// A plan is written as in `chase=INV-1238_INV-1233&delay=BILL-1285.14_BILL-1276.30`.
 pub fn Choice.address(self) -> Href {
   (from, to) = (write_month(@period.start), write_month(@period.last()))
   var address: Href = "?from={from}&to={to}&step={@figure.name}"
@@ -18,6 +19,8 @@ pub fn Choice.address(self) -> Href {
   var chased = List<Text>()
   for reference in @plan.chased { chased.push(reference) }
   if not chased.is_empty() { address = "{address}&chase={chased.join("_")}" }
+  delays = @plan.delays.map((reference, delay) => "{reference}.{delay.days}")
+  if not delays.is_empty() { address = "{address}&delay={delays.join("_")}" }
   if not @is_expecting { address = "{address}&expected=off" }
   address
 }
@@ -40,7 +43,10 @@ pub fn read(records: [Record], query: fn(Str) -> Text?) -> Choice {
     period,
     figure: Figure.from_name(query("step") else "") else :gap,
     pick: read_pick(records, query("by"), query("name")),
-    plan: Plan { chased: read_chased(debts.overdue(records, period), query("chase") else "") },
+    plan: Plan {
+      chased: read_chased(debts.overdue(records, period), query("chase") else ""),
+      delays: read_delays(prospects.bills_due(records, period), query("delay") else ""),
+    },
     is_expecting: query("expected") != "off",
   }
 }
@@ -62,6 +68,19 @@ fn read_chased(overdue: [Debt], text: Str) -> Set<Text> {
   }
 
   chased
+}
+
+fn read_delays(bills: [Bill], text: Str) -> Map<Text, Delay> {
+  var delays = Map<Text, Delay>()
+  for part in text.split('_') {
+    (reference, some(days)) = part.cut('.') else continue
+    delay = Delay.of_days(days.to_int() else continue) else continue
+    if bills.any(bill => bill.reference == reference) and not delays.has(reference) {
+      delays[reference] = delay
+    }
+  }
+
+  delays
 }
 
 fn write_month(month: Month) -> Text { "{month / 12}-{(month % 12 + 1).zero_pad(2)}" }

@@ -5,7 +5,7 @@ import ./rules/bridge { Figure }
 import ./rules/causes { Facet, Pick }
 import ./rules/forecast
 import ./rules/period { Period }
-import ./rules/plan { Plan }
+import ./rules/plan { Delay, Plan }
 import ./rules/prospects
 import ./rules/records { Record }
 import ./shop/story
@@ -64,6 +64,12 @@ pub fn toggle_pick(clicked: Pick) {
 pub fn chase(reference: Str, is_chased: Bool) {
   var next = copy @chosen.plan
   if is_chased { next.chased.add(reference) } else { next.chased.swap_remove(reference) }
+  choose_plan(next)
+}
+
+pub fn put_off(reference: Str, delay: Delay?) {
+  var next = copy @chosen.plan
+  if delay is some(one) { next.delays[reference] = one } else { _ = next.delays.swap_remove(reference) }
   choose_plan(next)
 }
 

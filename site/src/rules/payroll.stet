@@ -1,8 +1,9 @@
-// Whether the cash in hand lasts through payday, and what chasing some debts would do.
+// Whether the cash in hand lasts through payday, and what a plan would do about it.
 import time { Date }
-import ./debts { Debt }
 import ./meaning
 import ./period { Period }
+import ./plan { Plan }
+import ./prospects { Prospects }
 import ./records { Cents, Record, paid_during }
 
 // A month's first payday. The rent falls due before it, but isn't billed until the month begins.
@@ -30,8 +31,8 @@ fn due_by(day: Date, record: Record, period: Period) -> Cents {
 
 pub type Verdict = covered(spare: Cents) | short(lacking: Cents)
 
-// `collected` is what the ticked debts would bring in.
-pub data Outlook { collected: Cents, verdict: Verdict }
+// `collected` is what the ticked debts would bring in, and `put_off` what would wait past payday.
+pub data Outlook { collected: Cents, put_off: Cents, verdict: Verdict }
 
 pub fn verdict(cash: Cents, needed: Cents) -> Verdict {
   // The shop is never told that it can pay when it can't, nor that it's short of nothing.
@@ -44,19 +45,28 @@ pub fn verdict(cash: Cents, needed: Cents) -> Verdict {
   if cash < needed { :short(needed - cash) } else { :covered(cash - needed) }
 }
 
-// How payroll would stand if the debts whose references are `ticked` were paid in full.
-pub fn outlook(cash: Cents, needed: Cents, late: [Debt], ticked: Set<Text>) -> Outlook {
-  claim result.collected == late.filter(debt => ticked.has(debt.reference)).sum(debt => debt.unpaid)
+// How payroll would stand if the ticked debts were paid in full, and the bills were put off.
+pub fn outlook(known: Prospects, payday: Payday, needed: Cents, plan: Plan) -> Outlook {
+  spec ticked = known.overdue.filter(debt => plan.chased.has(debt.reference))
+  spec left = known.cash + result.collected + result.put_off - needed
+  claim result.collected == ticked.sum(debt => debt.unpaid)
   claim match result.verdict {
-    :covered(spare) => spare == cash + result.collected - needed and spare >= 0
-    :short(lacking) => lacking == needed - cash - result.collected and lacking > 0
+    :covered(spare) => spare == left and spare >= 0
+    :short(lacking) => lacking == -left and lacking > 0
   }
 
   // Chasing never makes things worse, and never counts on more than is owed.
-  claim 0 <= result.collected <= late.sum(debt => debt.unpaid)
+  claim 0 <= result.collected <= known.overdue.sum(debt => debt.unpaid)
 
-  collected = late.sum(debt => if ticked.has(debt.reference) { debt.unpaid } else { 0 })
-  Outlook { collected, verdict: verdict(cash + collected, needed) }
+  // Nor does putting off, which never frees more than the bills that were due by payday.
+  spec due = known.bills.filter(bill => bill.day <= payday.date.day)
+  claim 0 <= result.put_off <= due.sum(bill => bill.unpaid)
+  claim if plan.delays.is_empty() { result.put_off == 0 }
+
+  collected =
+    known.overdue.sum(debt => if plan.chased.has(debt.reference) { debt.unpaid } else { 0 })
+  put_off = plan.put_off_past(known.bills, payday.date.day)
+  Outlook { collected, put_off, verdict: verdict(known.cash + collected, needed - put_off) }
 }
 
 test verdict {
@@ -64,12 +74,4 @@ test verdict {
   100_00, 100_00 => :covered(0)
   100_01, 100_00 => :covered(1)
   -5_00, 100_00  => :short(105_00)
-}
-
-test "only the ticked debts are collected, and a tick for one that isn't late does nothing" {
-  inn = Debt { reference: "inn", customer: "Inn", unpaid: 30_00, days_overdue: 1 }
-  late = [inn, Debt { ..inn, reference: "cafe", unpaid: 7_00 }]
-  expect outlook(70_00, 100_00, late, Set.of(["inn", "hotel"]))
-    == Outlook { collected: 30_00, verdict: :covered(0) }
-  expect outlook(70_00, 100_00, late, Set()) == Outlook { collected: 0, verdict: :short(30_00) }
 }

@@ -1,4 +1,5 @@
 import ./examples { day, months, paid, record, tiny_books }
+import ./plan { Delay }
 import ./records { Payment, Purchase }
 
 // What's needed on March 2, beyond its wages and rent, for a bill of $100.
@@ -21,4 +22,25 @@ test needed_for {
 test "the wages and the rent come on top of the bills, and what customers owe doesn't help" {
   payday = Payday { date: day(3, 2), wages: 55_00, rent: 8_00 }
   expect needed_by(payday, tiny_books().records, months(2, 2)) == 55_00 + 8_00 + 150_00 + 70_00
+}
+
+// The tiny books end February with $470.00. The inn is late with $200.01 and $90.00, and the pans
+// and the rent, which are $150.00 and $70.00, are due by March 1.
+fn outlook_on(payday: Int, needed: Cents, plan: Plan) -> Outlook {
+  known = prospects.after(tiny_books(), months(2, 2), "Cafe")
+  outlook(known, Payday { date: day(3, payday), wages: 0, rent: 0 }, needed, plan)
+}
+
+test "only the ticked debts are collected, and a tick for one that isn't late does nothing" {
+  expect outlook_on(2, 560_00, Plan { chased: Set.of(["inn 2", "hotel"]) })
+    == Outlook { collected: 90_00, put_off: 0, verdict: :covered(0) }
+  expect outlook_on(2, 560_00, Plan {})
+    == Outlook { collected: 0, put_off: 0, verdict: :short(90_00) }
+}
+
+test "a bill only helps if it's put off until after payday" {
+  plan = Plan { delays: Map.of(["pans"], reference => (reference, Delay.week)) }
+  expect outlook_on(7, 560_00, plan)
+    == Outlook { collected: 0, put_off: 150_00, verdict: :covered(60_00) }
+  expect outlook_on(8, 560_00, plan) == Outlook { collected: 0, put_off: 0, verdict: :short(90_00) }
 }

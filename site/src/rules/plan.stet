@@ -8,6 +8,8 @@ pub table Delay | days: Int {
   month     | 30
 }
 
+pub fn Delay.of_days(days: Int) -> Delay? { Delay.all.first_where(delay => delay.days == days) }
+
 // `chased` has the references of the ticked overdue invoices, and `delays` those of bills.
 pub data Plan {
   chased: Set<Text> = Set(),

@@ -27,6 +27,12 @@ pub view LookAhead() {
         <Balance title="Closing" amount={@ahead.closing()}/>
       </dl>
       <Controls/>
+      if not @ahead.pushed.is_empty() {
+        <p class="pushed" role="status">
+          <b>{money.exact(@ahead.pushed_total())}</b>
+          " is pushed past {dates.month_name(@ahead.month)}, and is still to pay."
+        </p>
+      }
     </div>
     <AheadTable/>
   </section>

@@ -119,3 +119,56 @@ test "an invoice or a bill in the list opens its record" {
     tab.click("Close")
   }
 }
+
+test "putting off a bill moves it, and one that's pushed past the month can be brought back" {
+  tab = open_tab("/")
+  chase_the_hotel(tab)
+  tab.type("Put off BILL-1285", "Put off 14 days")
+  expect lines(tab).filter(line => line.contains("BILL-1285"))
+    == ["Jan 23 Heron Blade Co. BILL-1285 put off from Jan 9 −$9,415.80"]
+  expect warning(tab) == "No day ends below zero. The lowest balance is $2,265.12, on Jan 25."
+  expect balances(tab)[3] == "$5,198.30" and tab.count(css(".pushed")) == 0
+
+  tab.type("Put off BILL-1285", "Put off 30 days")
+  expect lines(tab).filter(line => line.contains("BILL-1285"))
+    == ["Feb 8 Heron Blade Co. BILL-1285 put off from Jan 9, and not counted −$9,415.80"]
+  expect tab.texts(css(".pushed")) == ["$9,415.80 is pushed past January, and is still to pay."]
+  expect warning(tab) == "No day ends below zero. The lowest balance is $5,555.34, on Jan 17."
+  expect balances(tab)[3] == "$14,614.10"
+
+  tab.type("Put off BILL-1285", "Not put off")
+  expect balances(tab) == ["$4,917.54", "$8,425.56", "−$3,860.46", "$5,198.30"]
+  expect tab.count(css(".pushed")) == 0
+}
+
+test "the keys stay with a bill as it moves down the list and back" {
+  tab = open_tab("/")
+  tab.focus("Put off BILL-1285")
+  for key in ["down", "down", "down", "up", "up"] {
+    tab.press(key)
+    expect tab.is_focused("Put off BILL-1285")
+  }
+
+  expect tab.bounding_box("Put off BILL-1285").y > tab.bounding_box("Put off BILL-1282").y
+  expect tab.address().ends_with("&delay=BILL-1285.7")
+  tab.back()
+  expect tab.value("Put off BILL-1285") == "14"
+}
+
+test "a tick or a delay that names nothing is ignored" {
+  query = each(
+    "chase=INV-1252&delay=BILL-1285.9",
+    "delay=BILL-1285_BILL-1285._BILL-1285.0_BILL-1285.-7_BILL-1285.7.7_.7&expected=maybe",
+    "delay=BILL-1284.7_BILL-9999.7_INV-1249.7_Rent.7",
+  )
+  tab = open_tab("/?{query}")
+  expect_january_with_no_plan(tab)
+  tab.click(css("#step-stock"))
+  expect tab.address() == "/?from=2026-10&to=2026-12&step=stock"
+}
+
+test "a bill that's named twice is put off once" {
+  tab = open_tab("/?delay=BILL-1285.9_BILL-1285.14_BILL-1285.14_BILL-1285.30")
+  expect lines(tab).filter(line => line.contains("BILL-1285"))
+    == ["Jan 23 Heron Blade Co. BILL-1285 put off from Jan 9 −$9,415.80"]
+}

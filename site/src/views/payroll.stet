@@ -3,15 +3,14 @@ import ../dashboard
 import ../rules/debts { Debt }
 import ../rules/payroll
 import ../rules/records { Cents }
-import ../shop/trading
 import ../words/dates
 import ../words/money
 import ../words/verdicts
 
 // The first payday after the brushed months, all that's due by then, and the cash to meet it.
-live payday = trading.first_payday(dashboard.period.end)
+live payday = dashboard.routine.payday
 live needed = payroll.needed_by(@payday, dashboard.books.records, dashboard.period)
-live cash = dashboard.books.cash(dashboard.period.end)
+live cash = dashboard.known.cash
 live verdict = payroll.verdict(@cash, @needed)
 
 pub view PayrollBadge() {
@@ -39,19 +38,14 @@ pub view Payroll() {
   </section>
 }
 
-// Ticking an invoice only tries out an idea. It changes nothing in the books.
+// The plan only tries out an idea. It changes nothing in the books.
 view WhatIf() {
-  live late = debts.overdue(dashboard.books.records, dashboard.period)
-  live outlook = payroll.outlook(@cash, @needed, @late, dashboard.plan.chased)
+  live late = dashboard.known.overdue
+  live outlook = payroll.outlook(dashboard.known, @payday, @needed, dashboard.plan)
 
-  <Meter collected={@outlook.collected}/>
+  <Meter collected={@outlook.collected} due={@needed - @outlook.put_off}/>
   <p class="verdict {verdicts.tone(@outlook.verdict)}" role="status">
-    if @outlook.collected > 0 {
-      "With another {money.exact(@outlook.collected)}, payroll would be "
-    } else {
-      "Payroll is "
-    }
-    <b>{verdicts.text(@outlook.verdict)}</b> "."
+    "{verdicts.lead_in(@outlook)} " <b>{verdicts.text(@outlook.verdict)}</b> "."
   </p>
   if @late.is_empty() {
     <p class="hint">"No invoice is overdue."</p>
@@ -69,13 +63,13 @@ view WhatIf() {
   }
 }
 
-view Meter(collected: Cents) {
-  whole = F64(max(@cash + collected, @needed)) / 100.0
+view Meter(collected: Cents, due: Cents) {
+  whole = F64(max(@cash + collected, due)) / 100.0
 
   <div class="meter" aria-hidden="true">
     <span class="in-hand" style.width="{F64(@cash) / whole}%"></span>
     <span class="collected" style.width="{F64(collected) / whole}%"></span>
-    <span class="needed" style.width="{F64(@needed) / whole}%">"Due"</span>
+    <span class="needed" style.width="{F64(due) / whole}%">"Due"</span>
   </div>
 }
 

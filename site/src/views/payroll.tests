@@ -84,3 +84,22 @@ test "the badge has a warning sign only when payroll is short" {
   tab.click("2025")
   expect strokes_in_badge(tab) == 1
 }
+
+test "a bill that's put off past payday moves the verdict and the meter, and nothing above them" {
+  tab = open_tab("/")
+  above = tab.texts(css(".payroll-badge, #payroll > p:first-of-type"))
+  tab.type("Put off BILL-1285", "Put off 7 days")
+  expect shown_verdict(tab) == "Payroll is $13,124.56 short."
+  tab.type("Put off BILL-1276", "Put off 7 days")
+  expect shown_verdict(tab) == "With $3,138.60 of bills put off, payroll would be $9,985.96 short."
+  tab.click("Collect INV-1238 from Grand Alder Hotel")
+  expect tab.texts(css(".payroll-badge, #payroll > p:first-of-type")) == above
+
+  wait(1s)
+  dollar = tab.bounding_box(css(".meter")).width / 16_160.34
+  for (part, amount) in [
+    (".in-hand", 4_917.54), (".collected", 11_242.80), (".needed", 14_903.50),
+  ] {
+    expect (tab.bounding_box(css(part)).width - amount * dollar).abs() < 1.0
+  }
+}

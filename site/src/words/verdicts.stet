@@ -1,11 +1,23 @@
 // How the page puts a verdict on payroll.
-import ../rules/payroll { Verdict }
+import ../rules/payroll { Outlook, Verdict }
 import ./money
 
 pub fn text(verdict: Verdict) -> Text {
   match verdict {
     :covered(spare) => "covered, with {money.exact(spare)} to spare"
     :short(lacking) => "{money.exact(lacking)} short"
+  }
+}
+
+// The words that lead up to the verdict under a plan.
+pub fn lead_in(outlook: Outlook) -> Text {
+  collected = "another {money.exact(outlook.collected)}"
+  put_off = "{money.exact(outlook.put_off)} of bills put off"
+  match (outlook.collected > 0, outlook.put_off > 0) {
+    (false, false) => "Payroll is"
+    (true, false) => "With {collected}, payroll would be"
+    (false, true) => "With {put_off}, payroll would be"
+    (true, true) => "With {collected}, and {put_off}, payroll would be"
   }
 }
 
