@@ -21,6 +21,7 @@ pub fn Choice.address(self) -> Href {
   if not chased.is_empty() { address = "{address}&chase={chased.join("_")}" }
   delays = @plan.delays.map((reference, delay) => "{reference}.{delay.days}")
   if not delays.is_empty() { address = "{address}&delay={delays.join("_")}" }
+  if @plan.skips_withdrawal { address = "{address}&withdrawal=skip" }
   if not @is_expecting { address = "{address}&expected=off" }
   address
 }
@@ -46,6 +47,7 @@ pub fn read(records: [Record], query: fn(Str) -> Text?) -> Choice {
     plan: Plan {
       chased: read_chased(debts.overdue(records, period), query("chase") else ""),
       delays: read_delays(prospects.bills_due(records, period), query("delay") else ""),
+      skips_withdrawal: query("withdrawal") == "skip",
     },
     is_expecting: query("expected") != "off",
   }

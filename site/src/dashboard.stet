@@ -73,6 +73,12 @@ pub fn put_off(reference: Str, delay: Delay?) {
   choose_plan(next)
 }
 
+pub fn skip_withdrawal(is_skipped: Bool) {
+  choose_plan(Plan { ..@chosen.plan, skips_withdrawal: is_skipped })
+}
+
+pub fn clear_plan() { choose_plan(Plan {}) }
+
 fn choose_plan(next: Plan) {
   if next != @chosen.plan { router.step(Choice { ..@chosen, plan: next }.address()) }
 }

@@ -15,6 +15,7 @@ dd { color: var(--tone); font-size: 1.05rem; font-weight: 700; font-variant-nume
   border-top: 1px solid var(--border);
 }
 
+.controls .hint { flex-basis: 100% }
 label { display: flex; align-items: center; gap: 0.6rem; margin: 0; font-weight: 400; cursor: pointer }
 
 @container (width >= 28rem) {

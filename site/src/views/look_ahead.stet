@@ -1,4 +1,5 @@
 import ../dashboard
+import ../rules/plan { Plan }
 import ../rules/records { Cents }
 import ../words/dates
 import ../words/money
@@ -26,13 +27,13 @@ pub view LookAhead() {
         }
         <Balance title="Closing" amount={@ahead.closing()}/>
       </dl>
-      <Controls/>
       if not @ahead.pushed.is_empty() {
         <p class="pushed" role="status">
           <b>{money.exact(@ahead.pushed_total())}</b>
           " is pushed past {dates.month_name(@ahead.month)}, and is still to pay."
         </p>
       }
+      <Controls/>
     </div>
     <AheadTable/>
   </section>
@@ -69,5 +70,20 @@ view Controls() {
       />
       "Count expected money"
     </label>
+    <label>
+      <input
+        type="checkbox"
+        checked={dashboard.plan.skips_withdrawal}
+        on.change={dashboard.skip_withdrawal(checked)}
+      />
+      "Skip my withdrawal"
+    </label>
+    <button class="small" disabled={dashboard.plan == Plan {}} on.click={dashboard.clear_plan()}>
+      "Clear the plan"
+    </button>
+    <p class="hint">
+      "To try a plan, tick overdue invoices in the payroll check, put off bills in the list, or "
+      "skip the withdrawal. The page’s address keeps it, so it can be sent on."
+    </p>
   </div>
 }

@@ -1,5 +1,5 @@
 // The figures here are the owner's own.
-import test_tabs { BrowserTab, css, open_tab }
+import test_tabs { BrowserTab, css, open_blank_tab, open_tab }
 
 with test_tabs
 
@@ -171,4 +171,97 @@ test "a bill that's named twice is put off once" {
   tab = open_tab("/?delay=BILL-1285.9_BILL-1285.14_BILL-1285.14_BILL-1285.30")
   expect lines(tab).filter(line => line.contains("BILL-1285"))
     == ["Jan 23 Heron Blade Co. BILL-1285 put off from Jan 9 −$9,415.80"]
+}
+
+fn make_the_whole_plan(tab: BrowserTab) {
+  chase_the_hotel(tab)
+  for days in [14, 30] { tab.type("Put off BILL-1285", "Put off {days} days") }
+  tab.click("Skip my withdrawal")
+}
+
+fn the_books(tab: BrowserTab) -> List<Text> {
+  tab.texts(css(".headline, .step, .bank-check, #breakdown, #records, #accounts"))
+}
+
+test "skipping the withdrawal raises the close, and no plan changes the badge, bridge or accounts" {
+  tab = open_tab("/")
+  before = the_books(tab)
+  make_the_whole_plan(tab)
+  expect warning(tab) == "No day ends below zero. The lowest balance is $5,555.34, on Jan 17."
+  expect balances(tab)[3] == "$19,114.10"
+  expect not lines(tab).any(line => line.contains("Withdrawal"))
+  expect tab.texts(css(".payroll-badge, #step-cash .amount"))
+    == ["Next payroll is $13,124.56 short", "−$40,254.63"]
+  expect the_books(tab) == before
+}
+
+test "the plan can be sent on, and lasts until the months end somewhere else" {
+  set_time_limit(120s)
+  tab = open_tab("/")
+  make_the_whole_plan(tab)
+  expect tab.address()
+    == "/?from=2026-10&to=2026-12&step=gap&chase=INV-1238_INV-1233&delay=BILL-1285.30&withdrawal=skip"
+  sent = open_tab(tab.address())
+  expect sent.screen() == tab.screen()
+  expect sent.is_checked("Skip my withdrawal") and sent.value("Put off BILL-1285") == "30"
+
+  tab.back()
+  expect balances(tab)[3] == "$14,614.10"
+  for choice in [css("#step-stock"), "2026", css(".part", showing: "Copper pans"), "Best quarter"] {
+    tab.click(choice)
+    expect balances(tab)[3] == "$14,614.10"
+  }
+
+  tab.press_in("Last month", "left")
+  expect tab.address() == "/?from=2026-10&to=2026-11&step=stock&by=product&name=Copper%20pans"
+  expect tab.is_disabled("Clear the plan")
+  tab.back()
+  expect balances(tab)[3] == "$14,614.10"
+}
+
+test "a different last month doesn't skip the withdrawal, and leaves the switch alone" {
+  tab = open_tab("/?withdrawal=skip&expected=off")
+  tab.click("2025")
+  expect not tab.is_checked("Skip my withdrawal") and not tab.is_checked("Count expected money")
+}
+
+test "putting off two bills covers payroll, and clearing the plan leaves the switch alone" {
+  tab = open_tab("/")
+  expect tab.is_disabled("Clear the plan")
+  tab.click("Count expected money")
+  tab.click("Collect INV-1238 from Grand Alder Hotel")
+  tab.type("Put off BILL-1276", "Put off 30 days")
+  tab.type("Put off BILL-1278", "Put off 7 days")
+  expect verdict(tab)
+    == "With another $11,242.80, and $5,672.10 of bills put off, payroll would be covered, with $3,790.34 to spare."
+  expect balances(tab)[1] == "$3,790.34"
+  expect warning(tab)
+    == "Cash is first below zero on Jan 9. The lowest balance is −$29,446.62, on Jan 31."
+  expect lines(tab).last() == "Jan 31 Heron Blade Co. BILL-1276 put off from Jan 1 −$3,138.60"
+  expect tab.count(css(".pushed")) == 0
+
+  tab.click("Skip my withdrawal")
+  tab.click("Clear the plan")
+  expect_january_with_nothing_expected(tab)
+  expect tab.value("Put off BILL-1276") == "0" and tab.count(css(".late :checked")) == 0
+  tab.back()
+  expect balances(tab)[1] == "$3,790.34" and tab.is_checked("Skip my withdrawal")
+}
+
+test "the list and the plan's controls fit the panel, on a phone too" {
+  set_time_limit(120s)
+  tab = open_blank_tab()
+  if each(false, true) { tab.add_touch_screen() }
+  tab.visit("/?chase=INV-1238&delay=BILL-1285.30_BILL-1276.7")
+  for width in [320, 390, 520, 768, 769, 1119, 1120, 1440] {
+    tab.resize(width, 800)
+    inside = tab.bounding_box(css("#look-ahead > header"))
+    parts = tab.bounding_boxes(css("#look-ahead :is(.when, .party, .sum, select, label, dd)"))
+    for at, part in parts {
+      expect inside.x <= part.x and part.x + part.width <= inside.x + inside.width + 0.5
+      expect not parts[..at].any(other => other.overlaps(part))
+    }
+
+    expect not tab.overflows_horizontally(css(".balances dd"))
+  }
 }
