@@ -4,12 +4,13 @@
 //     stet eval -v site/src/audit/answers.tests 'print("2026-10", "2026-12")'
 //     stet eval -v site/src/audit/answers.tests \
 //       'print("2025-01", "2025-12", figure: :stock, only: (:product, "Glassware"))'
-import time
+import time { Date }
 import ../rules/bank { Books }
 import ../rules/bridge { Figure }
 import ../rules/causes { Facet }
 import ../rules/records { Account, Cents, Record }
 import ../shop/story
+import ./diary { Diary }
 import ./ledger { Ledger, Line, Months, Only }
 
 pub fn dollars(amount: Cents, plus: Str = "") -> Text {
@@ -174,6 +175,27 @@ pub fn not_listed(ledger: Ledger, months: Months, only: Only) -> Text? {
   sales = ledger.settled(months, only: only)
   if sales.is_empty() { return none }
   "Not listed: {sales.size.with_noun("sale", "sales")} worth {dollars(total(sales))}."
+}
+
+fn short_day(date: Date) -> Text { "{time.month_names[date.month - 1][..3]} {date.day}" }
+
+// The look-ahead's sentence, its four balances, and any total that's pushed past the month.
+pub fn month_ahead(diary: Diary) -> List<Text> {
+  (day, lowest) = diary.lowest()
+  start = diary.first_below_zero().map(date => "Cash is first below zero on {short_day(date)}.")
+    else "No day ends below zero."
+  closing = diary.balances[diary.balances.size - 1].1
+  pushed = -diary.pushed.sum(entry => entry.amount)
+  ["{start} The lowest balance is {dollars(lowest)}, on {short_day(day)}."]
+    + [diary.opening, diary.balances[1].1, diary.balances[16].1, closing].map(one => dollars(one))
+    + if pushed > 0 { [dollars(pushed)] } else { [] }
+}
+
+// Each line of the look-ahead but the takings, as its date and who, and then its amount.
+pub fn lines_ahead(diary: Diary) -> List<(Text, Text)> {
+  (diary.entries + diary.pushed).map(entry => {
+    ("{short_day(entry.date)} {entry.who} {entry.label}", change(entry.amount))
+  })
 }
 
 pub fn print(first: Str, last: Str, figure: Figure = :gap, only: Only = none) {

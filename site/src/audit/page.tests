@@ -5,6 +5,7 @@ import ../rules/bridge { Figure }
 import ../rules/causes { Facet }
 import ../shop/story
 import ./answers
+import ./diary { Diary, Intent }
 import ./ledger { Ledger, Months, Only }
 
 with test_tabs
@@ -130,5 +131,52 @@ test "the largest record of each step opens to its own bridge" {
     is_gap = ledger.by_record(:gap, months).any(line => line.label == reference)
     expect tab.count(css(".no-gap")) == if is_gap { 0 } else { 1 }
     tab.click("Close")
+  }
+}
+
+fn expect_the_month_ahead(tab: BrowserTab, wanted: Diary) {
+  expect tab.texts(css(".warning-ahead, .balances dd, .pushed b")) == answers.month_ahead(wanted)
+  expect tab.count(css(".day")) == wanted.balances.size
+  (rows, sums) = (pairs(tab, ".lines .when", ".lines .party"), tab.texts(css(".lines .sum")))
+  var lines = answers.lines_ahead(wanted)
+  if wanted.takings is some(total) { lines.push(("Shop counter Takings", answers.change(total))) }
+  expect rows.size == lines.size and tab.count(css(".lines s")) == wanted.pushed.size
+  for (start, amount) in lines {
+    at = rows.find_where(row => row.contains(start))
+    expect (start, at.map(row => sums[row])) == (start, amount)
+  }
+}
+
+// The address ticks every invoice in the books and puts off every bill, listed or not.
+test "each month looks ahead as the diary does, with no plan and with the largest" {
+  set_time_limit(120s)
+  (books, all) = (story.write_books(), Months("2025-01", "2026-12"))
+  ticked = books.records.filter(record => record.kind is :sale(_)).map(record => record.reference)
+  var days_put_off = Map<Text, Int>()
+  for at, record in books.records {
+    if record.kind is :purchase(_) { days_put_off[record.reference] = [7, 14, 30][at % 3] }
+  }
+
+  delays = days_put_off.map((reference, days) => "{reference}.{days}")
+  largest = "&chase={ticked.join("_")}&delay={delays.join("_")}"
+  (query, intent) = each(
+    ("", Intent {}),
+    (largest, Intent { ticked, days_put_off }),
+    (
+      "{largest}&withdrawal=skip&expected=off",
+      Intent { ticked, days_put_off, skips_withdrawal: true, is_expecting: false },
+    ),
+  )
+  tab = open_tab("/")
+  for last in all.first.through(all.last) {
+    tab.visit("{address(Months { ..all, last })}{query}")
+    wanted = diary.write(books, last, diary.wages_after(books, last), "Shop counter", intent)
+    expect_the_month_ahead(tab, wanted)
+    if not intent.is_expecting {
+      left = wanted.balances[1].1
+      spare = answers.dollars(left.abs())
+      expect tab.texts(css(".verdict b"))
+        == [if left < 0 { "{spare} short" } else { "covered, with {spare} to spare" }]
+    }
   }
 }
