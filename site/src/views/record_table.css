@@ -6,6 +6,7 @@ section.panel > header { align-items: center; row-gap: 0.5rem }
 
 /* Between the cards and the full table, the words wrap and the columns close up, so Effect fits. */
 @media (48rem < width < 66rem) {
+  section.panel :global(:is(td, td button)) { font-size: 0.875rem }
   section.panel :global(:is(td.words, td.wrap)) { min-width: 0; white-space: normal; line-height: 1.3 }
   section.panel :global(:is(th, td):not(:first-child)) { padding-inline-start: 0 }
 }

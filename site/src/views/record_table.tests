@@ -1,4 +1,4 @@
-import test_tabs { BrowserTab, css, open_tab }
+import test_tabs { BrowserTab, css, open_blank_tab, open_tab }
 
 with test_tabs
 
@@ -113,10 +113,13 @@ test "a new question starts from the first page" {
   expect rows(tab)[0].starts_with("BILL-1284")
 }
 
-// These addresses have long names and descriptions. The cards end at 768 pixels.
+// These addresses have long names and descriptions. The cards end at 768 pixels, and a touch screen
+// has larger text.
 test "at every width, the effects are inside the panel and each reference is on one line" {
   set_time_limit(120s)
-  tab = open_tab(each("/", "/?from=2025-01&to=2026-12", "/?from=2026-03&to=2026-03&step=equipment"))
+  tab = open_blank_tab()
+  if each(false, true) { tab.add_touch_screen() }
+  tab.visit(each("/", "/?from=2025-01&to=2026-12"))
   for width in [320, 390, 769, 820, 850, 900] + List.filled_by(28, i => 704 + 16 * i) {
     tab.resize(width, 800)
     inside = tab.bounding_box(css("#records > header"))
