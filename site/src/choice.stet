@@ -3,6 +3,7 @@ import time { Date }
 import ./rules/bridge { Figure }
 import ./rules/causes { Facet, Pick }
 import ./rules/debts { Debt }
+import ./rules/meaning
 import ./rules/period { Month, Period, month_of }
 import ./rules/plan { Delay, Plan }
 import ./rules/prospects { Bill }
@@ -39,6 +40,19 @@ pub fn read(records: [Record], query: fn(Str) -> Text?) -> Choice {
   // Only a customer, supplier or product that's in the books is ever followed.
   claim result.pick is none or any record in records { causes.is_followed(record, result.pick) }
 
+  // The plan only has overdue invoices and listed bills.
+  claim every reference in result.plan.chased {
+    any record in records {
+      record.reference == reference and meaning.is_overdue(record, result.period.end)
+    }
+  }
+
+  claim every reference, _ in result.plan.delays {
+    any record in records {
+      record.reference == reference and meaning.is_listed(record, result.period.end)
+    }
+  }
+
   period = read_period(query("from"), query("to")) else story.best_quarter
   Choice {
     period,
@@ -64,6 +78,10 @@ fn read_pick(records: [Record], facet: Text?, name: Text?) -> Pick? {
 }
 
 fn read_chased(overdue: [Debt], text: Str) -> Set<Text> {
+  claim every reference in result {
+    any debt in overdue { debt.reference == reference }
+  }
+
   var chased = Set<Text>()
   for reference in text.split('_') {
     if overdue.any(debt => debt.reference == reference) { chased.add(reference) }
@@ -73,6 +91,10 @@ fn read_chased(overdue: [Debt], text: Str) -> Set<Text> {
 }
 
 fn read_delays(bills: [Bill], text: Str) -> Map<Text, Delay> {
+  claim every reference, _ in result {
+    any bill in bills { bill.reference == reference }
+  }
+
   var delays = Map<Text, Delay>()
   for part in text.split('_') {
     (reference, some(days)) = part.cut('.') else continue

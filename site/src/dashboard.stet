@@ -69,7 +69,12 @@ pub fn chase(reference: Str, is_chased: Bool) {
 
 pub fn put_off(reference: Str, delay: Delay?) {
   var next = copy @chosen.plan
-  if delay is some(one) { next.delays[reference] = one } else { _ = next.delays.swap_remove(reference) }
+  if delay is some(one) {
+    next.delays[reference] = one
+  } else {
+    _ = next.delays.swap_remove(reference)
+  }
+
   choose_plan(next)
 }
 
@@ -83,7 +88,9 @@ fn choose_plan(next: Plan) {
   if next != @chosen.plan { router.step(Choice { ..@chosen, plan: next }.address()) }
 }
 
-pub fn expect_money(is_on: Bool) { router.step(Choice { ..@chosen, is_expecting: is_on }.address()) }
+pub fn expect_money(is_on: Bool) {
+  router.step(Choice { ..@chosen, is_expecting: is_on }.address())
+}
 
 pub fn open_record(reference: Str) {
   @opened = @books.records.first_where(record => record.reference == reference)

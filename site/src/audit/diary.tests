@@ -1,5 +1,6 @@
-// The look-ahead as a bookkeeper would do it, by turning the pages of a diary. It's written from the
-// owner's words, and takes only types from the rules. Keep it that way, or one slip would be in both.
+// The look-ahead as a bookkeeper would do it, by turning the pages of a diary. It's written from
+// the owner's words, and takes only types from the rules. Keep it that way, or one slip would be in
+// both.
 import time { Date, YearMonth }
 import ../rules/bank { Books }
 import ../rules/records { Cents }
@@ -75,7 +76,10 @@ pub fn write(books: Books, last: YearMonth, wages: Cents, counter: Str, intent: 
     label = record.reference
     amount = -(effects.get(label) else continue)
     if record.kind is :purchase(bill) and amount < 0 and bill.due <= month.last_day() {
-      date = later(if bill.due < first { first } else { bill.due }, intent.days_put_off.get(label) else 0)
+      date = later(
+        if bill.due < first { first } else { bill.due },
+        intent.days_put_off.get(label) else 0,
+      )
       entry = Entry { date, label, who: bill.supplier, amount }
       if date <= month.last_day() { entries.push(entry) } else { diary.pushed.push(entry) }
     }
@@ -87,7 +91,12 @@ pub fn write(books: Books, last: YearMonth, wages: Cents, counter: Str, intent: 
         }
       } else if intent.is_expecting {
         date = sale.due.plus_days(usual_lateness(books, sale.customer, today)) else continue
-        entries.push(Entry { date: if date < first { first } else { date }, label, who: sale.customer, amount })
+        entries.push(Entry {
+          date: if date < first { first } else { date },
+          label,
+          who: sale.customer,
+          amount,
+        })
       }
     }
   }

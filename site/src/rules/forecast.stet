@@ -46,25 +46,148 @@ pub data Forecast {
   balances: List<Cents>,
 } where balances.size > 0
 
+// What the owner's rules make of the cash at the end of `day`, with no list of lines.
+pub spec fn cash_on(
+  day: Int,
+  last_day: Int,
+  known: Prospects,
+  routine: Routine,
+  plan: Plan,
+  is_expecting: Bool,
+) -> Int {
+  bills = known.bills.sum(bill => if plan.day_for(bill) <= day { bill.unpaid } else { 0 })
+  chased = known.overdue.sum(debt => if plan.chased.has(debt.reference) { debt.unpaid } else { 0 })
+  expected = known.receipts.sum(receipt => if receipt.day <= day { receipt.debt.unpaid } else { 0 })
+    + (known.takings.total * day).floor_div(last_day)
+  known.cash
+    + chased
+    + (if is_expecting { expected } else { 0 })
+    - routine_by(day, routine, plan)
+    - bills
+}
+
+spec fn routine_by(day: Int, routine: Routine, plan: Plan) -> Int {
+  routine.payday.rent
+    + (if routine.payday.date.day <= day { routine.payday.wages } else { 0 })
+    + (if routine.second_payday <= day { routine.payday.wages } else { 0 })
+    + (if routine.withdrawal_day <= day and not plan.skips_withdrawal {
+      routine.withdrawal
+    } else {
+      0
+    })
+}
+
+// How much of a line has been paid or received by the end of `day`.
+spec fn arrived(line: Line, day: Int, last_day: Int) -> Int {
+  if line.item is :takings(_) { return (line.amount * day).floor_div(last_day) }
+  if line.day <= day { line.amount } else { 0 }
+}
+
+spec fn moved(lines: [Line], day: Int, last_day: Int) -> Int {
+  lines.sum(line => arrived(line, day, last_day))
+}
+
 pub fn build(known: Prospects, routine: Routine, plan: Plan, is_expecting: Bool) -> Forecast {
+  spec days = result.balances.size
+  claim days == day_in(known.month, 31).day and result.opening == known.cash
+  claim every at, balance in result.balances {
+    balance == cash_on(at + 1, days, known, routine, plan, is_expecting)
+  }
+
+  // The opening balance and the month's lines come to the closing balance, to the cent.
+  claim result.opening + result.lines.sum(line => line.amount) == result.balances[days - 1]
+  claim every line in result.lines { 1 <= line.day <= days }
+  claim every i in 1..result.lines.size { result.lines[i - 1].day <= result.lines[i].day }
+
+  // Each bill is there once, for all that's unpaid, either in the month or pushed past it.
+  claim is_permutation(
+    result.lines.filter(line => line.item is :bill(_)) + result.pushed,
+    known.bills.map(bill => bill_line(bill, plan)),
+  )
+  claim every line in result.pushed { line.day > days }
+  claim result.pushed.sum(line => -line.amount)
+    == known.bills.sum(bill => if plan.day_for(bill) > days { bill.unpaid } else { 0 })
+
   last_day = day_in(known.month, 31).day
-  expected: List<Line> = if is_expecting { expected_lines(known, last_day) } else { [] }
-  bills = known.bills.map(bill => bill_line(bill, plan))
-  lines = routine_lines(routine, plan)
-    + bills.filter(line => line.day <= last_day)
-    + chased_lines(known, plan)
-    + expected
+  lines = month_lines(known, routine, plan, is_expecting, last_day)
+  spec unsorted = lines
   by_date = lines.sorted_by(line => line.day)
+  pushed = known.bills.map(bill => bill_line(bill, plan)).filter(line => line.day > last_day)
+  spec bills = known.bills.map(bill => bill_line(bill, plan))
+  prove every day in 1..=last_day {
+    moved(by_date, day, last_day) == moved(unsorted, day, last_day)
+  }
+
+  prove every line in by_date { 1 <= line.day <= last_day }
+  prove every line in by_date { arrived(line, last_day, last_day) == line.amount }
+  prove moved(by_date, last_day, last_day) == by_date.sum(line => line.amount)
+  prove is_permutation(
+    by_date.filter(line => line.item is :bill(_)),
+    bills.filter(line => line.day <= last_day),
+  )
+  prove is_permutation(bills.filter(line => line.day <= last_day) + pushed, bills)
   Forecast {
     month: known.month,
     opening: known.cash,
-    lines: by_date,
-    pushed: bills.filter(line => line.day > last_day).sorted_by(line => line.day),
     balances: List.filled_by(last_day, i => known.cash + moved_by(by_date, i + 1, last_day)),
+    lines: by_date,
+    pushed: pushed.sorted_by(line => line.day),
   }
 }
 
+fn month_lines(
+  known: Prospects,
+  routine: Routine,
+  plan: Plan,
+  is_expecting: Bool,
+  last_day: Int,
+) -> List<Line> {
+  require 28 <= last_day <= 31
+  claim every line in result { 1 <= line.day <= last_day }
+  claim every day in 1..=last_day {
+    known.cash + moved(result, day, last_day)
+      == cash_on(day, last_day, known, routine, plan, is_expecting)
+  }
+
+  claim result.filter(line => line.item is :bill(_))
+    == known.bills.map(bill => bill_line(bill, plan)).filter(line => line.day <= last_day)
+
+  expected: List<Line> = if is_expecting { expected_lines(known, last_day) } else { [] }
+  (usual, chased) = (routine_lines(routine, plan), chased_lines(known, plan))
+  bills = bill_lines(known.bills, plan, last_day)
+  prove usual.filter(line => line.item is :bill(_)) == []
+  prove chased.filter(line => line.item is :bill(_)) == []
+  prove expected.filter(line => line.item is :bill(_)) == []
+  prove bills.filter(line => line.item is :bill(_)) == bills
+  proof filter_join(usual, bills, line => line.item is :bill(_))
+  proof filter_join(usual + bills, chased, line => line.item is :bill(_))
+  proof filter_join(usual + bills + chased, expected, line => line.item is :bill(_))
+  prove (usual + bills + chased + expected).filter(line => line.item is :bill(_)) == bills
+  prove bills == known.bills.map(bill => bill_line(bill, plan)).filter(line => line.day <= last_day)
+  usual + bills + chased + expected
+}
+
+fn bill_lines(bills: [Bill], plan: Plan, last_day: Int) -> List<Line> {
+  claim every line in result { 1 <= line.day <= last_day and line.item is :bill(_) }
+  claim every day in 1..=last_day {
+    moved(result, day, last_day)
+      == -bills.sum(bill => if plan.day_for(bill) <= day { bill.unpaid } else { 0 })
+  }
+
+  bills.map(bill => bill_line(bill, plan)).filter(line => line.day <= last_day)
+}
+
 fn routine_lines(routine: Routine, plan: Plan) -> List<Line> {
+  claim every line in result {
+    1 <= line.day <= 28 and line.item is :rent | :wages | :withdrawal
+  }
+
+  claim every day in 1..=31 {
+    every last_day in 28..=31 {
+      moved(result, day, last_day) == -routine_by(day, routine, plan)
+    }
+  }
+
   payday = routine.payday
   var lines: List<Line> = [
     Line { day: 1, who: routine.landlord, item: :rent, amount: -payday.rent },
@@ -80,10 +203,21 @@ fn routine_lines(routine: Routine, plan: Plan) -> List<Line> {
 }
 
 fn bill_line(bill: Bill, plan: Plan) -> Line {
+  claim result.item == :bill(bill) and result.amount == -bill.unpaid
+  claim result.day == plan.day_for(bill)
+
   Line { day: plan.day_for(bill), who: bill.supplier, item: :bill(bill), amount: -bill.unpaid }
 }
 
 fn chased_lines(known: Prospects, plan: Plan) -> List<Line> {
+  claim every line in result { line.day == 1 and line.item is :chased(_) }
+  claim every day in 1..=31 {
+    every last_day in 28..=31 {
+      moved(result, day, last_day)
+        == known.overdue.sum(debt => if plan.chased.has(debt.reference) { debt.unpaid } else { 0 })
+    }
+  }
+
   known.overdue.filter(debt => plan.chased.has(debt.reference)).map(debt => Line {
     day: 1,
     who: debt.customer,
@@ -93,6 +227,14 @@ fn chased_lines(known: Prospects, plan: Plan) -> List<Line> {
 }
 
 fn expected_lines(known: Prospects, last_day: Int) -> List<Line> {
+  require last_day >= 1
+  claim every line in result { 1 <= line.day <= last_day and line.item is not :bill(_) }
+  claim every day in 1..=last_day {
+    moved(result, day, last_day)
+      == known.receipts.sum(receipt => if receipt.day <= day { receipt.debt.unpaid } else { 0 })
+        + (known.takings.total * day).floor_div(last_day)
+  }
+
   takings = known.takings
   known.receipts.filter(receipt => receipt.day <= last_day).map(receipt_line) + [
     Line {
@@ -112,6 +254,8 @@ fn receipt_line(receipt: Receipt) -> Line {
 
 // What has come in, less what has gone out, by the end of `day`.
 fn moved_by(lines: [Line], day: Int, last_day: Int) -> Cents {
+  claim result == moved(lines, day, last_day)
+
   lines.sum(line => if line.item is :takings(_) {
     (line.amount * day).floor_div(last_day)
   } else if line.day <= day {
@@ -130,11 +274,20 @@ pub fn Forecast.closing(self) -> Cents { @balance_on(@last_day()) }
 pub fn Forecast.pushed_total(self) -> Cents { -@pushed.sum(line => line.amount) }
 
 pub fn Forecast.first_day_below_zero(self) -> Int? {
+  claim match result {
+    some(day) => @balances[day - 1] < 0 and @balances[..day - 1].all(balance => balance >= 0)
+    none => @balances.all(balance => balance >= 0)
+  }
+
   @balances.find_where(balance => balance < 0).map(at => at + 1)
 }
 
 // The earliest, if several are equally low.
 pub fn Forecast.lowest_day(self) -> Int {
+  claim 1 <= result <= @balances.size
+  claim every balance in @balances { balance >= @balances[result - 1] }
+  claim every balance in @balances[..result - 1] { balance > @balances[result - 1] }
+
   var lowest = 0
   for at, balance in @balances {
     if balance < @balances[lowest] { lowest = at }

@@ -105,6 +105,12 @@ pub spec fn falling_due(record: Record, month: Month, day: Date) -> Int {
   if purchase.due <= day { max(standing(record, :bills, month), 0) } else { 0 }
 }
 
+// Whether a bill was still unpaid as `month` began, and is due by that month's end.
+pub spec fn is_listed(record: Record, month: Month) -> Bool {
+  :purchase(purchase) = record.kind else return false
+  standing(record, :bills, month) > 0 and month_of(purchase.due) <= month
+}
+
 spec fn dated_before(record: Record, month: Month) -> Int {
   if month_of(record.date) < month { record.total } else { 0 }
 }

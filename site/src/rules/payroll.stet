@@ -50,6 +50,9 @@ pub fn outlook(known: Prospects, payday: Payday, needed: Cents, plan: Plan) -> O
   spec ticked = known.overdue.filter(debt => plan.chased.has(debt.reference))
   spec left = known.cash + result.collected + result.put_off - needed
   claim result.collected == ticked.sum(debt => debt.unpaid)
+  claim result.put_off
+    == known.bills.sum(bill => if bill.day <= payday.date.day { bill.unpaid } else { 0 })
+      - known.bills.sum(bill => if plan.day_for(bill) <= payday.date.day { bill.unpaid } else { 0 })
   claim match result.verdict {
     :covered(spare) => spare == left and spare >= 0
     :short(lacking) => lacking == -left and lacking > 0

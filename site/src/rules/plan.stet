@@ -1,11 +1,12 @@
-// What the owner means to do about next month. It only tries out an idea, and is never in the books.
+// What the owner means to do about next month. It only tries out an idea, and is never in the
+// books.
 import ./prospects { Bill }
 import ./records { Cents }
 
 pub table Delay | days: Int {
-  week      | 7
-  fortnight | 14
-  month     | 30
+  week          | 7
+  fortnight     | 14
+  month         | 30
 }
 
 pub fn Delay.of_days(days: Int) -> Delay? { Delay.all.first_where(delay => delay.days == days) }
@@ -18,7 +19,12 @@ pub data Plan {
 }
 
 // The day that a bill is paid on, which may be past the month's last.
-pub fn Plan.day_for(self, bill: Bill) -> Int { bill.day + (@delays.get(bill.reference)?.days else 0) }
+pub fn Plan.day_for(self, bill: Bill) -> Int {
+  claim (result == bill.day) == not @delays.has(bill.reference)
+  claim result - bill.day is 0 | 7 | 14 | 30
+
+  bill.day + (@delays.get(bill.reference)?.days else 0)
+}
 
 // What's due by the end of `day`, and is put off until after it.
 pub fn Plan.put_off_past(self, bills: [Bill], day: Int) -> Cents {

@@ -2,7 +2,11 @@
 // records and any months, and none of this is built into the page.
 import ./bank { Books }
 import ./bridge { Bridge, build, steps }
-import ./period { Period }
+import ./forecast { Routine }
+import ./payroll
+import ./period { Period, month_of }
+import ./plan { Plan }
+import ./prospects
 import ./records { Account, Sale }
 import ./statements { draw_up, for_account }
 
@@ -68,4 +72,76 @@ pub fn the_steps_make_up_the_gap(own: Bridge) -> Bool {
   claim result
 
   steps.sum(step => own.amount(step)) == own.gap()
+}
+
+// With expected money off, the first payday ends at just what payroll's verdict calls spare or
+// short.
+pub fn the_look_ahead_agrees_with_payroll(
+  books: Books,
+  period: Period,
+  counter: Str,
+  routine: Routine,
+  plan: Plan,
+) -> Bool {
+  proved require month_of(routine.payday.date) == period.end
+  claim result
+
+  (known, payday) = (prospects.after(books, period, counter), routine.payday)
+  needed = payroll.needed_by(payday, books.records, period)
+  balance = forecast.build(known, routine, plan, false).balance_on(payday.date.day)
+  spec day = payday.date.day
+  spec due = known.bills.sum(bill => if bill.day <= day { bill.unpaid } else { 0 })
+  spec paid = known.bills.sum(bill => if plan.day_for(bill) <= day { bill.unpaid } else { 0 })
+  spec chased =
+    known.overdue.sum(debt => if plan.chased.has(debt.reference) { debt.unpaid } else { 0 })
+  prove needed == payday.wages + payday.rent + due
+  prove balance == known.cash + chased - payday.wages - payday.rent - paid
+  outlook = payroll.outlook(known, payday, needed, plan)
+  prove outlook.collected == chased
+  prove outlook.put_off == due - paid
+  match outlook.verdict {
+    :covered(spare) => balance == spare
+    :short(lacking) => balance == -lacking
+  }
+}
+
+// Putting off bills makes no money. The month closes higher by just the total that's shown as
+// pushed past it, and no day ends lower.
+pub fn putting_off_only_moves_money(
+  books: Books,
+  period: Period,
+  counter: Str,
+  routine: Routine,
+  plan: Plan,
+  is_expecting: Bool,
+  day: Int,
+) -> Bool {
+  claim result
+
+  known = prospects.after(books, period, counter)
+  put_off = forecast.build(known, routine, plan, is_expecting)
+  on_time = forecast.build(known, routine, Plan { ..plan, delays: Map() }, is_expecting)
+  spec last = put_off.balances.size
+  spec none_put_off = Plan { ..plan, delays: Map() }
+  prove every bill in known.bills { bill.day <= last }
+  prove every bill in known.bills { none_put_off.day_for(bill) == bill.day }
+  spec all_bills = known.bills.sum(bill => bill.unpaid)
+  prove on_time.balances.size == last
+  prove known.bills.sum(bill => if none_put_off.day_for(bill) <= last { bill.unpaid } else { 0 })
+    == all_bills
+  prove known.bills.sum(bill => if plan.day_for(bill) <= last { bill.unpaid } else { 0 })
+      + known.bills.sum(bill => if plan.day_for(bill) > last { bill.unpaid } else { 0 })
+    == all_bills
+  prove put_off.balances[last - 1]
+    == forecast.cash_on(last, last, known, routine, plan, is_expecting)
+  prove on_time.balances[last - 1]
+    == forecast.cash_on(last, last, known, routine, none_put_off, is_expecting)
+  prove put_off.balances[last - 1]
+    == on_time.balances[last - 1] + put_off.pushed.sum(line => -line.amount)
+  prove known.bills.sum(bill => if plan.day_for(bill) <= day { bill.unpaid } else { 0 })
+    <= known.bills.sum(bill => if none_put_off.day_for(bill) <= day { bill.unpaid } else { 0 })
+  prove forecast.cash_on(day, last, known, routine, plan, is_expecting)
+    >= forecast.cash_on(day, last, known, routine, none_put_off, is_expecting)
+  put_off.closing() == on_time.closing() + put_off.pushed_total()
+    and put_off.balance_on(day) >= on_time.balance_on(day)
 }

@@ -1,10 +1,10 @@
 // All that the books can tell about the month after a period, as they stood when it ended. Days are
 // numbered from that month's 1st.
-import time
+import time { Date }
 import ./bank { Books }
 import ./debts { Debt }
 import ./meaning
-import ./period { Month, Period, day_in, month_of }
+import ./period { Month, Period, month_of }
 import ./records { Cents, Record, paid_during }
 
 pub data Bill { reference: Text, supplier: Text, unpaid: Cents, day: Int }
@@ -39,6 +39,25 @@ pub fn after(books: Books, period: Period, counter: Str) -> Prospects {
 
 // The unpaid bills that are due by the end of the month after the period.
 pub fn bills_due(records: [Record], period: Period) -> List<Bill> {
+  // Each is a real bill, with all that's unpaid on it, and none is left out.
+  claim result.map(bill => (bill.reference, bill.unpaid))
+    == records
+      .filter(record => meaning.is_listed(record, period.end))
+      .map(record => (record.reference, meaning.standing(record, :bills, period.end)))
+
+  // Each is on one of the month's days.
+  claim every bill in result {
+    bill.day <= time.days_in_month(period.end / 12, period.end % 12 + 1)
+  }
+
+  // By each day of the month, they come to just what has fallen due.
+  claim every date: Date {
+    if month_of(date) == period.end {
+      result.sum(bill => if bill.day <= date.day { bill.unpaid } else { 0 })
+        == records.sum(record => meaning.falling_due(record, period.end, date))
+    }
+  }
+
   records.filter_map(record => bill_on(record, period))
 }
 
@@ -53,11 +72,27 @@ fn bill_on(record: Record, period: Period) -> Bill? {
 
 // Some of these fall after the month.
 fn receipts_due(records: [Record], period: Period) -> List<Receipt> {
+  // An overdue invoice is never counted on, and every other one that's owed is there once.
+  claim result.map(receipt => (receipt.debt.reference, receipt.debt.unpaid))
+    == records
+      .filter(
+        record => meaning.owed(record, period.end) > 0
+          and not meaning.is_overdue(record, period.end)
+      )
+      .map(record => (record.reference, meaning.owed(record, period.end)))
+
+  // No money is counted on before it's due. Day 0 is the period's last.
+  claim every receipt in result { receipt.day >= -receipt.debt.days_overdue }
+
   settled = records.filter_map(record => settlement_of(record, period.end))
-  records
-    .filter_map(record => debts.debt_on(record, period))
-    .filter(debt => debt.days_overdue <= 0)
-    .map(debt => receipt_for(debt, usual_lateness(settled, debt.customer)))
+  var receipts = List<Receipt>()
+  for record in records {
+    if debts.debt_on(record, period) is some(debt) and debt.days_overdue <= 0 {
+      receipts.push(receipt_for(debt, usual_lateness(settled, debt.customer)))
+    }
+  }
+
+  receipts
 }
 
 fn receipt_for(debt: Debt, usual_lateness: Int) -> Receipt {
@@ -80,6 +115,12 @@ fn settlement_of(record: Record, month: Month) -> Settlement? {
 }
 
 fn usual_lateness(settled: [Settlement], customer: Str) -> Int {
+  // It's the fewest whole days, and no fewer than none, that are at least their average.
+  spec count = settled.count(one => one.customer == customer)
+  spec total = settled.sum(one => if one.customer == customer { one.days_late } else { 0 })
+  claim result >= 0 and result * count >= total
+  claim result == 0 or (result - 1) * count < total
+
   theirs = settled.filter(one => one.customer == customer)
   if theirs.is_empty() { return 0 }
   max(theirs.sum(one => one.days_late).ceil_div(theirs.size), 0)

@@ -102,7 +102,13 @@ pub fn first_payday(month: Month) -> Payday {
 }
 
 pub fn routine(month: Month) -> Routine {
-  Routine { payday: first_payday(month), second_payday: paydays[1], withdrawal, withdrawal_day, landlord }
+  Routine {
+    payday: first_payday(month),
+    second_payday: paydays[1],
+    withdrawal,
+    withdrawal_day,
+    landlord,
+  }
 }
 
 // The shop's second year brought a raise, and its last autumn another pair of hands.

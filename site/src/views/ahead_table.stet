@@ -73,7 +73,11 @@ view Who(row: Row) {
     {row.who} " "
     <small>
       if row.reference is some(reference) {
-        <button class="link" aria-label="Open {reference}" on.click={dashboard.open_record(reference)}>
+        <button
+          class="link"
+          aria-label="Open {reference}"
+          on.click={dashboard.open_record(reference)}
+        >
           {reference}
         </button>
         if not row.note.is_empty() { " " }
@@ -92,6 +96,8 @@ view PutOff(reference: Str, days: Int) {
     on.change={dashboard.put_off(reference, Delay.of_days(value))}
   >
     <option value="0">"Not put off"</option>
-    for delay in Delay.all { <option value={delay.days}>"Put off {delay.days} days"</option> }
+    for delay in Delay.all {
+      <option value={delay.days}>"Put off {delay.days} days"</option>
+    }
   </select>
 }
