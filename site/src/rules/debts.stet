@@ -46,12 +46,32 @@ pub fn overdue(records: [Record], period: Period) -> List<Debt> {
 
   claim every i in 1..result.size { result[i - 1].unpaid >= result[i].unpaid }
 
-  var late = List<Debt>()
+  largest_first(owing(records, period, true))
+}
+
+fn largest_first(take debts: List<Debt>) -> List<Debt> { debts.sorted_by(debt => -debt.unpaid) }
+
+// The unpaid invoices that are overdue, or else those that aren't, in the order of the books.
+pub fn owing(records: [Record], period: Period, is_late: Bool) -> List<Debt> {
+  claim result == records
+    .filter_map(record => debt_on(record, period))
+    .filter(debt => (debt.days_overdue > 0) == is_late)
+  claim result.map(debt => (debt.reference, debt.unpaid))
+    == records
+      .filter(
+        record => meaning.owed(record, period.end) > 0
+          and meaning.is_overdue(record, period.end) == is_late
+      )
+      .map(record => (record.reference, meaning.owed(record, period.end)))
+
+  var found = List<Debt>()
   for record in records {
-    if debt_on(record, period) is some(debt) and debt.days_overdue > 0 { late.push(debt) }
+    if debt_on(record, period) is some(debt) and (debt.days_overdue > 0) == is_late {
+      found.push(debt)
+    }
   }
 
-  late.sorted_by(debt => -debt.unpaid)
+  found
 }
 
 // Whether the record is a sale that was both raised and paid within the period.

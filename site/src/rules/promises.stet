@@ -11,7 +11,7 @@ import ./records { Account, Sale }
 import ./statements { draw_up, for_account }
 
 // Whether `having` is `without` with one more record, which is at `at`.
-spec fn adds_one(without: Books, having: Books, at: Size) -> Bool {
+pub spec fn adds_one(without: Books, having: Books, at: Size) -> Bool {
   at < having.records.size and without.records == having.records.without(at)
 }
 

@@ -61,7 +61,7 @@ pub fn bills_due(records: [Record], period: Period) -> List<Bill> {
   records.filter_map(record => bill_on(record, period))
 }
 
-fn bill_on(record: Record, period: Period) -> Bill? {
+pub fn bill_on(record: Record, period: Period) -> Bill? {
   :purchase(purchase) = record.kind else return none
   so_far = Period { start: Int.min_value(), end: period.end }
   unpaid = record.total_during(so_far) - paid_during(purchase.payments, so_far)
@@ -84,15 +84,11 @@ fn receipts_due(records: [Record], period: Period) -> List<Receipt> {
   // No money is counted on before it's due. Day 0 is the period's last.
   claim every receipt in result { receipt.day >= -receipt.debt.days_overdue }
 
-  settled = records.filter_map(record => settlement_of(record, period.end))
-  var receipts = List<Receipt>()
-  for record in records {
-    if debts.debt_on(record, period) is some(debt) and debt.days_overdue <= 0 {
-      receipts.push(receipt_for(debt, usual_lateness(settled, debt.customer)))
-    }
-  }
+  receipts_for(debts.owing(records, period, false), settlements(records, period.end))
+}
 
-  receipts
+pub fn receipts_for(owed: [Debt], settled: [Settlement]) -> List<Receipt> {
+  owed.map(debt => receipt_for(debt, usual_lateness(settled, debt.customer)))
 }
 
 fn receipt_for(debt: Debt, usual_lateness: Int) -> Receipt {
@@ -100,10 +96,14 @@ fn receipt_for(debt: Debt, usual_lateness: Int) -> Receipt {
 }
 
 // An invoice that was paid in full. `days_late` is negative if that was before it was due.
-data Settlement { customer: Text, days_late: Int }
+pub data Settlement { customer: Text, days_late: Int }
+
+pub fn settlements(records: [Record], month: Month) -> List<Settlement> {
+  records.filter_map(record => settlement_of(record, month))
+}
 
 // This is none unless the record is a sale that had been raised and paid in full as `month` began.
-fn settlement_of(record: Record, month: Month) -> Settlement? {
+pub fn settlement_of(record: Record, month: Month) -> Settlement? {
   :sale(sale) = record.kind else return none
   made = sale.payments.filter(payment => month_of(payment.date) < month)
   if month_of(record.date) >= month or made.sum(payment => payment.amount) < record.total {
@@ -133,7 +133,7 @@ fn likely_takings(records: [Record], period: Period, counter: Str) -> Takings {
   Takings { counter, like, total: records.sum(record => taken(record, like, counter)) }
 }
 
-fn taken(record: Record, month: Month, counter: Str) -> Cents {
+pub fn taken(record: Record, month: Month, counter: Str) -> Cents {
   :sale(sale) = record.kind else return 0
   if sale.customer == counter and month_of(record.date) == month { record.total } else { 0 }
 }
