@@ -37,6 +37,7 @@ spec fn stood_alike(a: Record, b: Record, month: Month) -> Bool {
     }
 }
 
+// Wherever a later record is put in the books, such as a van that's bought next month.
 pub fn a_later_record_changes_nothing(
   without: Books,
   having: Books,
@@ -105,6 +106,7 @@ proof fn alike_records_stand_alike(a: Record, b: Record, month: Month) {
   only_what_was_paid_counts(payments_of(b), month)
 }
 
+// Whatever is paid later on the records that are already there, and whenever.
 pub fn later_payments_change_nothing(
   one: Books,
   other: Books,
@@ -118,6 +120,7 @@ pub fn later_payments_change_nothing(
 
   claim result
 
+  // Working out each record's debt and bill here shows the prover that those calls return.
   (a, b) = (one.records, other.records)
   (debts_a, debts_b) =
     (a.map(record => debt_on(record, period)), b.map(record => debt_on(record, period)))

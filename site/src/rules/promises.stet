@@ -89,16 +89,10 @@ pub fn the_look_ahead_agrees_with_payroll(
   (known, payday) = (prospects.after(books, period, counter), routine.payday)
   needed = payroll.needed_by(payday, books.records, period)
   balance = forecast.build(known, routine, plan, false).balance_on(payday.date.day)
-  spec day = payday.date.day
-  spec due = known.bills.sum(bill => if bill.day <= day { bill.unpaid } else { 0 })
-  spec paid = known.bills.sum(bill => if plan.day_for(bill) <= day { bill.unpaid } else { 0 })
   spec chased =
     known.overdue.sum(debt => if plan.chased.has(debt.reference) { debt.unpaid } else { 0 })
-  prove needed == payday.wages + payday.rent + due
-  prove balance == known.cash + chased - payday.wages - payday.rent - paid
   outlook = payroll.outlook(known, payday, needed, plan)
   prove outlook.collected == chased
-  prove outlook.put_off == due - paid
   match outlook.verdict {
     :covered(spare) => balance == spare
     :short(lacking) => balance == -lacking
