@@ -11,9 +11,11 @@ invoices, stock, supplier bills, equipment and the owner's withdrawals.
 - **Open a record** to see its history and its own small bridge. Brush its whole life, and a paid
   invoice's gap closes, unless it was raised before the timeline begins.
 - **Tick overdue invoices** to see whether chasing them would cover payroll.
+- **Look a month ahead,** day by day, and **try a plan:** chase invoices, put off bills, or skip the
+  owner's withdrawal.
 
-The months, the step and the name are in the address, so shared links work, and Back undoes one
-change: a click, a key or a whole drag.
+The months, the step, the name, the plan and the switch for expected money are in the address, so
+shared links work, and Back undoes one change: a click, a key or a whole drag.
 
 It's written in Stet, whose pages are experimental, and it has only been tried in Chromium. It has no
 server and stores nothing. Its tests and `stet run` need Node 22.15 or later.
@@ -50,7 +52,20 @@ for 64 bits of cents, where the code stops with an error.
   fewer absorbed any.
 - **Payroll is called covered just when the cash meets all that's due by payday,** and what's spare
   or short is the difference. That's the wages, the rent, and what's unpaid on each bill that's due
-  by then. Ticking invoices adds just what's unpaid on them.
+  by then. Ticking invoices adds just what's unpaid on them, and putting off bills frees just those
+  that were due by payday and then aren't.
+- **The look-ahead adds up.** It opens at the three accounts' closing balance, and that and the month's
+  lines come to its own closing balance, to the cent. Each day ends at what has come in and gone out by
+  then. The first day below zero and the lowest day, the earliest on a tie, are those of its balances.
+- **Putting off a bill never loses it or counts it twice.** Each unpaid bill that's due by the month's
+  end is there once, in the month or pushed past it. The month closes higher by just the total that's
+  pushed past, and no day ends lower.
+- **With expected money off, the first payday ends at just what payroll's verdict calls spare or
+  short,** under any plan.
+- **Nothing later changes the look-ahead.** Adding a record that's dated after the months, with all of
+  its payments, changes nothing that it reads from the books. Nor does any later payment or use.
+- Only invoices that are owed and not overdue are expected, each for just what's owed. The day that
+  each is expected on is only tested.
 - **The overdue invoices** are just those that are unpaid after their due dates, largest first, each
   with what's still owed. With what isn't late yet, and less anything paid ahead, they come to what
   customers owed at the start plus what the unpaid invoices step absorbed.
@@ -60,7 +75,8 @@ for 64 bits of cents, where the code stops with an error.
 - **Pressing a handle and letting go without moving chooses nothing.** A finger shows no months until
   it's 5 pixels sideways, and further sideways than up or down. Short of that, it chooses only by a tap
   away from the handles, and then just the month that it landed on.
-- An address can only follow a customer, supplier or product that's in the books.
+- An address can only follow a customer, supplier or product that's in the books, tick an overdue
+  invoice, and put off a listed bill.
 
 The proofs stop at the functions that work these out. No claim says that a view passes them the right
 months, or draws what they answer. So these are **only tested**:
@@ -70,15 +86,19 @@ months, or draws what they answer. So these are **only tested**:
   far it's been dragged, in pixels and in months.
 - Which customer, supplier or product a record names. The proofs only show that each invoice has a
   customer and a product, each purchase in a step a supplier, and all stock a product.
-- Which wages and rent are due next and when, how many days late an invoice is and whose it is, the
-  count and total of the transfers, and a record's history and the reason that it's listed.
+- Which invoices count toward a customer's usual lateness and how late each was, which month's takings
+  stand in and their total, and when the plan is cleared. No bridge or account is given the plan, and
+  a test checks that they read the same under one.
+- Which wages, rent and withdrawal are due next and when, how many days late an invoice is and whose
+  it is, the count and total of the transfers, and a record's history and the reason that it's listed.
 - That the made-up books are sensible: nothing is overpaid, no account is overdrawn at a month's end,
   each record has its own reference, stock is used oldest first, and equipment wears evenly. The proofs
   take the books as given. The reasons in the list also count on nothing being paid before it's
   billed, and would call a deposit an "earlier invoice collected".
 
-That a run of months isn't empty, and that the brush is given months on the timeline, is **checked at
-run time** wherever it isn't proved.
+That a run of months isn't empty, that the brush is given months on the timeline, and that the second
+payday and the withdrawal come after the first payday, is **checked at run time** wherever it isn't
+proved.
 
 ### Where the tests' figures come from
 
@@ -87,13 +107,19 @@ compared with it for all 300 runs of the shop's months, and on generated books t
 refunds and ties. The page is read back against it for each single month and each run from the first,
 and for every step in two runs of months. Those tests spell out none of the shop's figures.
 
-The other page tests do, so that they tell the shop's story. If the made-up books change, the ledger
-prints their figures again, and the top of audit/answers.tests shows how to pick a step or a name:
+Beside it is a diary, which looks ahead a day at a time. The look-ahead is compared with it for all 24
+months and on generated books, under generated plans. The page is read back against it for each month,
+with no plan and with the largest.
+
+The other page tests do spell out figures, so that they tell the shop's story. If the made-up books
+change, the ledger prints them again, and the top of audit/answers.tests shows how to pick a step or a
+name:
 
     stet eval -v site/src/audit/answers.tests 'print("2026-10", "2026-12")'
 
 It doesn't print a record's own dates and amounts, which are in the books, or the payroll verdict
-for January 2027, which comes after the books end. Its wages and rent are in shop/trading.stet.
+for January 2027, which comes after the books end. Its wages and rent are in shop/trading.stet. Nor
+does it print the look-ahead, whose tests have the owner's own figures.
 
 ## How it counts
 
@@ -116,7 +142,8 @@ for January 2027, which comes after the books end. Its wages and rent are in sho
 
 One limit of the made-up books is that the counter's takings arrive on a month's last day, so the books
 can be overdrawn within a month. They are in 13 of the 24, by $49,579.36 at worst. The page only shows
-balances at months' ends.
+the books' balances at months' ends. The look-ahead spreads the takings evenly, so its days aren't the
+books' days, even in a month that has passed.
 
 ## How it looks ahead
 
@@ -147,7 +174,10 @@ changes it. Whatever falls after its month is left out, and so are new orders an
 - Clearing the plan leaves the switch alone, and so does choosing a different last month, which also
   clears it. While a drag is over a different last month, the page shows that month with no plan.
 - In an address, a part that names no overdue invoice, listed bill or delay is ignored, and a repeat
-  counts once. A bill that's given two delays takes the first.
+  counts once. A bill that's given two delays takes the first, and so does a parameter that's given
+  twice. A whole plan reads
+  `chase=INV-1238_INV-1233&delay=BILL-1285.14_BILL-1276.30&withdrawal=skip`, and the switch
+  `expected=off`.
 
 ## How it brushes and searches
 
@@ -167,10 +197,10 @@ changes it. Whatever falls after its month is left out, and so are new orders an
 
 | In site/src | |
 |-|-|
-| rules/ | The books and the bridge. meaning.stet says what each figure means, for the claims, and promises.stet has the claims that compare two sets of books, or two parts of the page |
+| rules/ | The books, the bridge and the look-ahead, which is prospects.stet, plan.stet and forecast.stet. meaning.stet says what each figure means, for the claims, and promises.stet and hindsight.stet have the claims that compare two sets of books, or two parts of the page |
 | shop/ | The made-up books, from a fixed seed |
 | words/, charts/ | Sentences, formats and the search, the charts' rows and geometry, and the brush's rules |
-| audit/ | The ledger, and the tests that compare the rules and the page with it |
+| audit/ | The ledger and the diary, and the tests that compare the rules and the page with them |
 | choice.stet, dashboard.stet | What's chosen, and what follows from it |
 | views/ | The page, with each view's styles and tests beside it |
 
