@@ -27,6 +27,13 @@ pub data Prospects {
 
 // `counter` is the customer that the counter's takings are written up under.
 pub fn after(books: Books, period: Period, counter: Str) -> Prospects {
+  // The look-ahead and the payroll check share these, so their agreeing wouldn't show a slip here.
+  claim result.month == period.end
+  claim result.cash == books.opening_cash + meaning.total_held(books.records, period.end)
+  claim result.bills == bills_due(books.records, period)
+  claim result.overdue == debts.overdue(books.records, period)
+  claim result.receipts == receipts_due(books.records, period)
+
   Prospects {
     month: period.end,
     cash: books.cash(period.end),
