@@ -25,6 +25,14 @@ server and stores nothing. Its tests and `stet run` need Node 22.15 or later.
     stet prove          # proves the claims
     stet release        # writes the site to site/dist
 
+## A question for the owner
+
+**Should the payroll check wait for Monday too?** It does for now, since it has to agree with the
+look-ahead's first payday, and no bill there may land on a weekend. So when the 1st or the 2nd is a
+Saturday, a bill that waits until after payday isn't counted as due by it, in the first sentence, the
+badge, the verdict or the meter. That leaves more to spare in February and November 2025, and in May
+and August 2026. All four were covered anyway.
+
 ## The rules that it keeps
 
 These are **proved**, for any books and any run of months. They don't cover a sum that's too large
@@ -134,9 +142,9 @@ does it print the look-ahead, whose tests have the owner's own figures.
   "No product". That line is never folded and can't be followed. It's absent when it's zero, or the
   chart has no names. When a name is followed, the other two remainders cover just its records.
 - The payroll check compares the balance at the months' end, in all three accounts, with what's due
-  by the end of the next payday. Rent and bills that are due by then come before wages. It counts on
-  no expected money. Exactly enough is covered. Its verdict and meter follow the plan, and its first
-  sentence and the badge don't.
+  by the end of the next payday. Rent and bills that are due by then come before wages, and a bill is
+  due on the day that the look-ahead lists it on with no plan. It counts on no expected money. Exactly
+  enough is covered. Its verdict and meter follow the plan, and its first sentence and the badge don't.
 - An invoice isn't overdue on the day that it's due.
 - The headline and its sentence are rounded to dollars. The bridge, charts and tables are exact.
 
@@ -159,6 +167,11 @@ changes it. Whatever falls after its month is left out, and so are new orders an
 - Usual lateness is the average of the days from due date to last payment, over the customer's
   invoices that were paid in full by the months' end, with early ones negative. It's rounded up, and
   it's zero if it's negative or there are none.
+- **A bill or an expected invoice that would land on a Saturday or Sunday lands on the Monday after,**
+  and its line says so. For an invoice, the lateness is added first. If that Monday is after the month,
+  it's left out, like anything else that falls there. **Holidays are ordinary days.**
+- The rent, the wages, the withdrawal, the takings and a ticked invoice stay on their days, weekend or
+  not. The books keep their dates, so a weekend changes neither what's overdue nor usual lateness.
 - The takings are those of the same month a year before, or of the last brushed month if the books,
   which begin in September 2024, don't go back that far. By day d of n, d/n of them have come, rounded
   down to the cent.
@@ -169,7 +182,8 @@ changes it. Whatever falls after its month is left out, and so are new orders an
 
 - A ticked overdue invoice comes in on the 1st, whether or not the switch is on.
 - A listed bill can be put off by 7, 14 or 30 days, counted from the day that it's listed on with no
-  plan. One that's pushed past the month stays in sight, and isn't counted.
+  plan, which may be a Monday that it was moved to. If the delay ends on a weekend, it moves on to the
+  Monday after. One that's pushed past the month stays in sight, and isn't counted.
 - The withdrawal can be skipped. Wages and rent can't be moved.
 - Clearing the plan leaves the switch alone, and so does choosing a different last month, which also
   clears it. While a drag is over a different last month, the page shows that month with no plan.
