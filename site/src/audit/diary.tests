@@ -27,6 +27,13 @@ pub data Diary {
 
 fn later(date: Date, days: Int) -> Date { date.plus_days(days) else panic("it's weeks away") }
 
+// Turns the pages until the bank is open.
+fn next_weekday(date: Date) -> Date {
+  var open = date
+  while open.weekday() > 5 { open = later(open, 1) }
+  open
+}
+
 pub fn usual_lateness(books: Books, customer: Str, today: Date) -> Int {
   var days = 0, count = 0
   for record in books.records {
@@ -76,10 +83,9 @@ pub fn write(books: Books, last: YearMonth, wages: Cents, counter: Str, intent: 
     label = record.reference
     amount = -(effects.get(label) else continue)
     if record.kind is :purchase(bill) and amount < 0 and bill.due <= month.last_day() {
-      date = later(
-        if bill.due < first { first } else { bill.due },
-        intent.days_put_off.get(label) else 0,
-      )
+      listed = next_weekday(if bill.due < first { first } else { bill.due })
+      if listed > month.last_day() { continue }
+      date = next_weekday(later(listed, intent.days_put_off.get(label) else 0))
       entry = Entry { date, label, who: bill.supplier, amount }
       if date <= month.last_day() { entries.push(entry) } else { diary.pushed.push(entry) }
     }
@@ -92,7 +98,7 @@ pub fn write(books: Books, last: YearMonth, wages: Cents, counter: Str, intent: 
       } else if intent.is_expecting {
         date = sale.due.plus_days(usual_lateness(books, sale.customer, today)) else continue
         entries.push(Entry {
-          date: if date < first { first } else { date },
+          date: next_weekday(if date < first { first } else { date }),
           label,
           who: sale.customer,
           amount,

@@ -216,8 +216,15 @@ pub fn Ledger.next_wages(self, months: Months) -> (Date, Cents)? {
 }
 
 // All that left the shop's accounts after the months, up to the end of `day`, whatever it was for.
+// The books pay bills at weekends too, so one of the months' bills only counts if a weekday has
+// come by then. The rent isn't billed until afterward, so it always does.
 pub fn Ledger.paid_out_by(self, months: Months, day: Date) -> Cents {
+  today = months.last.last_day()
   @journal
-    .filter(entry => months.last.last_day() < entry.date <= day)
+    .filter(entry => today < entry.date <= day)
+    .filter(entry => {
+      is_bill = entry.debit is :creditors and @books.records[entry.record].date <= today
+      not is_bill or entry.date.through(day).any(date => date.weekday() <= 5)
+    })
     .sum(entry => max(-entry.effect(:cash), 0))
 }

@@ -108,7 +108,7 @@ test "so are the sums around a dollar, and around a thousand" {
 
 // Made-up books of any shape, with deposits, refunds, overpayments and transfers to the same
 // account. There are few days, names and amounts, so that they tie and cancel out. The days are at
-// the edges of months, and take in a new year, a leap day and the calendar's end.
+// the edges of months, and take in a new year, a leap day, weekends and the calendar's end.
 table Day     | text: Str {
   year_end    | "2027-12-31"
   new_year    | "2028-01-01"
@@ -117,6 +117,7 @@ table Day     | text: Str {
   february_28 | "2028-02-28"
   leap_day    | "2028-02-29"
   march_1     | "2028-03-01"
+  april_29    | "2028-04-29"
   last_day    | "9999-12-31"
 }
 

@@ -55,7 +55,8 @@ pub spec fn cash_on(
   plan: Plan,
   is_expecting: Bool,
 ) -> Int {
-  bills = known.bills.sum(bill => if plan.day_for(bill) <= day { bill.unpaid } else { 0 })
+  bills =
+    known.bills.sum(bill => if plan.day_for(bill, known.month) <= day { bill.unpaid } else { 0 })
   chased = known.overdue.sum(debt => if plan.chased.has(debt.reference) { debt.unpaid } else { 0 })
   expected = known.receipts.sum(receipt => if receipt.day <= day { receipt.debt.unpaid } else { 0 })
     + (known.takings.total * day).floor_div(last_day)
@@ -102,18 +103,19 @@ pub fn build(known: Prospects, routine: Routine, plan: Plan, is_expecting: Bool)
   // Each bill is there once, for all that's unpaid, either in the month or pushed past it.
   claim is_permutation(
     result.lines.filter(line => line.item is :bill(_)) + result.pushed,
-    known.bills.map(bill => bill_line(bill, plan)),
+    known.bills.map(bill => bill_line(bill, plan, known.month)),
   )
   claim every line in result.pushed { line.day > days }
   claim result.pushed.sum(line => -line.amount)
-    == known.bills.sum(bill => if plan.day_for(bill) > days { bill.unpaid } else { 0 })
+    == known.bills.sum(bill => if plan.day_for(bill, known.month) > days { bill.unpaid } else { 0 })
 
   last_day = day_in(known.month, 31).day
   lines = month_lines(known, routine, plan, is_expecting, last_day)
   spec unsorted = lines
   by_date = lines.sorted_by(line => line.day)
-  pushed = known.bills.map(bill => bill_line(bill, plan)).filter(line => line.day > last_day)
-  spec bills = known.bills.map(bill => bill_line(bill, plan))
+  pushed =
+    known.bills.map(bill => bill_line(bill, plan, known.month)).filter(line => line.day > last_day)
+  spec bills = known.bills.map(bill => bill_line(bill, plan, known.month))
   prove every day in 1..=last_day {
     moved(by_date, day, last_day) == moved(unsorted, day, last_day)
   }
@@ -150,11 +152,13 @@ fn month_lines(
   }
 
   claim result.filter(line => line.item is :bill(_))
-    == known.bills.map(bill => bill_line(bill, plan)).filter(line => line.day <= last_day)
+    == known.bills
+      .map(bill => bill_line(bill, plan, known.month))
+      .filter(line => line.day <= last_day)
 
   expected: List<Line> = if is_expecting { expected_lines(known, last_day) } else { [] }
   (usual, chased) = (routine_lines(routine, plan), chased_lines(known, plan))
-  bills = bill_lines(known.bills, plan, last_day)
+  bills = bill_lines(known.bills, plan, known.month, last_day)
   prove usual.filter(line => line.item is :bill(_)) == []
   prove chased.filter(line => line.item is :bill(_)) == []
   prove expected.filter(line => line.item is :bill(_)) == []
@@ -163,18 +167,20 @@ fn month_lines(
   proof filter_join(usual + bills, chased, line => line.item is :bill(_))
   proof filter_join(usual + bills + chased, expected, line => line.item is :bill(_))
   prove (usual + bills + chased + expected).filter(line => line.item is :bill(_)) == bills
-  prove bills == known.bills.map(bill => bill_line(bill, plan)).filter(line => line.day <= last_day)
+  prove bills == known.bills
+    .map(bill => bill_line(bill, plan, known.month))
+    .filter(line => line.day <= last_day)
   usual + bills + chased + expected
 }
 
-fn bill_lines(bills: [Bill], plan: Plan, last_day: Int) -> List<Line> {
+fn bill_lines(bills: [Bill], plan: Plan, month: Month, last_day: Int) -> List<Line> {
   claim every line in result { 1 <= line.day <= last_day and line.item is :bill(_) }
   claim every day in 1..=last_day {
     moved(result, day, last_day)
-      == -bills.sum(bill => if plan.day_for(bill) <= day { bill.unpaid } else { 0 })
+      == -bills.sum(bill => if plan.day_for(bill, month) <= day { bill.unpaid } else { 0 })
   }
 
-  bills.map(bill => bill_line(bill, plan)).filter(line => line.day <= last_day)
+  bills.map(bill => bill_line(bill, plan, month)).filter(line => line.day <= last_day)
 }
 
 fn routine_lines(routine: Routine, plan: Plan) -> List<Line> {
@@ -202,11 +208,16 @@ fn routine_lines(routine: Routine, plan: Plan) -> List<Line> {
   lines
 }
 
-fn bill_line(bill: Bill, plan: Plan) -> Line {
+fn bill_line(bill: Bill, plan: Plan, month: Month) -> Line {
   claim result.item == :bill(bill) and result.amount == -bill.unpaid
-  claim result.day == plan.day_for(bill)
+  claim result.day == plan.day_for(bill, month)
 
-  Line { day: plan.day_for(bill), who: bill.supplier, item: :bill(bill), amount: -bill.unpaid }
+  Line {
+    day: plan.day_for(bill, month),
+    who: bill.supplier,
+    item: :bill(bill),
+    amount: -bill.unpaid,
+  }
 }
 
 fn chased_lines(known: Prospects, plan: Plan) -> List<Line> {

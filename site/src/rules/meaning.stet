@@ -98,17 +98,25 @@ pub spec fn total_owed(records: [Record], month: Month) -> Int {
   records.sum(record => owed(record, month))
 }
 
-// What the shop still owed on a bill as `month` began, if it's due by the end of `day`. Paying
-// ahead on one bill doesn't make up for another.
+// What the shop still owed on a bill as `month` began, if it has to be paid by the end of `day`, in
+// that month. It does if it's due by the month's last weekday so far, and there has been one.
+// Paying ahead on one bill doesn't make up for another.
 pub spec fn falling_due(record: Record, month: Month, day: Date) -> Int {
   :purchase(purchase) = record.kind else return 0
-  if purchase.due <= day { max(standing(record, :bills, month), 0) } else { 0 }
+  days_since_weekday = max(day.weekday() - 5, 0)
+  is_due =
+    day.day > days_since_weekday and time.days_between(purchase.due, day) >= days_since_weekday
+  if is_due { max(standing(record, :bills, month), 0) } else { 0 }
 }
 
-// Whether a bill was still unpaid as `month` began, and is due by that month's end.
+// Whether a bill was still unpaid as `month` began, and is due by that month's last weekday.
 pub spec fn is_listed(record: Record, month: Month) -> Bool {
   :purchase(purchase) = record.kind else return false
-  standing(record, :bills, month) > 0 and month_of(purchase.due) <= month
+  due = purchase.due
+  has_weekday_left =
+    due.weekday() <= 5 or due.day + 8 - due.weekday() <= time.days_in_month(due.year, due.month)
+  standing(record, :bills, month) > 0
+    and (month_of(due) < month or (month_of(due) == month and has_weekday_left))
 }
 
 spec fn dated_before(record: Record, month: Month) -> Int {

@@ -1,16 +1,18 @@
 // Whether the cash in hand lasts through payday, and what a plan would do about it.
 import time { Date }
 import ./meaning
-import ./period { Period }
+import ./period { Period, month_of }
 import ./plan { Plan }
 import ./prospects { Prospects }
-import ./records { Cents, Record, paid_during }
+import ./records { Cents, Record }
 
 // A month's first payday. The rent falls due before it, but isn't billed until the month begins.
 pub data Payday { date: Date, wages: Cents, rent: Cents }
 
-// All that the shop has to pay between the end of a period and the end of the next payday.
+// All that the shop has to pay between the end of a period and the end of the next payday. Its
+// bills are the look-ahead's, so one that waits for a Monday after payday isn't counted.
 pub fn needed_by(payday: Payday, records: [Record], period: Period) -> Cents {
+  require month_of(payday.date) == period.end
   claim result
     == payday.wages
       + payday.rent
@@ -19,14 +21,9 @@ pub fn needed_by(payday: Payday, records: [Record], period: Period) -> Cents {
   // Nothing in the books can make it less than the wages and the rent.
   claim result >= payday.wages + payday.rent
 
-  payday.wages + payday.rent + records.sum(record => due_by(payday.date, record, period))
-}
-
-fn due_by(day: Date, record: Record, period: Period) -> Cents {
-  :purchase(purchase) = record.kind else return 0
-  if purchase.due > day { return 0 }
-  so_far = Period { start: Int.min_value(), end: period.end }
-  max(record.total_during(so_far) - paid_during(purchase.payments, so_far), 0)
+  bills = prospects.bills_due(records, period)
+  due = bills.sum(bill => if bill.day <= payday.date.day { bill.unpaid } else { 0 })
+  payday.wages + payday.rent + due
 }
 
 pub type Verdict = covered(spare: Cents) | short(lacking: Cents)
@@ -52,7 +49,12 @@ pub fn outlook(known: Prospects, payday: Payday, needed: Cents, plan: Plan) -> O
   claim result.collected == ticked.sum(debt => debt.unpaid)
   claim result.put_off
     == known.bills.sum(bill => if bill.day <= payday.date.day { bill.unpaid } else { 0 })
-      - known.bills.sum(bill => if plan.day_for(bill) <= payday.date.day { bill.unpaid } else { 0 })
+      - known.bills.sum(bill => if plan.day_for(bill, known.month) <= payday.date.day {
+        bill.unpaid
+      } else {
+        0
+      })
+
   claim match result.verdict {
     :covered(spare) => spare == left and spare >= 0
     :short(lacking) => lacking == -left and lacking > 0
@@ -68,7 +70,7 @@ pub fn outlook(known: Prospects, payday: Payday, needed: Cents, plan: Plan) -> O
 
   collected =
     known.overdue.sum(debt => if plan.chased.has(debt.reference) { debt.unpaid } else { 0 })
-  put_off = plan.put_off_past(known.bills, payday.date.day)
+  put_off = plan.put_off_past(known.bills, known.month, payday.date.day)
   Outlook { collected, put_off, verdict: verdict(known.cash + collected, needed - put_off) }
 }
 

@@ -118,13 +118,20 @@ pub fn putting_off_only_moves_money(
   spec last = put_off.balances.size
   spec none_put_off = Plan { ..plan, delays: Map() }
   prove every bill in known.bills { bill.day <= last }
-  prove every bill in known.bills { none_put_off.day_for(bill) == bill.day }
+  prove every bill in known.bills { none_put_off.day_for(bill, known.month) == bill.day }
   spec all_bills = known.bills.sum(bill => bill.unpaid)
   prove on_time.balances.size == last
-  prove known.bills.sum(bill => if none_put_off.day_for(bill) <= last { bill.unpaid } else { 0 })
-    == all_bills
-  prove known.bills.sum(bill => if plan.day_for(bill) <= last { bill.unpaid } else { 0 })
-      + known.bills.sum(bill => if plan.day_for(bill) > last { bill.unpaid } else { 0 })
+  prove known.bills.sum(bill => if none_put_off.day_for(bill, known.month) <= last {
+    bill.unpaid
+  } else {
+    0
+  }) == all_bills
+
+  prove known.bills.sum(bill => if plan.day_for(bill, known.month) <= last {
+    bill.unpaid
+  } else {
+    0
+  }) + known.bills.sum(bill => if plan.day_for(bill, known.month) > last { bill.unpaid } else { 0 })
     == all_bills
   prove put_off.balances[last - 1]
     == forecast.cash_on(last, last, known, routine, plan, is_expecting)
@@ -132,8 +139,17 @@ pub fn putting_off_only_moves_money(
     == forecast.cash_on(last, last, known, routine, none_put_off, is_expecting)
   prove put_off.balances[last - 1]
     == on_time.balances[last - 1] + put_off.pushed.sum(line => -line.amount)
-  prove known.bills.sum(bill => if plan.day_for(bill) <= day { bill.unpaid } else { 0 })
-    <= known.bills.sum(bill => if none_put_off.day_for(bill) <= day { bill.unpaid } else { 0 })
+  prove known.bills.sum(bill => if plan.day_for(bill, known.month) <= day {
+    bill.unpaid
+  } else {
+    0
+  })
+    <= known.bills.sum(bill => if none_put_off.day_for(bill, known.month) <= day {
+      bill.unpaid
+    } else {
+      0
+    })
+
   prove forecast.cash_on(day, last, known, routine, plan, is_expecting)
     >= forecast.cash_on(day, last, known, routine, none_put_off, is_expecting)
   put_off.closing() == on_time.closing() + put_off.pushed_total()

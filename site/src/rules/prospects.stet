@@ -4,26 +4,32 @@ import time { Date }
 import ./bank { Books }
 import ./debts { Debt }
 import ./meaning
-import ./period { Month, Period, month_of }
+import ./period { Month, Period, day_in, month_of }
 import ./records { Cents, Record, paid_during }
+import ./weekend
 
-pub data Bill { reference: Text, supplier: Text, unpaid: Cents, day: Int }
-  where unpaid > 0 and 1 <= day <= 31
+// It's listed on `day` with no plan, and would be on `due_day` if there were no weekends.
+pub data Bill { reference: Text, supplier: Text, unpaid: Cents, due_day: Int, day: Int }
+  where unpaid > 0 and 1 <= due_day <= day <= 31
 
-// An invoice that isn't overdue, and the day that it's expected on.
-pub data Receipt { debt: Debt, usual_lateness: Int, day: Int } where day >= 1
+// An invoice that isn't overdue. It's expected on `day`, and would be on `likely_day` if there were
+// no weekends.
+pub data Receipt { debt: Debt, usual_lateness: Int, likely_day: Int, day: Int }
+  where 1 <= likely_day <= day
 
 // What the counter took in the month that stands in for this one.
 pub data Takings { counter: Text, like: Month, total: Cents }
 
-pub data Prospects {
-  month: Month,
-  cash: Cents,
-  bills: List<Bill>,
-  overdue: List<Debt>,
-  receipts: List<Receipt>,
-  takings: Takings,
+pub type Prospects {
+  pub readonly month: Month,
+  pub readonly cash: Cents,
+  pub readonly bills: List<Bill>,
+  pub readonly overdue: List<Debt>,
+  pub readonly receipts: List<Receipt>,
+  pub readonly takings: Takings,
 }
+  claim every bill in @bills { bill.day == weekend.landing(@month, bill.due_day) }
+  claim every receipt in @receipts { receipt.day == weekend.landing(@month, receipt.likely_day) }
 
 // `counter` is the customer that the counter's takings are written up under.
 pub fn after(books: Books, period: Period, counter: Str) -> Prospects {
@@ -44,7 +50,7 @@ pub fn after(books: Books, period: Period, counter: Str) -> Prospects {
   }
 }
 
-// The unpaid bills that are due by the end of the month after the period.
+// The unpaid bills that land in the month after the period, with no plan.
 pub fn bills_due(records: [Record], period: Period) -> List<Bill> {
   // Each is a real bill, with all that's unpaid on it, and none is left out.
   claim result.map(bill => (bill.reference, bill.unpaid))
@@ -73,8 +79,10 @@ pub fn bill_on(record: Record, period: Period) -> Bill? {
   so_far = Period { start: Int.min_value(), end: period.end }
   unpaid = record.total_during(so_far) - paid_during(purchase.payments, so_far)
   if unpaid <= 0 or month_of(purchase.due) > period.end { return none }
-  day = if month_of(purchase.due) < period.end { 1 } else { purchase.due.day }
-  Bill { reference: record.reference, supplier: purchase.supplier, unpaid, day }
+  due_day = if month_of(purchase.due) < period.end { 1 } else { purchase.due.day }
+  day = weekend.landing(period.end, due_day)
+  if day > day_in(period.end, 31).day { return none }
+  Bill { reference: record.reference, supplier: purchase.supplier, unpaid, due_day, day }
 }
 
 // Some of these fall after the month.
@@ -91,15 +99,16 @@ fn receipts_due(records: [Record], period: Period) -> List<Receipt> {
   // No money is counted on before it's due. Day 0 is the period's last.
   claim every receipt in result { receipt.day >= -receipt.debt.days_overdue }
 
-  receipts_for(debts.owing(records, period, false), settlements(records, period.end))
+  receipts_for(debts.owing(records, period, false), settlements(records, period.end), period.end)
 }
 
-pub fn receipts_for(owed: [Debt], settled: [Settlement]) -> List<Receipt> {
-  owed.map(debt => receipt_for(debt, usual_lateness(settled, debt.customer)))
+pub fn receipts_for(owed: [Debt], settled: [Settlement], month: Month) -> List<Receipt> {
+  owed.map(debt => receipt_for(debt, usual_lateness(settled, debt.customer), month))
 }
 
-fn receipt_for(debt: Debt, usual_lateness: Int) -> Receipt {
-  Receipt { debt, usual_lateness, day: max(usual_lateness - debt.days_overdue, 1) }
+fn receipt_for(debt: Debt, usual_lateness: Int, month: Month) -> Receipt {
+  likely_day = max(usual_lateness - debt.days_overdue, 1)
+  Receipt { debt, usual_lateness, likely_day, day: weekend.landing(month, likely_day) }
 }
 
 // An invoice that was paid in full. `days_late` is negative if that was before it was due.

@@ -2,7 +2,8 @@ import time { Date }
 import ./examples { day, months, paid, record, sale, tiny_books }
 import ./records { Payment, Purchase }
 
-// The day in March and the amount, for a bill of $100, looking ahead from February.
+// The day in March and the amount, for a bill of $100, looking ahead from February. March
+// begins on a Sunday.
 fn listed(billed: Date, due: Date, take payments: List<Payment>) -> List<(Int, Cents)> {
   purchase = Purchase { supplier: "Forge", bought: :running_cost, due, payments }
   bills_due([record("bill", billed, 100_00, :purchase(purchase))], months(2, 2))
@@ -12,11 +13,23 @@ fn listed(billed: Date, due: Date, take payments: List<Payment>) -> List<(Int, C
 test listed {
   day(2, 1), day(3, 31), []                       => [(31, 100_00)]
   day(2, 1), day(4, 1), []                        => []
-  day(1, 1), day(1, 31), []                       => [(1, 100_00)]
+  day(1, 1), day(1, 31), []                       => [(2, 100_00)]
+  day(2, 1), day(3, 6), []                        => [(6, 100_00)]
+  day(2, 1), day(3, 7), []                        => [(9, 100_00)]
+  day(2, 1), day(3, 8), []                        => [(9, 100_00)]
   day(3, 1), day(3, 1), []                        => []
   day(1, 1), day(3, 9), [paid(day(1, 9), 30_00)]  => [(9, 70_00)]
   day(2, 1), day(3, 9), [paid(day(3, 1), 100_00)] => [(9, 100_00)]
   day(2, 1), day(3, 9), [paid(day(2, 9), 130_00)] => []
+}
+
+test "a bill that's due on the month's last weekend is left to the next month" {
+  bills = [29, 30, 31].map(due => {
+    purchase = Purchase { supplier: "Forge", bought: :running_cost, due: day(5, due), payments: [] }
+    record("May {due}", day(4, 1), 100_00, :purchase(purchase))
+  })
+
+  expect bills_due(bills, months(4, 4)).map(bill => (bill.reference, bill.day)) == [("May 29", 29)]
 }
 
 // The day in March that the inn's open invoice is expected on. Each of its earlier ones was for
@@ -35,16 +48,19 @@ fn expected_on(due: Date, earlier: [List<Payment>]) -> List<Int> {
 fn in_full(date: Date) -> List<Payment> { [paid(date, 100_00)] }
 
 test expected_on {
-  day(3, 10), []                                         => [10]
-  day(2, 28), []                                         => [1]
-  day(2, 27), []                                         => []
-  day(2, 28), [in_full(day(1, 25))]                      => [5]
+  day(3, 10), []                                        => [10]
+  day(2, 28), []                                        => [2]
+  day(3, 7), []                                         => [9]
+  day(3, 7), [in_full(day(1, 23))]                      => [10]
+  day(3, 6), [in_full(day(1, 22))]                      => [9]
+  day(2, 27), []                                        => []
+  day(2, 28), [in_full(day(1, 25))]                     => [5]
   day(3, 10), [in_full(day(1, 21)), in_full(day(1, 22))] => [12]
   day(3, 10), [in_full(day(1, 30)), in_full(day(1, 16))] => [13]
   day(3, 10), [in_full(day(1, 21)), in_full(day(1, 10))] => [10]
   day(3, 10), [[paid(day(1, 27), 1_00), paid(day(1, 21), 99_00)]] => [17]
-  day(3, 10), [[paid(day(1, 27), 99_99)]]                => [10]
-  day(3, 10), [in_full(day(1, 22)), in_full(day(3, 1))]  => [12]
+  day(3, 10), [[paid(day(1, 27), 99_99)]]               => [10]
+  day(3, 10), [in_full(day(1, 22)), in_full(day(3, 1))] => [12]
   day(3, 10), [in_full(day(1, 22)) + [paid(day(3, 1), -10_00)]] => [12]
 }
 

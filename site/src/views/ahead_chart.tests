@@ -4,17 +4,17 @@ with test_tabs
 
 fn middle(box: BoundingBox) -> (F64, F64) { (box.x + box.width / 2.0, box.y + box.height / 2.0) }
 
-// The axis runs from Jan 17's −$3,860.46 to Jan 1's $15,221.30.
+// The axis runs from Jan 17's −$1,368.61 to Jan 1's $15,221.30.
 test "the chart draws each day from zero, and marks both paydays and the lowest" {
   tab = open_tab("/?chase=INV-1238_INV-1233")
   wait(1s)
   (plot, days) = (tab.bounding_box(css(".days")), tab.bounding_boxes(css(".day")))
-  dollar = plot.height / (15_221.30 + 3_860.46)
+  dollar = plot.height / (15_221.30 + 1_368.61)
   zero = plot.y + 15_221.30 * dollar
   expect days.size == 31 and tab.count(css(".day.is-absorbed")) == 1
   expect tab.texts(css(".daily .zero")) == ["$0"]
   expect (tab.bounding_box(css(".daily .zero")).y + 1.0 - zero).abs() < 1.0
-  for (day, balance) in [(2, 8_425.56), (17, -3_860.46), (31, 5_198.30)] {
+  for (day, balance) in [(2, 8_425.56), (17, -1_368.61), (31, 5_198.30)] {
     expect (days[day - 1].y - min(zero, zero - balance * dollar)).abs() < 1.0
     expect (days[day - 1].height - balance.abs() * dollar).abs() < 1.0
   }

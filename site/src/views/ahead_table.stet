@@ -28,7 +28,7 @@ fn row_for(line: Line, ahead: Forecast) -> Row {
     reference: line.reference(),
     note: lines.note(line, ahead.month),
     amount: line.amount,
-    days_put_off: if line.item is :bill(bill) { line.day - bill.day } else { none },
+    days_put_off: if line.item is :bill(bill) { dashboard.plan.days_put_off(bill) } else { none },
     is_pushed: line.day > ahead.last_day(),
   }
 }

@@ -16,15 +16,15 @@ fn chase_the_hotel(tab: BrowserTab) {
 
 fn expect_january_with_no_plan(tab: BrowserTab) {
   expect warning(tab)
-    == "Cash is first below zero on Jan 1. The lowest balance is −$24,432.86, on Jan 17."
-  expect balances(tab) == ["$4,917.54", "−$12,146.84", "−$24,432.86", "−$15,374.10"]
+    == "Cash is first below zero on Jan 1. The lowest balance is −$21,941.01, on Jan 17."
+  expect balances(tab) == ["$4,917.54", "−$12,146.84", "−$21,941.01", "−$15,374.10"]
 }
 
 fn expect_january_with_nothing_expected(tab: BrowserTab) {
   expect not tab.is_checked("Count expected money")
   expect warning(tab)
     == "Cash is first below zero on Jan 1. The lowest balance is −$40,689.42, on Jan 25."
-  expect (balances(tab)[1], balances(tab)[3]) == ("−$13,124.56", "−$40,689.42")
+  expect balances(tab)[1..] == ["−$13,124.56", "−$31,501.17", "−$40,689.42"]
   expect verdict(tab) == "Payroll is $13,124.56 short."
 }
 
@@ -51,14 +51,15 @@ test "chasing two invoices covers the first payday, and not the second" {
   chase_the_hotel(tab)
   expect verdict(tab).ends_with("payroll would be covered, with $7,447.84 to spare.")
   expect warning(tab)
-    == "Cash is first below zero on Jan 17. The lowest balance is −$3,860.46, on Jan 17."
-  expect balances(tab) == ["$4,917.54", "$8,425.56", "−$3,860.46", "$5,198.30"]
+    == "Cash is first below zero on Jan 17. The lowest balance is −$1,368.61, on Jan 17."
+  expect balances(tab) == ["$4,917.54", "$8,425.56", "−$1,368.61", "$5,198.30"]
   expect tab.texts(css(".balances .is-absorbed dt")) == ["Payday, Jan 17"]
 }
 
+// The 1st's bills wait until Monday the 3rd, by when another day's takings have come.
 test "February 2025 has no February before it in the books" {
   tab = open_tab("/?from=2025-01&to=2025-01")
-  expect warning(tab) == "No day ends below zero. The lowest balance is $19,407.13, on Feb 2."
+  expect warning(tab) == "No day ends below zero. The lowest balance is $19,908.64, on Feb 3."
   expect (balances(tab)[0], balances(tab)[3]) == ("$31,734.27", "$23,093.99")
   expect lines(tab).last()
     == "Feb 1–28 Shop counter Takings as in January 2025, arriving evenly +$14,042.25"
@@ -67,11 +68,15 @@ test "February 2025 has no February before it in the books" {
 test "October 2026 is looked at as it stood in September" {
   tab = open_tab("/?from=2026-07&to=2026-09")
   expect warning(tab) == "No day ends below zero. The lowest balance is $27,023.61, on Oct 2."
-  expect (balances(tab)[0], balances(tab)[3]) == ("$45,172.17", "$44,258.11")
+  expect balances(tab) == ["$45,172.17", "$27,023.61", "$33,520.12", "$43,076.61"]
 }
 
 fn lines(tab: BrowserTab) -> List<Text> {
   tab.texts(css(".lines :is(.when, .party, .sum)")).chunks(3).map(cells => cells.join(" "))
+}
+
+fn days_of(tab: BrowserTab, what: Str) -> List<Text> {
+  lines(tab).filter(line => line.contains(what)).map(line => line.words().list()[..2].join(" "))
 }
 
 // The seven bills come to $22,687.76. INV-1252 is due on Jan 7, but the hotel is usually 27 days
@@ -85,12 +90,12 @@ test "January's payments and receipts are listed by date" {
     "Jan 1 Clearwater Glass BILL-1278 −$2,533.50",
     "Jan 2 Staff Wages −$7,284.60",
     "Jan 6 Bistro Lune INV-1256 usually 1 day late +$1,249.50",
-    "Jan 9 Heron Blade Co. BILL-1285 −$9,415.80",
+    "Jan 11 Heron Blade Co. BILL-1285 −$9,415.80",
     "Jan 11 Paper Kite Studio BILL-1283 −$1,089.64",
     "Jan 14 City Power & Water BILL-1282 −$586.57",
-    "Jan 16 Kiln Lane Pottery BILL-1277 −$4,688.25",
     "Jan 17 Staff Wages −$7,284.60",
-    "Jan 17 Marigold Catering INV-1249 usually 12 days late +$2,196.40",
+    "Jan 18 Kiln Lane Pottery BILL-1277 −$4,688.25",
+    "Jan 18 Marigold Catering INV-1249 usually 12 days late +$2,196.40",
     "Jan 18 Marigold Catering INV-1251 usually 12 days late +$3,475.57",
     "Jan 18 Saffron Cook School INV-1255 usually on time +$2,336.40",
     "Jan 19 The Ferry Inn INV-1253 usually 7 days late +$902.70",
@@ -105,9 +110,23 @@ test "October's lines have its own wages and takings, and no van" {
     == ["Oct 2 Staff Wages −$7,284.60", "Oct 17 Staff Wages −$7,284.60"]
   expect lines(tab).reversed()[..2] == [
     "Oct 1–31 Shop counter Takings as in October 2025, arriving evenly +$29,242.15",
-    "Oct 31 The Ferry Inn INV-1226 usually 7 days late +$1,181.50",
+    "Oct 26 Marigold Catering INV-1224 usually 12 days late +$2,230.40",
   ]
+  expect ["INV-1219", "BILL-1246", "INV-1226", "Withdrawal"].map(what => days_of(tab, what))
+    == [["Oct 5"], ["Oct 19"], [], ["Oct 25"]]
   expect not lines(tab).any(line => line.contains("Northside Motors"))
+}
+
+test "the rent and a ticked invoice stay on a Sunday, and the bills wait" {
+  tab = open_tab("/?from=2026-10&to=2026-10&chase=INV-1223")
+  expect lines(tab).filter(line => line.starts_with("Nov 1 ")) == [
+    "Nov 1 Market Row Estates Rent −$3,850.00",
+    "Nov 1 Grand Alder Hotel INV-1223 overdue, and ticked +$1,874.25",
+  ]
+  expect ["BILL-1254", "BILL-1255", "BILL-1257", "BILL-1261"].flat_map(bill => days_of(tab, bill))
+    == ["Nov 2", "Nov 2", "Nov 2", "Nov 16"]
+  expect warning(tab) == "No day ends below zero. The lowest balance is $4,786.67, on Nov 2."
+  expect balances(tab)[3] == "$25,103.86"
 }
 
 test "an invoice or a bill in the list opens its record" {
@@ -123,22 +142,33 @@ test "an invoice or a bill in the list opens its record" {
 test "putting off a bill moves it, and one that's pushed past the month can be brought back" {
   tab = open_tab("/")
   chase_the_hotel(tab)
-  tab.type("Put off BILL-1285", "Put off 14 days")
-  expect lines(tab).filter(line => line.contains("BILL-1285"))
-    == ["Jan 23 Heron Blade Co. BILL-1285 put off from Jan 9 −$9,415.80"]
-  expect warning(tab) == "No day ends below zero. The lowest balance is $2,265.12, on Jan 25."
-  expect balances(tab)[3] == "$5,198.30" and tab.count(css(".pushed")) == 0
+  for (days, date) in [(7, "Jan 18"), (14, "Jan 25")] {
+    tab.type("Put off BILL-1285", "Put off {days} days")
+    expect lines(tab).filter(line => line.contains("BILL-1285"))
+      == ["{date} Heron Blade Co. BILL-1285 put off from Jan 11 −$9,415.80"]
+    expect warning(tab) == "No day ends below zero. The lowest balance is $2,265.12, on Jan 25."
+    expect balances(tab)[2..] == ["$8,047.19", "$5,198.30"] and tab.count(css(".pushed")) == 0
+  }
 
   tab.type("Put off BILL-1285", "Put off 30 days")
   expect lines(tab).filter(line => line.contains("BILL-1285"))
-    == ["Feb 8 Heron Blade Co. BILL-1285 put off from Jan 9, and not counted −$9,415.80"]
+    == ["Feb 10 Heron Blade Co. BILL-1285 put off from Jan 11, and not counted −$9,415.80"]
   expect tab.texts(css(".pushed")) == ["$9,415.80 is pushed past January, and is still to pay."]
-  expect warning(tab) == "No day ends below zero. The lowest balance is $5,555.34, on Jan 17."
+  expect warning(tab) == "No day ends below zero. The lowest balance is $8,047.19, on Jan 17."
   expect balances(tab)[3] == "$14,614.10"
 
   tab.type("Put off BILL-1285", "Not put off")
-  expect balances(tab) == ["$4,917.54", "$8,425.56", "−$3,860.46", "$5,198.30"]
+  expect balances(tab) == ["$4,917.54", "$8,425.56", "−$1,368.61", "$5,198.30"]
   expect tab.count(css(".pushed")) == 0
+}
+
+test "a delay that ends on a weekend moves on to the Monday, and is still shown as chosen" {
+  tab = open_tab("/")
+  tab.type("Put off BILL-1282", "Put off 30 days")
+  expect lines(tab).last()
+    == "Feb 15 City Power & Water BILL-1282 put off from Jan 14, and not counted −$586.57"
+  expect tab.value("Put off BILL-1282") == "30"
+  expect tab.texts(css(".pushed b")) == ["$586.57"] and balances(tab)[3] == "−$14,787.53"
 }
 
 test "the keys stay with a bill as it moves down the list and back" {
@@ -170,7 +200,7 @@ test "a tick or a delay that names nothing is ignored" {
 test "a bill that's named twice is put off once" {
   tab = open_tab("/?delay=BILL-1285.9_BILL-1285.14_BILL-1285.14_BILL-1285.30")
   expect lines(tab).filter(line => line.contains("BILL-1285"))
-    == ["Jan 23 Heron Blade Co. BILL-1285 put off from Jan 9 −$9,415.80"]
+    == ["Jan 25 Heron Blade Co. BILL-1285 put off from Jan 11 −$9,415.80"]
 }
 
 fn make_the_whole_plan(tab: BrowserTab) {
@@ -187,7 +217,7 @@ test "skipping the withdrawal raises the close, and no plan changes the badge, b
   tab = open_tab("/")
   before = the_books(tab)
   make_the_whole_plan(tab)
-  expect warning(tab) == "No day ends below zero. The lowest balance is $5,555.34, on Jan 17."
+  expect warning(tab) == "No day ends below zero. The lowest balance is $8,047.19, on Jan 17."
   expect balances(tab)[3] == "$19,114.10"
   expect not lines(tab).any(line => line.contains("Withdrawal"))
   expect tab.texts(css(".payroll-badge, #step-cash .amount"))
@@ -236,9 +266,10 @@ test "putting off two bills covers payroll, and clearing the plan leaves the swi
     == "With another $11,242.80, and $5,672.10 of bills put off, payroll would be covered, with $3,790.34 to spare."
   expect balances(tab)[1] == "$3,790.34"
   expect warning(tab)
-    == "Cash is first below zero on Jan 9. The lowest balance is −$29,446.62, on Jan 31."
-  expect lines(tab).last() == "Jan 31 Heron Blade Co. BILL-1276 put off from Jan 1 −$3,138.60"
-  expect tab.count(css(".pushed")) == 0
+    == "Cash is first below zero on Jan 11. The lowest balance is −$26,308.02, on Jan 25."
+  expect lines(tab).last()
+    == "Feb 1 Heron Blade Co. BILL-1276 put off from Jan 1, and not counted −$3,138.60"
+  expect tab.texts(css(".pushed b")) == ["$3,138.60"] and balances(tab)[3] == "−$26,308.02"
 
   tab.click("Skip my withdrawal")
   tab.click("Clear the plan")

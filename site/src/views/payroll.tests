@@ -32,6 +32,18 @@ test "money that rent and bills take by payday doesn't cover payroll" {
   expect tab.texts(css(".payroll-badge")) == ["Next payroll is $8,646.44 short"]
 }
 
+// February 2025 begins on a Saturday, with $4,561.75 of bills due. They're paid on the 3rd.
+test "bills that wait for a Monday after payday aren't needed by it, as the look-ahead has it" {
+  tab = open_tab("/?from=2025-01&to=2025-01&expected=off")
+  expect tab.is_visible(
+    "Wages of $4,918.40 are due on Feb 2, 2025, and $3,850.00 of rent and bills by then. The shop has $31,734.27."
+  )
+  expect tab.texts(css(".payroll-badge")) == ["Next payroll is covered, with $22,965.87 to spare"]
+  expect tab.texts(css(".balances dd"))[1] == "$22,965.87"
+  tab.type("Put off BILL-1043", "Put off 7 days")
+  expect shown_verdict(tab) == "Payroll is covered, with $22,965.87 to spare."
+}
+
 test "ticking overdue invoices tries out collecting them, and leaves the bridge alone" {
   tab = open_tab("/")
   tab.click("Collect INV-1241 from Marigold Catering")
