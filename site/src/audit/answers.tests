@@ -191,10 +191,14 @@ pub fn month_ahead(diary: Diary) -> List<Text> {
     + if pushed > 0 { [dollars(pushed)] } else { [] }
 }
 
-// Each line of the look-ahead but the takings, as its date and who, and then its amount.
-pub fn lines_ahead(diary: Diary) -> List<(Text, Text)> {
+const weekend_days: List<Text> = ["Saturday", "Sunday"]
+
+// Each line of the look-ahead but the takings, as its date and who, its amount, and the day of the
+// week that it was moved from.
+pub fn lines_ahead(diary: Diary) -> List<(Text, Text, Text?)> {
   (diary.entries + diary.pushed).map(entry => {
-    ("{short_day(entry.date)} {entry.who} {entry.label}", change(entry.amount))
+    moved_from: Text? = entry.moved_from.map(date => weekend_days[date.weekday() - 6])
+    ("{short_day(entry.date)} {entry.who} {entry.label}", change(entry.amount), moved_from)
   })
 }
 

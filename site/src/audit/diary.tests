@@ -13,8 +13,9 @@ pub data Intent {
   is_expecting: Bool = true,
 }
 
-// `label` is a record's reference, or else what the payment is for.
-pub data Entry { date: Date, label: Text, who: Text, amount: Cents }
+// `label` is a record's reference, or else what the payment is for. `moved_from` is the last day at
+// a weekend that it would have landed on.
+pub data Entry { date: Date, label: Text, who: Text, amount: Cents, moved_from: Date? = none }
 
 // `entries` has all but the takings, and `balances` each day with what it ended at.
 pub data Diary {
@@ -27,10 +28,12 @@ pub data Diary {
 
 fn later(date: Date, days: Int) -> Date { date.plus_days(days) else panic("it's weeks away") }
 
+fn is_weekend(date: Date) -> Bool { date.weekday() > 5 }
+
 // Turns the pages until the bank is open.
 fn next_weekday(date: Date) -> Date {
   var open = date
-  while open.weekday() > 5 { open = later(open, 1) }
+  while is_weekend(open) { open = later(open, 1) }
   open
 }
 
@@ -83,10 +86,13 @@ pub fn write(books: Books, last: YearMonth, wages: Cents, counter: Str, intent: 
     label = record.reference
     amount = -(effects.get(label) else continue)
     if record.kind is :purchase(bill) and amount < 0 and bill.due <= month.last_day() {
-      listed = next_weekday(if bill.due < first { first } else { bill.due })
+      due = if bill.due < first { first } else { bill.due }
+      listed = next_weekday(due)
       if listed > month.last_day() { continue }
-      date = next_weekday(later(listed, intent.days_put_off.get(label) else 0))
-      entry = Entry { date, label, who: bill.supplier, amount }
+      put_off_to = later(listed, intent.days_put_off.get(label) else 0)
+      date = next_weekday(put_off_to)
+      moved_from = [due, put_off_to].last_where(is_weekend)
+      entry = Entry { date, label, who: bill.supplier, amount, moved_from }
       if date <= month.last_day() { entries.push(entry) } else { diary.pushed.push(entry) }
     }
 
@@ -97,11 +103,13 @@ pub fn write(books: Books, last: YearMonth, wages: Cents, counter: Str, intent: 
         }
       } else if intent.is_expecting {
         date = sale.due.plus_days(usual_lateness(books, sale.customer, today)) else continue
+        likely = if date < first { first } else { date }
         entries.push(Entry {
-          date: next_weekday(if date < first { first } else { date }),
+          date: next_weekday(likely),
           label,
           who: sale.customer,
           amount,
+          moved_from: if is_weekend(likely) { likely } else { none },
         })
       }
     }

@@ -139,11 +139,16 @@ fn expect_the_month_ahead(tab: BrowserTab, wanted: Diary) {
   expect tab.count(css(".day")) == wanted.balances.size
   (rows, sums) = (pairs(tab, ".lines .when", ".lines .party"), tab.texts(css(".lines .sum")))
   var lines = answers.lines_ahead(wanted)
-  if wanted.takings is some(total) { lines.push(("Shop counter Takings", answers.change(total))) }
+  if wanted.takings is some(total) {
+    lines.push(("Shop counter Takings", answers.change(total), none))
+  }
+
   expect rows.size == lines.size and tab.count(css(".lines s")) == wanted.pushed.size
-  for (start, amount) in lines {
+  for (start, amount, moved_from) in lines {
     at = rows.find_where(row => row.contains(start))
     expect (start, at.map(row => sums[row])) == (start, amount)
+    expect (start, at.map(row => rows[row].contains("moved"))) == (start, moved_from is not none)
+    if moved_from is some(day) and at is some(row) { expect rows[row].contains("moved from {day}") }
   }
 }
 

@@ -199,7 +199,9 @@ fn as_entries(lines: [forecast.Line], first: Date) -> List<Entry> {
       :takings(_) => return none
     }
 
-    Entry { date: try first.plus_days(line.day - 1), label, who: line.who, amount: line.amount }
+    date = try first.plus_days(line.day - 1)
+    moved_from: Date? = if line.moved_from is some(day) { first.plus_days(day - 1) } else { none }
+    Entry { date, label, who: line.who, amount: line.amount, moved_from }
   })
 }
 

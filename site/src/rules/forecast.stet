@@ -26,7 +26,8 @@ pub type Item =
   | takings(like: Month)
 
 // A payment, which is negative, or a receipt. The takings' day is the last, when they've all come.
-pub data Line { day: Int, who: Text, item: Item, amount: Cents }
+// `moved_from` is the Saturday or Sunday that it was moved off, which may be before a bill's delay.
+pub data Line { day: Int, who: Text, item: Item, amount: Cents, moved_from: Int? = none }
 
 // This is none unless the line is an invoice or a bill.
 pub fn Line.reference(self) -> Text? {
@@ -212,12 +213,14 @@ fn bill_line(bill: Bill, plan: Plan, month: Month) -> Line {
   claim result.item == :bill(bill) and result.amount == -bill.unpaid
   claim result.day == plan.day_for(bill, month)
 
-  Line {
-    day: plan.day_for(bill, month),
-    who: bill.supplier,
-    item: :bill(bill),
-    amount: -bill.unpaid,
-  }
+  (day, put_off_to) = (plan.day_for(bill, month), bill.day + plan.days_put_off(bill))
+  moved_from = left_behind(put_off_to, day) else left_behind(bill.due_day, bill.day)
+  Line { day, who: bill.supplier, item: :bill(bill), amount: -bill.unpaid, moved_from }
+}
+
+// This is none if it wasn't moved.
+fn left_behind(from: Int, to: Int) -> Int? {
+  if from < to { from } else { none }
 }
 
 fn chased_lines(known: Prospects, plan: Plan) -> List<Line> {
@@ -260,7 +263,8 @@ fn expected_lines(known: Prospects, last_day: Int) -> List<Line> {
 fn receipt_line(receipt: Receipt) -> Line {
   debt = receipt.debt
   item = Item.expected(debt.reference, receipt.usual_lateness)
-  Line { day: receipt.day, who: debt.customer, item, amount: debt.unpaid }
+  moved_from = left_behind(receipt.likely_day, receipt.day)
+  Line { day: receipt.day, who: debt.customer, item, amount: debt.unpaid, moved_from }
 }
 
 // What has come in, less what has gone out, by the end of `day`.

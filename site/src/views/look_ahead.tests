@@ -90,12 +90,12 @@ test "January's payments and receipts are listed by date" {
     "Jan 1 Clearwater Glass BILL-1278 −$2,533.50",
     "Jan 2 Staff Wages −$7,284.60",
     "Jan 6 Bistro Lune INV-1256 usually 1 day late +$1,249.50",
-    "Jan 11 Heron Blade Co. BILL-1285 −$9,415.80",
+    "Jan 11 Heron Blade Co. BILL-1285 moved from Saturday −$9,415.80",
     "Jan 11 Paper Kite Studio BILL-1283 −$1,089.64",
     "Jan 14 City Power & Water BILL-1282 −$586.57",
     "Jan 17 Staff Wages −$7,284.60",
-    "Jan 18 Kiln Lane Pottery BILL-1277 −$4,688.25",
-    "Jan 18 Marigold Catering INV-1249 usually 12 days late +$2,196.40",
+    "Jan 18 Kiln Lane Pottery BILL-1277 moved from Saturday −$4,688.25",
+    "Jan 18 Marigold Catering INV-1249 usually 12 days late, moved from Sunday +$2,196.40",
     "Jan 18 Marigold Catering INV-1251 usually 12 days late +$3,475.57",
     "Jan 18 Saffron Cook School INV-1255 usually on time +$2,336.40",
     "Jan 19 The Ferry Inn INV-1253 usually 7 days late +$902.70",
@@ -110,7 +110,7 @@ test "October's lines have its own wages and takings, and no van" {
     == ["Oct 2 Staff Wages −$7,284.60", "Oct 17 Staff Wages −$7,284.60"]
   expect lines(tab).reversed()[..2] == [
     "Oct 1–31 Shop counter Takings as in October 2025, arriving evenly +$29,242.15",
-    "Oct 26 Marigold Catering INV-1224 usually 12 days late +$2,230.40",
+    "Oct 26 Marigold Catering INV-1224 usually 12 days late, moved from Sunday +$2,230.40",
   ]
   expect ["INV-1219", "BILL-1246", "INV-1226", "Withdrawal"].map(what => days_of(tab, what))
     == [["Oct 5"], ["Oct 19"], [], ["Oct 25"]]
@@ -144,15 +144,17 @@ test "putting off a bill moves it, and one that's pushed past the month can be b
   chase_the_hotel(tab)
   for (days, date) in [(7, "Jan 18"), (14, "Jan 25")] {
     tab.type("Put off BILL-1285", "Put off {days} days")
-    expect lines(tab).filter(line => line.contains("BILL-1285"))
-      == ["{date} Heron Blade Co. BILL-1285 put off from Jan 11 −$9,415.80"]
+    expect lines(tab).filter(line => line.contains("BILL-1285")) == [
+      "{date} Heron Blade Co. BILL-1285 moved from Saturday, then put off from Jan 11 −$9,415.80",
+    ]
     expect warning(tab) == "No day ends below zero. The lowest balance is $2,265.12, on Jan 25."
     expect balances(tab)[2..] == ["$8,047.19", "$5,198.30"] and tab.count(css(".pushed")) == 0
   }
 
   tab.type("Put off BILL-1285", "Put off 30 days")
-  expect lines(tab).filter(line => line.contains("BILL-1285"))
-    == ["Feb 10 Heron Blade Co. BILL-1285 put off from Jan 11, and not counted −$9,415.80"]
+  expect lines(tab).filter(line => line.contains("BILL-1285")) == [
+    "Feb 10 Heron Blade Co. BILL-1285 moved from Saturday, then put off from Jan 11, and not counted −$9,415.80",
+  ]
   expect tab.texts(css(".pushed")) == ["$9,415.80 is pushed past January, and is still to pay."]
   expect warning(tab) == "No day ends below zero. The lowest balance is $8,047.19, on Jan 17."
   expect balances(tab)[3] == "$14,614.10"
@@ -166,7 +168,7 @@ test "a delay that ends on a weekend moves on to the Monday, and is still shown 
   tab = open_tab("/")
   tab.type("Put off BILL-1282", "Put off 30 days")
   expect lines(tab).last()
-    == "Feb 15 City Power & Water BILL-1282 put off from Jan 14, and not counted −$586.57"
+    == "Feb 15 City Power & Water BILL-1282 put off from Jan 14, moved from Saturday, and not counted −$586.57"
   expect tab.value("Put off BILL-1282") == "30"
   expect tab.texts(css(".pushed b")) == ["$586.57"] and balances(tab)[3] == "−$14,787.53"
 }
@@ -200,7 +202,7 @@ test "a tick or a delay that names nothing is ignored" {
 test "a bill that's named twice is put off once" {
   tab = open_tab("/?delay=BILL-1285.9_BILL-1285.14_BILL-1285.14_BILL-1285.30")
   expect lines(tab).filter(line => line.contains("BILL-1285"))
-    == ["Jan 25 Heron Blade Co. BILL-1285 put off from Jan 11 −$9,415.80"]
+    == ["Jan 25 Heron Blade Co. BILL-1285 moved from Saturday, then put off from Jan 11 −$9,415.80"]
 }
 
 fn make_the_whole_plan(tab: BrowserTab) {
@@ -268,7 +270,7 @@ test "putting off two bills covers payroll, and clearing the plan leaves the swi
   expect warning(tab)
     == "Cash is first below zero on Jan 11. The lowest balance is −$26,308.02, on Jan 25."
   expect lines(tab).last()
-    == "Feb 1 Heron Blade Co. BILL-1276 put off from Jan 1, and not counted −$3,138.60"
+    == "Feb 1 Heron Blade Co. BILL-1276 put off from Jan 1, moved from Sunday, and not counted −$3,138.60"
   expect tab.texts(css(".pushed b")) == ["$3,138.60"] and balances(tab)[3] == "−$26,308.02"
 
   tab.click("Skip my withdrawal")

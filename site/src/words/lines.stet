@@ -1,6 +1,7 @@
 // How the page puts a payment or a receipt of the month ahead.
 import ../rules/forecast { Line }
 import ../rules/period { Month }
+import ../rules/weekend
 import ./dates
 
 pub fn when(line: Line, month: Month) -> Text {
@@ -10,6 +11,15 @@ pub fn when(line: Line, month: Month) -> Text {
 
 // What follows the line's reference, if it has one.
 pub fn note(line: Line, month: Month) -> Text {
+  about = about_item(line, month)
+  from = line.moved_from else return about
+  name = if weekend.weekday(month, from) == weekend.saturday { "Saturday" } else { "Sunday" }
+  if about.is_empty() { return "moved from {name}" }
+  if line.item is :bill(bill) and from < bill.day { return "moved from {name}, then {about}" }
+  "{about}, moved from {name}"
+}
+
+fn about_item(line: Line, month: Month) -> Text {
   match line.item {
     :rent => "Rent"
     :wages => "Wages"
