@@ -1,6 +1,6 @@
 // The figures that the page tests spell out come from the double-entry ledger in audit/. The top of
 // audit/answers.tests says how to print them again.
-import test_tabs { css, open_tab }
+import test_tabs { css, open_blank_tab, open_tab }
 import ./rules/bridge { Figure }
 
 with test_tabs
@@ -102,6 +102,30 @@ test "at every width, the longest sentence doesn't push the timeline down" {
     for tab in [usual, longest] { tab.resize(rems * 16, 800) }
     expect longest.bounding_box(css(".track")).y == usual.bounding_box(css(".track")).y
   }
+}
+
+// From May 2025, the drag passes over the longest headline and sentence.
+test "on a small tablet the timeline is close under the sentence, and holds still in a drag" {
+  set_time_limit(120s)
+  tab = open_blank_tab()
+  tab.add_touch_screen()
+  tab.visit("/")
+  tab.resize(each(672, 712), 800)
+  (sentence, track) = (tab.bounding_box(css(".culprits")), tab.bounding_box(css(".track")))
+  expect tab.bounding_boxes(css(".panel"))[0].y - (sentence.y + sentence.height) < 20.0
+
+  tab.finger_down(css(".track"), track.width * 4.5 / 24.0, 60.0)
+  for month in 0..24 {
+    tab.finger_move(css(".track"), track.width * (F64(month) + 0.5) / 24.0, 60.0)
+    expect tab.bounding_box(css(".track")).y == track.y
+  }
+
+  expect tab.texts(css(".months")) == ["May 2025 to December 2026"]
+  tab.finger_up()
+
+  // This sentence takes only one line.
+  tab.visit("/?from=2025-10&to=2026-02")
+  expect tab.bounding_box(css(".track")).y == track.y
 }
 
 test "the bridge doesn't run into the records where the charts first fit beside it" {

@@ -43,9 +43,19 @@ h1 strong { color: var(--tone); font-weight: 600 }
 
 @media (width < 46rem) {
   .eyebrow { flex-direction: column-reverse; align-items: start }
-  .headline { min-height: 14rem }
   .eyebrow { gap: 0.7rem }
   .culprits { font-size: 0.95rem }
+}
+
+/* On a small tablet no more room is kept, since the heading shrinks to stay on one line. The sentence's
+   lines are whole pixels, so that two of them are exactly as high as the room for two. */
+@media (42rem <= width < 46rem) {
+  h1 { font-size: 3.45vw }
+  .culprits { line-height: 1.5rem }
+}
+
+@media (width < 42rem) {
+  .headline { min-height: 14rem }
 }
 
 @media (width < 22.5rem) {
