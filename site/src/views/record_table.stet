@@ -101,6 +101,7 @@ pub view RecordTable() {
             {row.reference}
           </button>
           "date" => "{dates.day(row.date)}"
+          "what" => <What note={row.what}/>
           "total" => <span class="muted">{money.exact(row.total)}</span>
           "amount" => <b class="effect {figures.direction(row.amount)}">
             {money.signed(row.amount)}
@@ -112,6 +113,16 @@ pub view RecordTable() {
     <data_table.Footer table={@table}/>
     if dashboard.figure is :gap | :invoices { <SettledSales/> }
   </section>
+}
+
+// A note such as "Stoneware × 540" may wrap before the ×, and never after it.
+view What(note: Str) {
+  (goods, units) = note.cut_text(" × ")
+
+  <span>
+    {goods}
+    if units is some(count) { " " <span class="units">"× {count}"</span> }
+  </span>
 }
 
 view SettledSales() {

@@ -132,6 +132,18 @@ test "at every width, the effects are inside the panel and each reference is on 
   }
 }
 
+test "where the words wrap, each × stays on one line with its number" {
+  tab = open_blank_tab()
+  if each(false, true) { tab.add_touch_screen() }
+  tab.visit("/")
+  expect tab.texts(css("#records .units")) == ["× 165", "× 540", "× 64", "× 210", "× 236", "× 85"]
+  for width in [320, 769, 800, 820, 850, 900] {
+    tab.resize(width, 800)
+    expect (width, tab.bounding_boxes(css("#records .units")).filter(box => box.height > 25.0))
+      == (width, [])
+  }
+}
+
 test "a change of plan leaves the list on its page" {
   tab = open_tab("/")
   tab.click("Next page")
