@@ -24,7 +24,7 @@ fn about_item(line: Line, month: Month) -> Text {
     :rent => "Rent"
     :wages => "Wages"
     :withdrawal => "Withdrawal"
-    :bill(bill) if bill.day < line.day => "put off from {dates.short_day(month, bill.day)}"
+    :bill(bill) if bill.day < line.day => "put off from {unbroken(dates.short_day(month, bill.day))}"
     :bill(_) => ""
     :chased(_) => "overdue, and ticked"
     :expected(_, 0) => "usually on time"
@@ -32,3 +32,6 @@ fn about_item(line: Line, month: Month) -> Text {
     :takings(like) => "Takings as in {dates.month_and_year(like)}, arriving evenly"
   }
 }
+
+// Words that stay on one line when a note wraps.
+fn unbroken(words: Str) -> Text { words.replace(" ", "\u{a0}") }
