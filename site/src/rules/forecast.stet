@@ -4,6 +4,7 @@ import ./period { Month, day_in }
 import ./plan { Plan }
 import ./prospects { Bill, Prospects, Receipt }
 import ./records { Cents }
+import ./weekend
 
 // What the shop pays in a month without being billed beforehand. Every month has these days.
 pub data Routine {
@@ -89,6 +90,10 @@ spec fn moved(lines: [Line], day: Int, last_day: Int) -> Int {
   lines.sum(line => arrived(line, day, last_day))
 }
 
+spec fn keeps_off_weekends(line: Line, month: Month) -> Bool {
+  line.item is not :bill(_) | :expected(_, _) or weekend.weekday(month, line.day) < weekend.saturday
+}
+
 pub fn build(known: Prospects, routine: Routine, plan: Plan, is_expecting: Bool) -> Forecast {
   spec days = result.balances.size
   claim days == day_in(known.month, 31).day and result.opening == known.cash
@@ -109,6 +114,10 @@ pub fn build(known: Prospects, routine: Routine, plan: Plan, is_expecting: Bool)
   claim every line in result.pushed { line.day > days }
   claim result.pushed.sum(line => -line.amount)
     == known.bills.sum(bill => if plan.day_for(bill, known.month) > days { bill.unpaid } else { 0 })
+
+  // No bill or expected invoice lands on a weekend, under any plan.
+  claim every line in result.lines { keeps_off_weekends(line, known.month) }
+  claim every line in result.pushed { keeps_off_weekends(line, known.month) }
 
   last_day = day_in(known.month, 31).day
   lines = month_lines(known, routine, plan, is_expecting, last_day)
@@ -146,6 +155,7 @@ fn month_lines(
   last_day: Int,
 ) -> List<Line> {
   require 28 <= last_day <= 31
+  claim every line in result { keeps_off_weekends(line, known.month) }
   claim every line in result { 1 <= line.day <= last_day }
   claim every day in 1..=last_day {
     known.cash + moved(result, day, last_day)
@@ -212,6 +222,7 @@ fn routine_lines(routine: Routine, plan: Plan) -> List<Line> {
 fn bill_line(bill: Bill, plan: Plan, month: Month) -> Line {
   claim result.item == :bill(bill) and result.amount == -bill.unpaid
   claim result.day == plan.day_for(bill, month)
+  claim if weekend.weekday(month, bill.day) < weekend.saturday { keeps_off_weekends(result, month) }
 
   (day, put_off_to) = (plan.day_for(bill, month), bill.day + plan.days_put_off(bill))
   moved_from = left_behind(put_off_to, day) else left_behind(bill.due_day, bill.day)
@@ -242,6 +253,7 @@ fn chased_lines(known: Prospects, plan: Plan) -> List<Line> {
 
 fn expected_lines(known: Prospects, last_day: Int) -> List<Line> {
   require last_day >= 1
+  claim every line in result { keeps_off_weekends(line, known.month) }
   claim every line in result { 1 <= line.day <= last_day and line.item is not :bill(_) }
   claim every day in 1..=last_day {
     moved(result, day, last_day)

@@ -75,6 +75,13 @@ pub fn bills_due(records: [Record], period: Period) -> List<Bill> {
 }
 
 pub fn bill_on(record: Record, period: Period) -> Bill? {
+  claim every date: Date {
+    if month_of(date) == period.end {
+      meaning.falling_due(record, period.end, date)
+        == if result is some(bill) and bill.day <= date.day { bill.unpaid } else { 0 }
+    }
+  }
+
   :purchase(purchase) = record.kind else return none
   so_far = Period { start: Int.min_value(), end: period.end }
   unpaid = record.total_during(so_far) - paid_during(purchase.payments, so_far)
@@ -98,6 +105,11 @@ fn receipts_due(records: [Record], period: Period) -> List<Receipt> {
 
   // No money is counted on before it's due. Day 0 is the period's last.
   claim every receipt in result { receipt.day >= -receipt.debt.days_overdue }
+
+  // The lateness is added before it's moved off a weekend.
+  claim every receipt in result {
+    receipt.likely_day == max(receipt.usual_lateness - receipt.debt.days_overdue, 1)
+  }
 
   receipts_for(debts.owing(records, period, false), settlements(records, period.end), period.end)
 }

@@ -24,7 +24,8 @@ fn about_item(line: Line, month: Month) -> Text {
     :rent => "Rent"
     :wages => "Wages"
     :withdrawal => "Withdrawal"
-    :bill(bill) if bill.day < line.day => "put off from {unbroken(dates.short_day(month, bill.day))}"
+    :bill(bill) if bill.day < line.day =>
+      "put off from {unbroken(dates.short_day(month, bill.day))}"
     :bill(_) => ""
     :chased(_) => "overdue, and ticked"
     :expected(_, 0) => "usually on time"
