@@ -60,20 +60,23 @@ for 64 bits of cents, where the code stops with an error.
   fewer absorbed any.
 - **Payroll is called covered just when the cash meets all that's due by payday,** and what's spare
   or short is the difference. That's the wages, the rent, and what's unpaid on each bill that's due
-  by then. Ticking invoices adds just what's unpaid on them, and putting off bills frees just those
-  that were due by payday and then aren't.
+  by then, counting one that's due at a weekend as due on the Monday. Ticking invoices adds just what's
+  unpaid on them, and putting off bills frees just those that were due by payday and then aren't.
 - **The look-ahead adds up.** It opens at the three accounts' closing balance, and that and the month's
   lines come to its own closing balance, to the cent. Each day ends at what has come in and gone out by
   then. The first day below zero and the lowest day, the earliest on a tie, are those of its balances.
 - **Putting off a bill never loses it or counts it twice.** Each unpaid bill that's due by the month's
-  end is there once, in the month or pushed past it. The month closes higher by just the total that's
-  pushed past, and no day ends lower.
+  last weekday is there once, in the month or pushed past it. The month closes higher by just the total
+  that's pushed past, and no day ends lower.
+- **No bill or expected invoice lands on a Saturday or Sunday,** under any plan. One that would is moved
+  to the Monday after, never earlier, and for the same amount. One that would land on a weekday isn't
+  moved. The words that say so on its line are only tested.
 - **With expected money off, the first payday ends at just what payroll's verdict calls spare or
   short,** under any plan.
 - **Nothing later changes the look-ahead.** Adding a record that's dated after the months, with all of
   its payments, changes nothing that it reads from the books. Nor does any later payment or use.
 - Only invoices that are owed and not overdue are expected, each for just what's owed. The day that
-  each is expected on is only tested.
+  each would come on, before a weekend moves it, rests on usual lateness, which is partly only tested.
 - **The overdue invoices** are just those that are unpaid after their due dates, largest first, each
   with what's still owed. With what isn't late yet, and less anything paid ahead, they come to what
   customers owed at the start plus what the unpaid invoices step absorbed.
@@ -104,9 +107,9 @@ months, or draws what they answer. So these are **only tested**:
   take the books as given. The reasons in the list also count on nothing being paid before it's
   billed, and would call a deposit an "earlier invoice collected".
 
-That a run of months isn't empty, that the brush is given months on the timeline, and that the second
-payday and the withdrawal come after the first payday, is **checked at run time** wherever it isn't
-proved.
+That a run of months isn't empty, that the brush is given months on the timeline, that the first payday
+is in the month after them, and that the second payday and the withdrawal come after it, is **checked
+at run time** wherever it isn't proved.
 
 ### Where the tests' figures come from
 
@@ -168,8 +171,9 @@ changes it. Whatever falls after its month is left out, and so are new orders an
   invoices that were paid in full by the months' end, with early ones negative. It's rounded up, and
   it's zero if it's negative or there are none.
 - **A bill or an expected invoice that would land on a Saturday or Sunday lands on the Monday after,**
-  and its line says so. For an invoice, the lateness is added first. If that Monday is after the month,
-  it's left out, like anything else that falls there. **Holidays are ordinary days.**
+  and its line says so, even once it's been put off from there. For an invoice, the lateness is added
+  first. If that Monday is after the month, it's left out, like anything else that falls there, unless
+  a delay pushed it there. **Holidays are ordinary days.**
 - The rent, the wages, the withdrawal, the takings and a ticked invoice stay on their days, weekend or
   not. The books keep their dates, so a weekend changes neither what's overdue nor usual lateness.
 - The takings are those of the same month a year before, or of the last brushed month if the books,
@@ -211,7 +215,7 @@ changes it. Whatever falls after its month is left out, and so are new orders an
 
 | In site/src | |
 |-|-|
-| rules/ | The books, the bridge and the look-ahead, which is prospects.stet, plan.stet and forecast.stet. meaning.stet says what each figure means, for the claims, and promises.stet and hindsight.stet have the claims that compare two sets of books, or two parts of the page |
+| rules/ | The books, the bridge and the look-ahead, which is prospects.stet, weekend.stet, plan.stet and forecast.stet. meaning.stet says what each figure means, for the claims, and promises.stet and hindsight.stet have the claims that compare two sets of books, or two parts of the page |
 | shop/ | The made-up books, from a fixed seed |
 | words/, charts/ | Sentences, formats and the search, the charts' rows and geometry, and the brush's rules |
 | audit/ | The ledger and the diary, and the tests that compare the rules and the page with them |
