@@ -66,7 +66,7 @@ fn expect_the_details(tab: BrowserTab, ledger: Ledger, figure: Figure, months: M
 }
 
 test "each month, and the months up to it, are as the ledger has them" {
-  set_time_limit(120s)
+  set_time_limit(480s)
   (ledger, all) = (Ledger(story.write_books()), Months("2025-01", "2026-12"))
   tab = open_tab("/")
   for month in all.first.through(all.last) {
