@@ -53,15 +53,16 @@ for 64 bits of cents, where the code stops with an error.
 - **The records behind a figure** are just those with a share in it, largest first, and they add up
   to it. Following a name keeps just that name's records, and they come to its bar.
 - **A chart loses no name and no cent.** Each name whose records don't cancel out is there once, with
-  their total, in a row or in the fold. The largest come first, and a followed name is never folded.
-  The rows, the fold and the remainder come to the step, or to the followed name's bar when that's in
-  another chart.
+  their total, in its own row or folded into the "more" row. The largest come first, and a followed name
+  is never folded. A chart's lines come to the step. While a name is followed, the other two charts'
+  lines come to that name's bar.
 - **The sentence links to the three things that absorbed the most,** largest first, or to fewer if
   fewer absorbed any.
 - **Payroll is called covered just when the cash meets all that's due by payday,** and what's spare
-  or short is the difference. That's the wages, the rent, and what's unpaid on each bill that's due
-  by then, counting one that's due at a weekend as due on the Monday. Ticking invoices adds just what's
-  unpaid on them, and putting off bills frees just those that were due by payday and then aren't.
+  or short is the difference. What's due is the wages, the rent, and what's unpaid on the bills that the
+  shop had at the months' end. A bill that's due at a weekend counts as due on the Monday, so it's left
+  out if that's after payday. Ticking an invoice adds just what's unpaid on it, and putting off a bill
+  helps only if that takes it past payday.
 - **The look-ahead adds up.** It opens at the three accounts' closing balance, and that and the month's
   lines come to its own closing balance, to the cent. Each day ends at what has come in and gone out by
   then. The first day below zero and the lowest day, the earliest on a tie, are those of its balances.
@@ -69,37 +70,41 @@ for 64 bits of cents, where the code stops with an error.
   last weekday is there once, in the month or pushed past it. The month closes higher by just the total
   that's pushed past, and no day ends lower.
 - **No bill or expected invoice lands on a Saturday or Sunday,** under any plan. One that would is moved
-  to the Monday after, never earlier, and for the same amount. One that would land on a weekday isn't
-  moved. The words that say so on its line are only tested.
+  to the Monday after, for the same amount, and one that would land on a weekday isn't moved. If that
+  Monday is in the next month, it isn't counted, and it's only shown if a delay pushed it there.
 - **With expected money off, the first payday ends at just what payroll's verdict calls spare or
   short,** under any plan.
-- **Nothing later changes the look-ahead.** Adding a record that's dated after the months, with all of
-  its payments, changes nothing that it reads from the books. Nor does any later payment or use.
-- Only invoices that are owed and not overdue are expected, each for just what's owed. The day that
-  each would come on, before a weekend moves it, rests on usual lateness, which is partly only tested.
+- **Nothing that's dated after the months changes the look-ahead,** whether it's a new record, a payment,
+  or stock or equipment being used up.
+- **Only invoices that are owed and not overdue are expected,** each for just what's owed.
 - **The overdue invoices** are just those that are unpaid after their due dates, largest first, each
-  with what's still owed. With what isn't late yet, and less anything paid ahead, they come to what
-  customers owed at the start plus what the unpaid invoices step absorbed.
-- Each step's bar starts at the amount where the last one ended. Moving the brush never empties it or
-  takes it off the timeline, and nor does editing the address. A new brush takes in just the months
-  from the one pressed to the pointer's, and an edge moves as far as it's dragged while there's room.
+  with what's still owed. They agree with the bridge: all that customers owe at the end, overdue or not
+  and less any deposits, is what they owed at the start plus what the unpaid invoices step absorbed.
+- **Each step's bar starts where the last one ended.**
+- **The brush stays on the timeline, and is never empty,** even if the address is edited. A new brush
+  takes in just the months from the one pressed to the pointer's, and an edge moves as far as it's
+  dragged while there's room.
 - **Pressing a handle and letting go without moving chooses nothing.** A finger shows no months until
   it's 5 pixels sideways, and further sideways than up or down. Short of that, it chooses only by a tap
   away from the handles, and then just the month that it landed on.
 - An address can only follow a customer, supplier or product that's in the books, tick an overdue
   invoice, and put off a listed bill.
 
-The proofs stop at the functions that work these out. No claim says that a view passes them the right
-months, or draws what they answer. So these are **only tested**:
+**Two things that set the look-ahead's dates are only tested:** that a bill is put off by the number of
+days that was chosen, and the day that an invoice is expected on, which comes from its due date and its
+customer's usual lateness. The rules above take both as given. So the balances are proved to add up, but
+not that those lines are on the right days.
 
-- All that the page draws and says, including the sentence's words, how money is written, the search,
-  reading and writing the address, what Back undoes, which month or handle the pointer is over, and how
-  far it's been dragged, in pixels and in months.
+The proofs also stop at the functions that work the figures out. No claim says that the page passes them
+the right months, or draws what they answer. These are **only tested** too:
+
+- All that the page draws and says, including the sentence's words, a line's "moved from Saturday", how
+  money is written, the search, reading and writing the address, what Back undoes, which month or handle
+  the pointer is over, and how far it's been dragged, in pixels and in months.
 - Which customer, supplier or product a record names. The proofs only show that each invoice has a
   customer and a product, each purchase in a step a supplier, and all stock a product.
-- Which invoices count toward a customer's usual lateness and how late each was, which month's takings
-  stand in and their total, and when the plan is cleared. No bridge or account is given the plan, and
-  a test checks that they read the same under one.
+- Which month's takings stand in and their total, when the plan is cleared, and that a plan changes no
+  bridge or account.
 - Which wages, rent and withdrawal are due next and when, how many days late an invoice is and whose
   it is, the count and total of the transfers, and a record's history and the reason that it's listed.
 - That the made-up books are sensible: nothing is overpaid, no account is overdrawn at a month's end,
