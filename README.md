@@ -25,14 +25,6 @@ server and stores nothing. Its tests and `stet run` need Node 22.15 or later.
     stet prove          # proves the claims
     stet release        # writes the site to site/dist
 
-## A question for the owner
-
-**Should the payroll check wait for Monday too?** It does for now, since it has to agree with the
-look-ahead's first payday, and no bill there may land on a weekend. So when the 1st or the 2nd is a
-Saturday, a bill that waits until after payday isn't counted as due by it, in the first sentence, the
-badge, the verdict or the meter. That leaves more to spare in February and November 2025, and in May
-and August 2026. All four were covered anyway.
-
 ## The rules that it keeps
 
 These are **proved**, for any books and any run of months. They don't cover a sum that's too large
@@ -153,6 +145,14 @@ does it print the look-ahead, whose tests have the owner's own figures.
   by the end of the next payday. Rent and bills that are due by then come before wages, and a bill is
   due on the day that the look-ahead lists it on with no plan. It counts on no expected money. Exactly
   enough is covered. Its verdict and meter follow the plan, and its first sentence and the badge don't.
+- The payroll check waits for Monday, as the look-ahead does. When the 1st or the 2nd is a Saturday, a
+  bill that waits until after payday isn't due by it, in the first sentence, the badge, the verdict or
+  the meter.
+- Wages, rent and bills are paid from Checking. When the verdict is covered but Checking alone can't meet
+  what's due by payday, a sentence under it says how much to move into Checking first. That's what's
+  due, less Checking's balance at the months' end. It follows the plan as the verdict does, with a ticked
+  invoice paid into Checking, and counts on no expected money. There's no such sentence when payroll is
+  short, or when Checking has exactly enough or more.
 - An invoice isn't overdue on the day that it's due.
 - The headline and its sentence are rounded to dollars. The bridge, charts and tables are exact.
 
