@@ -34,7 +34,7 @@ fn expect_the_totals(tab: BrowserTab, ledger: Ledger, months: Months) {
       []
     }
 
-    expect tab.texts(css("#payroll > p")) == [sentence, "Payroll is {verdict}."] + hint
+    expect tab.texts(css("#payroll > p, .verdict")) == [sentence, "Payroll is {verdict}."] + hint
     expect tab.texts(css(".payroll-badge")) == ["Next payroll is {verdict}"]
   }
 }
@@ -172,11 +172,14 @@ test "each month looks ahead as the diary does, with no plan and with the larges
       Intent { ticked, days_put_off, skips_withdrawal: true, is_expecting: false },
     ),
   )
-  tab = open_tab("/")
+  (ledger, tab) = (Ledger(books), open_tab("/"))
   for last in all.first.through(all.last) {
     tab.visit("{address(Months { ..all, last })}{query}")
     wanted = diary.write(books, last, diary.wages_after(books, last), "Shop counter", intent)
     expect_the_month_ahead(tab, wanted)
+    unhelped = Intent { ..intent, is_expecting: false }
+    payday = diary.write(books, last, diary.wages_after(books, last), "", unhelped).balances[1]
+    expect tab.texts(css(".to-move")) == answers.to_move(ledger, Months { ..all, last }, payday.1)
     if not intent.is_expecting {
       left = wanted.balances[1].1
       spare = answers.dollars(left.abs())

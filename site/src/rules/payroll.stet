@@ -29,7 +29,9 @@ pub fn needed_by(payday: Payday, records: [Record], period: Period) -> Cents {
 pub type Verdict = covered(spare: Cents) | short(lacking: Cents)
 
 // `collected` is what the ticked debts would bring in, and `put_off` what would wait past payday.
-pub data Outlook { collected: Cents, put_off: Cents, verdict: Verdict }
+// `to_move` has to go into Checking first, from the other accounts, for a covered payroll to be
+// paid.
+pub data Outlook { collected: Cents, put_off: Cents, verdict: Verdict, to_move: Cents? }
 
 pub fn verdict(cash: Cents, needed: Cents) -> Verdict {
   // The shop is never told that it can pay when it can't, nor that it's short of nothing.
@@ -60,6 +62,13 @@ pub fn outlook(known: Prospects, payday: Payday, needed: Cents, plan: Plan) -> O
     :short(lacking) => lacking == -left and lacking > 0
   }
 
+  // Money is moved just when payroll is covered and Checking alone can't meet what's due.
+  spec left_in_checking = known.checking + result.collected + result.put_off - needed
+  claim match result.to_move {
+    some(amount) => left >= 0 and amount > 0 and amount == -left_in_checking
+    none => left < 0 or left_in_checking >= 0
+  }
+
   // Chasing never makes things worse, and never counts on more than is owed.
   claim 0 <= result.collected <= known.overdue.sum(debt => debt.unpaid)
 
@@ -71,7 +80,13 @@ pub fn outlook(known: Prospects, payday: Payday, needed: Cents, plan: Plan) -> O
   collected =
     known.overdue.sum(debt => if plan.chased.has(debt.reference) { debt.unpaid } else { 0 })
   put_off = plan.put_off_past(known.bills, known.month, payday.date.day)
-  Outlook { collected, put_off, verdict: verdict(known.cash + collected, needed - put_off) }
+  overall = verdict(known.cash + collected, needed - put_off)
+  to_move: Cents? = match (overall, verdict(known.checking + collected, needed - put_off)) {
+    (:covered(_), :short(lacking)) => lacking
+    else => none
+  }
+
+  Outlook { collected, put_off, verdict: overall, to_move }
 }
 
 test verdict {

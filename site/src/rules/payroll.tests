@@ -43,8 +43,9 @@ test "the wages and the rent come on top of the bills, and what customers owe do
   expect needed_by(payday, tiny_books().records, months(2, 2)) == 55_00 + 8_00 + 150_00 + 70_00
 }
 
-// The tiny books end February with $470.00. The inn is late with $200.01 and $90.00, and the pans
-// and the rent, which are $150.00 and $70.00, are listed on Monday, March 2.
+// The tiny books end February with $470.00, of which $345.00 is in Checking. The inn is late with
+// $200.01 and $90.00, and the pans and the rent, which are $150.00 and $70.00, are listed on
+// Monday, March 2.
 fn outlook_on(payday: Int, needed: Cents, plan: Plan) -> Outlook {
   known = prospects.after(tiny_books(), months(2, 2), "Cafe")
   outlook(known, Payday { date: day(3, payday), wages: 0, rent: 0 }, needed, plan)
@@ -52,14 +53,25 @@ fn outlook_on(payday: Int, needed: Cents, plan: Plan) -> Outlook {
 
 test "only the ticked debts are collected, and a tick for one that isn't late does nothing" {
   expect outlook_on(2, 560_00, Plan { chased: Set.of(["inn 2", "hotel"]) })
-    == Outlook { collected: 90_00, put_off: 0, verdict: :covered(0) }
+    == Outlook { collected: 90_00, put_off: 0, verdict: :covered(0), to_move: 125_00 }
   expect outlook_on(2, 560_00, Plan {})
-    == Outlook { collected: 0, put_off: 0, verdict: :short(90_00) }
+    == Outlook { collected: 0, put_off: 0, verdict: :short(90_00), to_move: none }
 }
 
 test "a bill only helps if it's put off until after payday" {
   plan = Plan { delays: Map.of(["pans"], reference => (reference, Delay.week)) }
   expect outlook_on(8, 560_00, plan)
-    == Outlook { collected: 0, put_off: 150_00, verdict: :covered(60_00) }
-  expect outlook_on(9, 560_00, plan) == Outlook { collected: 0, put_off: 0, verdict: :short(90_00) }
+    == Outlook { collected: 0, put_off: 150_00, verdict: :covered(60_00), to_move: 65_00 }
+  expect outlook_on(9, 560_00, plan)
+    == Outlook { collected: 0, put_off: 0, verdict: :short(90_00), to_move: none }
+}
+
+fn to_move_for(needed: Cents) -> Cents? { outlook_on(2, needed, Plan {}).to_move }
+
+test to_move_for {
+  344_99 => none
+  345_00 => none
+  345_01 => 1
+  470_00 => 125_00
+  470_01 => none
 }

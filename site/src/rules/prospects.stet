@@ -20,9 +20,11 @@ pub data Receipt { debt: Debt, usual_lateness: Int, likely_day: Int, day: Int }
 // What the counter took in the month that stands in for this one.
 pub data Takings { counter: Text, like: Month, total: Cents }
 
+// `cash` is in all three accounts, and `checking` is the part that wages, rent and bills come from.
 pub type Prospects {
   pub readonly month: Month,
   pub readonly cash: Cents,
+  pub readonly checking: Cents,
   pub readonly bills: List<Bill>,
   pub readonly overdue: List<Debt>,
   pub readonly receipts: List<Receipt>,
@@ -36,6 +38,8 @@ pub fn after(books: Books, period: Period, counter: Str) -> Prospects {
   // The look-ahead and the payroll check share these, so their agreeing wouldn't show a slip here.
   claim result.month == period.end
   claim result.cash == books.opening_cash + meaning.total_held(books.records, period.end)
+  claim result.checking
+    == books.opening_cash + meaning.total_in_account(books.records, :checking, period.end)
   claim result.bills == bills_due(books.records, period)
   claim result.overdue == debts.overdue(books.records, period)
   claim result.receipts == receipts_due(books.records, period)
@@ -43,6 +47,7 @@ pub fn after(books: Books, period: Period, counter: Str) -> Prospects {
   Prospects {
     month: period.end,
     cash: books.cash(period.end),
+    checking: books.balance(:checking, period.end),
     bills: bills_due(books.records, period),
     overdue: debts.overdue(books.records, period),
     receipts: receipts_due(books.records, period),

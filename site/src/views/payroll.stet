@@ -44,9 +44,14 @@ view WhatIf() {
   live outlook = payroll.outlook(dashboard.known, @payday, @needed, dashboard.plan)
 
   <Meter collected={@outlook.collected} due={@needed - @outlook.put_off}/>
-  <p class="verdict {verdicts.tone(@outlook.verdict)}" role="status">
-    "{verdicts.lead_in(@outlook)} " <b>{verdicts.text(@outlook.verdict)}</b> "."
-  </p>
+  <div role="status">
+    <p class="verdict {verdicts.tone(@outlook.verdict)}">
+      "{verdicts.lead_in(@outlook)} " <b>{verdicts.text(@outlook.verdict)}</b> "."
+    </p>
+    if @outlook.to_move is some(amount) {
+      <p class="to-move">"Move " <b>{money.exact(amount)}</b> " into Checking first."</p>
+    }
+  </div>
   if @late.is_empty() {
     <p class="hint">"No invoice is overdue."</p>
   } else {

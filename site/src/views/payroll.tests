@@ -115,3 +115,37 @@ test "a bill that's put off past payday moves the verdict and the meter, and not
     expect (tab.bounding_box(css(part)).width - amount * dollar).abs() < 1.0
   }
 }
+
+// The verdict, and any sentence under it.
+fn advice(tab: BrowserTab) -> List<Text> { tab.texts(css(".verdict b, .verdict + p")) }
+
+fn covered(spare: Str, move: Str? = none) -> List<Text> {
+  var lines: List<Text> = ["covered, with {spare} to spare"]
+  if move is some(amount) { lines.push("Move {amount} into Checking first.") }
+  lines
+}
+
+test "what has to be moved into Checking follows the ticks and the delays, and nothing else" {
+  tab = open_tab("/?from=2025-09&to=2025-09{each("", "&withdrawal=skip", "&expected=off")}")
+  expect advice(tab) == covered("$733.79", move: "$6,026.21")
+  tab.click(css(`[aria-label^="Collect INV-1098"]`))
+  expect advice(tab) == covered("$3,232.79", move: "$3,527.21")
+  tab.type("Put off BILL-1125", "Put off 7 days")
+  expect advice(tab) == covered("$6,371.39", move: "$388.61")
+  tab.type("Put off BILL-1127", "Put off 7 days")
+  expect advice(tab) == covered("$7,835.19")
+  expect tab.texts(css(".payroll-badge")) == ["Next payroll is covered, with $733.79 to spare"]
+}
+
+test "nothing is to be moved when payroll is short, or when Checking can pay" {
+  tab = open_tab("/")
+  expect advice(tab) == ["$13,124.56 short"]
+  tab.visit("/?chase=INV-1233_INV-1242")
+  expect advice(tab) == covered("$292.17", move: "$767.83")
+  tab.visit("/?chase=INV-1233_INV-1238")
+  expect advice(tab) == covered("$7,447.84")
+  tab.visit("/?from=2025-07&to=2025-07")
+  expect advice(tab) == covered("$6,043.88")
+  tab.visit("/?from=2026-10&to=2026-10")
+  expect advice(tab) == covered("$445.04", move: "$3,574.96")
+}
