@@ -132,8 +132,9 @@ pub fn payroll(ledger: Ledger, months: Months) -> List<Text>? {
   ["{due} by then. The shop has {dollars(cash)}.", verdict]
 }
 
-// Any sentence on moving money, given what all three accounts would end payday with. All that's paid
-// or collected by then goes through Checking, so the other two still have their closing balances.
+// Any sentence on moving money, given what all three accounts would end payday with. All that's
+// paid or collected by then goes through Checking, so the other two still have their closing
+// balances.
 pub fn to_move(ledger: Ledger, months: Months, left: Cents) -> List<Text> {
   checking = left - ledger.statement(:savings, months)[3] - ledger.statement(:till, months)[3]
   if checking < 0 <= left { ["Move {dollars(-checking)} into Checking first."] } else { [] }

@@ -99,6 +99,37 @@ pub fn the_look_ahead_agrees_with_payroll(
   }
 }
 
+// An owner who's told that payroll is covered, and moves any money that's named, never ends payday
+// with Checking overdrawn. She moves no more than it takes, nor than the other two accounts hold.
+pub fn checking_lasts_through_payday(
+  books: Books,
+  period: Period,
+  counter: Str,
+  routine: Routine,
+  plan: Plan,
+) -> Bool {
+  proved require month_of(routine.payday.date) == period.end
+  claim result
+
+  (known, payday) = (prospects.after(books, period, counter), routine.payday)
+  needed = payroll.needed_by(payday, books.records, period)
+  outlook = payroll.outlook(known, payday, needed, plan)
+
+  // All that the look-ahead pays or collects by then goes through Checking.
+  ahead = forecast.build(known, routine, plan, false)
+  left = books.balance(:checking, period.end) + ahead.balance_on(payday.date.day) - ahead.opening
+  elsewhere = books.balance(:savings, period.end) + books.balance(:till, period.end)
+  spec chased =
+    known.overdue.sum(debt => if plan.chased.has(debt.reference) { debt.unpaid } else { 0 })
+  prove outlook.collected == chased
+  prove left == known.checking + outlook.collected + outlook.put_off - needed
+  prove elsewhere == known.cash - known.checking
+  match outlook.to_move {
+    some(amount) => left + amount == 0 and 0 < amount <= elsewhere
+    none => left >= 0 or outlook.verdict is :short(_)
+  }
+}
+
 // Putting off bills makes no money. The month closes higher by just the total that's shown as
 // pushed past it, and no day ends lower.
 pub fn putting_off_only_moves_money(
