@@ -5,15 +5,18 @@ import { withTab } from "./lib/chromium.mjs";
 
 const themes = ["dark", "light"];
 
-// The window is as tall as the page, so that one picture has all of it.
-async function open(tab, address, width, theme, forced) {
+async function setColors(tab, theme, forced) {
   const features = [
     { name: "forced-colors", value: forced },
     { name: "prefers-color-scheme", value: theme },
     { name: "prefers-reduced-motion", value: "reduce" },
   ];
   await tab.call("Emulation.setEmulatedMedia", { features });
-  await tab.visit(address, width, width < 1000 ? 7500 : 3500);
+}
+
+// The window is as tall as the page, so that one picture has all of it.
+function open(tab, address, width) {
+  return tab.visit(address, width, width < 1000 ? 7500 : 3500);
 }
 
 // For each box, the share of its pixels that have a contrast of 3 to 1 with the page's background.
@@ -38,7 +41,8 @@ async function sharesSeen(tab, boxes) {
 }
 
 async function theBestQuarterHasItsCharts(tab, theme) {
-  await open(tab, "/", 1366, theme, "active");
+  await setColors(tab, theme, "active");
+  await open(tab, "/", 1366);
   const wanted = {
     ".step .bar": 7, ".month .bar": 24, ".whole": 1, ".part .bar": 12, ".in-hand": 1, ".day": 31,
   };
@@ -62,6 +66,62 @@ async function theBestQuarterHasItsCharts(tab, theme) {
   assert.ok((await sharesSeen(tab, alongTheCashLine)).every((share) => share >= 0.5));
 }
 
+// Whatever is painted in a color of its own and has nothing in it, such as a bar or a legend's key.
+// Each box has `top`, which is measured from its panel's. Stet's look answers for its own controls.
+async function marks(tab) {
+  const computedStyles = ["background-color", "background-image"];
+  const { strings, documents } = await tab.call("DOMSnapshot.captureSnapshot", { computedStyles });
+  const { nodes, layout } = documents[0];
+  const tag = (node) => strings[nodes.nodeName[node]];
+  const named = (node) => `${tag(node)} ${nodes.attributes[node].map((at) => strings[at]).join(" ")}`;
+  const lineage = (node) => (node < 0 ? [] : [node, ...lineage(nodes.parentIndex[node])]);
+  const parents = new Set(nodes.parentIndex.filter((_, child) => !tag(child).startsWith("::")));
+  const found = new Map();
+  layout.nodeIndex.forEach((node, at) => {
+    const panel = layout.nodeIndex.indexOf(lineage(node).find((above) => tag(above) === "SECTION"));
+    const isControl = lineage(node).some((above) => ["INPUT", "SELECT"].includes(tag(above)));
+    const [x, y, width, height] = layout.bounds[at];
+    if (panel < 0 || isControl || parents.has(node) || width * height === 0) return;
+    const id = nodes.backendNodeId[node];
+    if (tag(node) === "#text" || found.has(id)) return;
+    const [color, image] = layout.styles[at].map((style) => strings[style]);
+    const plain = ["rgba(0, 0, 0, 0)", strings[layout.styles[panel][0]]];
+    const name = lineage(node).slice(0, 2).map(named).join(" in ");
+    const box = { x, y, width, height, top: y - layout.bounds[panel][1] };
+    found.set(id, { name, box, isPainted: image !== "none" || !plain.includes(color) });
+  });
+  return found;
+}
+
+async function allThatIsPaintedIsSeen(tab, address, width, theme) {
+  await setColors(tab, theme, "none");
+  await open(tab, address, width);
+  const ordinary = [...(await marks(tab))].filter(([, mark]) => mark.isPainted);
+  assert.ok(ordinary.length > 60);
+  await setColors(tab, theme, "active");
+  const forced = await marks(tab);
+  const boxes = ordinary.map(([id]) => forced.get(id).box);
+  const shares = await sharesSeen(tab, boxes);
+  const faults = ordinary.flatMap(([, { name, box }], i) => {
+    const sides = ["x", "top", "width", "height"];
+    const hasMoved = sides.some((side) => Math.abs(boxes[i][side] - box[side]) > 0.5);
+    return [shares[i] < 0.5 && `unseen: ${name}`, hasMoved && `moved: ${name}`].filter(Boolean);
+  });
+  assert.deepEqual(faults, [], `${address} at ${width}, ${theme}:\n${faults.join("\n")}`);
+}
+
+// Between them, these have bars that are chosen, passed over and negative, and a ticked invoice.
+const addresses = [
+  "/",
+  "/?step=invoices&by=customer&name=Bistro%20Lune&chase=INV-1233_INV-1242",
+  "/?from=2026-01&to=2026-02&step=withdrawals&expected=off",
+];
+
 await withTab(async (tab) => {
-  for (const theme of themes) await theBestQuarterHasItsCharts(tab, theme);
+  for (const theme of themes) {
+    for (const address of addresses) {
+      for (const width of [1366, 390]) await allThatIsPaintedIsSeen(tab, address, width, theme);
+    }
+    await theBestQuarterHasItsCharts(tab, theme);
+  }
 });
