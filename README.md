@@ -17,13 +17,16 @@ invoices, stock, supplier bills, equipment and the owner's withdrawals.
 The months, the step, the name, the plan and the switch for expected money are in the address, so
 shared links work, and Back undoes one change: a click, a key or a whole drag.
 
+In high contrast, the charts keep their shapes and take the theme's colors. Bars have its highlight, and
+those that are passed over its color for disabled text. A chosen step or name is outlined.
+
 It's written in Stet, whose pages are experimental, and it has only been tried in Chromium. It has no
 server and stores nothing. Its tests and `stet run` need Node 22.15 or later.
 
-    stet run --watch    # serves it at http://127.0.0.1:8080
-    stet test           # runs the tests
-    stet prove          # proves the claims
-    stet release        # writes the site to site/dist
+    stet run --watch       # serves it at http://127.0.0.1:8080
+    stet test --scripts    # runs the tests, and the check of high contrast in test/
+    stet prove             # proves the claims
+    stet release           # writes the site to site/dist
 
 ## The rules that it keeps
 

@@ -82,3 +82,8 @@ h1, h2, h3, p, ul, ol, dl, dd { margin: 0 }
 .panel h2 { font-family: var(--font-heading); font-size: 1.2rem; font-weight: 600 }
 [role="tooltip"] { max-width: min(24rem, 90vw) }
 .hint { color: var(--muted-foreground); font-size: 0.8rem }
+
+/* A contrast theme paints over every background but those in its own colors. */
+@media (forced-colors: active) {
+  .is-profit, .is-cash, .is-absorbed, .is-freed, .is-level { --tone: CanvasText; --fill: Highlight }
+}

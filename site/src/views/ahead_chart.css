@@ -55,3 +55,7 @@ small { font-size: inherit; white-space: nowrap }
   .payday { top: -2.1rem }
   .payday small { width: 4.5em; white-space: normal }
 }
+
+@media (forced-colors: active) {
+  .day { background: Highlight }
+}

@@ -116,3 +116,17 @@ h3 {
   section.panel { grid-template-columns: repeat(2, minmax(0, 1fr)) }
   #by-record { grid-column: 1 / -1 }
 }
+
+/* The look's border would move the bars, and it leaves a pressed button's colors to us. */
+@media (forced-colors: active) {
+  .part, .more { border: 0 }
+
+  .part[aria-pressed="true"] {
+    --input: CanvasText;
+    background: Canvas;
+    box-shadow: inset 0 0 0 2px Highlight;
+    color: CanvasText;
+  }
+
+  .is-passed-over .bar { background: GrayText; opacity: 1 }
+}

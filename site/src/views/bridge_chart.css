@@ -117,3 +117,19 @@ section { container-type: inline-size; grid-template-rows: auto 1fr auto }
   .bar { inset: 15% auto 15% var(--offset); width: max(var(--length), 2px); height: auto }
   .amount { inset: auto 0 100% auto }
 }
+
+/* The look's border would move the bars, and it leaves a pressed button's colors to us. */
+@media (forced-colors: active) {
+  .step { border: 0 }
+
+  .step[aria-pressed="true"] {
+    --behind: Canvas;
+    --foreground: CanvasText;
+    --muted-foreground: CanvasText;
+    --input: CanvasText;
+    box-shadow: inset 0 0 0 2px Highlight;
+    color: CanvasText;
+  }
+
+  .has-choice .step[aria-pressed="false"]:not(:hover) .bar { background: GrayText; opacity: 1 }
+}

@@ -61,3 +61,8 @@ h1 strong { color: var(--tone); font-weight: 600 }
 @media (width < 22.5rem) {
   .headline { min-height: 18rem }
 }
+
+/* The look's border would make the lines taller than the room that's kept for them. */
+@media (forced-colors: active) {
+  .culprits button { border: 0 }
+}

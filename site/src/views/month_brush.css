@@ -43,3 +43,8 @@
 @media (prefers-reduced-motion: reduce) {
   .brush { transition: none }
 }
+
+@media (forced-colors: active) {
+  .whole { background: CanvasText }
+  .whole::before { border-color: Canvas }
+}

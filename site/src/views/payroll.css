@@ -57,3 +57,15 @@ label {
 .who { flex: 1 }
 .who small { display: inline-block; color: var(--muted-foreground) }
 .amount { font-variant-numeric: tabular-nums }
+
+/* The look gives the badge a border, which mustn't move the charts, and a theme would drop the stripes. */
+@media (forced-colors: active) {
+  .payroll-badge { margin-block: -1px }
+  .meter { outline: 1px solid }
+  .in-hand { background: Highlight }
+
+  .collected {
+    forced-color-adjust: none;
+    background: repeating-linear-gradient(135deg, Highlight 0 7px, Canvas 7px 10px);
+  }
+}

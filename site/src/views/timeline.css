@@ -78,3 +78,12 @@ polyline { stroke: var(--cash); stroke-width: 2.25; stroke-linejoin: round }
 @container (width < 18.5rem) {
   .segmented button { padding-inline: 0.25rem }
 }
+
+/* The cash line has a halo, since a theme may have it as dark or as light as the bars. */
+@media (forced-colors: active) {
+  .bar { background: GrayText; opacity: 1 }
+  .is-brushed .bar { background: Highlight }
+  .legend .is-cash { --fill: CanvasText }
+  line, polyline { stroke: CanvasText }
+  polyline { filter: drop-shadow(0 1px Canvas) drop-shadow(0 -1px Canvas) }
+}
