@@ -71,6 +71,22 @@ test "a number is still found in the text, as well as in the amounts" {
   expect found(tab, "1,249") == ["INV-1249", "BILL-1249", "INV-1256"]  // The last is $1,249.50.
 }
 
+fn open_in(language: Str, address: Str = "/") -> BrowserTab {
+  tab = open_blank_tab(browser: language)
+  tab.set_language(language)
+  tab.visit(address)
+  tab
+}
+
+test "a date is found as it's shown, in a British, an Australian or an Indian browser too" {
+  tab = open_in(each("en-US", "en-GB", "en-AU", "en-IN"))
+  expect found(tab, "Oct 20, 2026") == ["BILL-1263"]
+  expect tally(tab) == "The whole gap: 1 record found, coming to −$17,717.50"
+  expect found(tab, "Dec 4, 2026")
+    == ["BILL-1284", "INV-1257", "DRAW-1029", "BILL-1277", "BILL-1282"]
+  expect tally(tab) == "The whole gap: 5 records found, coming to −$25,031.84"
+}
+
 // The table finds a word by itself, and words/search has to agree once there's an amount beside it.
 test "a word finds a record beside one of its amounts just when it does alone" {
   set_time_limit(120s)
