@@ -87,6 +87,36 @@ test "a date is found as it's shown, in a British, an Australian or an Indian br
   expect tally(tab) == "The whole gap: 5 records found, coming to −$25,031.84"
 }
 
+// These differ in how they write dates, numbers, digits and capitals.
+const languages: List<Text> = ["en-GB", "en-AU", "en-IN", "en-DE", "en-CH", "de", "tr", "ar-EG"]
+
+// Each month of the year has a record on this first page.
+test "in any language, a record is found by all that its row shows" {
+  set_time_limit(120s)
+  tab = open_in(each(languages), "/?from=2026-01&to=2026-12&step=withdrawals")
+  tab.type("Rows per page", "25")
+  shown = rows(tab)
+  expect shown.size == 13
+  for row in shown {
+    expect (row, found(tab, row).has(row.cut(' ').0)) == (row, true)
+  }
+}
+
+test "in any language, a search finds what it does in an American browser" {
+  set_time_limit(120s)
+  address = "/?from=2026-09&to=2026-12"
+  (american, tab) = (open_in("en-US", address), open_in(each(languages), address))
+  searches = [
+    "sep", "sept", "20 oct", "20.", "4,", "okt", "2026-10-20", "20/10", "1,284", "1.284", "1’284",
+    "12,84", "١٢٨٤", "4,500.00", "4.500,00", "BILL", "ınv",
+  ]
+
+  for search in searches {
+    expect (search, found(tab, search), tally(tab))
+      == (search, found(american, search), tally(american))
+  }
+}
+
 // The table finds a word by itself, and words/search has to agree once there's an amount beside it.
 test "a word finds a record beside one of its amounts just when it does alone" {
   set_time_limit(120s)
