@@ -217,7 +217,8 @@ changes it. Whatever falls after its month is left out, and so are new orders an
 - A record is found when every searched word matches it. A word matches any part of its reference,
   date or words. One that has a digit also matches if the record's full amount or effect, in dollars
   and cents, begins with it, even where a phone hides the full amount. For that, dollar signs, commas
-  and a leading +, - or − are ignored.
+  and a leading +, - or − are ignored. A date matches as it's shown, or as 2026-10-20, and the browser's
+  language makes no difference.
 
 ## The code
 

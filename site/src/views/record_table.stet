@@ -1,5 +1,4 @@
 import fields
-import locale
 import time { Date }
 import extra/data_table { Query }
 import ../dashboard
@@ -38,12 +37,13 @@ fn row_for(cause: Cause) -> Row {
   }
 }
 
-// The table only looks for text, and anywhere in a field. So a row that's to be found by the start
-// of an amount is given the search itself, in a field that's searched and never drawn.
+// The table only looks for text, anywhere in a field, and would spell a date as the browser does.
+// So a row that's to be found by its date, or by the start of an amount, is given the search
+// itself, in a field that's searched and never drawn.
 fn Row.marked(self, query: Query) -> Row {
   words = query.search_words()
   if words.is_empty() { return self }
-  text = "{@reference} {@date} {locale.date(@date)} {@who} {@what} {@why}"
+  text = "{@reference} {@date} {dates.day(@date)} {@who} {@what} {@why}"
   is_found = search.finds(words, text, [@total, @amount])
   Row { ..self, found_by: if is_found { query.search } else { "" } }
 }
@@ -53,7 +53,7 @@ pub view RecordTable() {
 
   live columns = [
     data_table.column("reference", "Record", also_shows: ["found_by"]),
-    data_table.column("date", "Dated"),
+    data_table.column("date", "Dated", searchable: false),
     data_table.column("who", "Who", cell_class: "words"),
     data_table.column("what", "What", cell_class: "words"),
     data_table.column("why", "Why it’s here", cell_class: "wrap"),
