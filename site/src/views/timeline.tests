@@ -353,3 +353,43 @@ test "a finger's drag goes on once it's begun, wherever the finger then goes" {
   tab.finger_up()
   expect brushed(tab) == "April 2025"
 }
+
+const all_charts = "customer supplier product"
+
+// Opens the page with some charts unfolded, and scrolls down.
+fn open_scrolled(address: Str, size: (Int, Int), unfolded: Str, down: F64) -> BrowserTab {
+  tab = open_tab(address)
+  tab.resize(size.0, size.1)
+  for facet in unfolded.words() { tab.click(css("#by-{facet} .more")) }
+  tab.scroll_by(css(track), 0.0, down + tab.bounding_box(css(".page")).y)
+  wait(1s)
+  tab
+}
+
+// Presses on the first of the months, drags over the rest, and leaves the pointer down.
+fn expect_a_still_drag(tab: BrowserTab, months: [Int]) {
+  before = tab.bounding_box(css(track))
+  for at, month in months {
+    point(tab, F64(month) + 0.5, y: before.height - 10.0)
+    if at == 0 { tab.pointer_down() }
+    now = tab.bounding_box(css(track))
+    expect (month, now.x, (now.y - before.y).round().abs()) == (month, before.x, 0.0)
+  }
+}
+
+test "on a laptop, with charts unfolded and the page scrolled, the timeline holds still in a drag" {
+  set_time_limit(120s)
+  (size, unfolded, down) = each(
+    ((1366, 768), "supplier", 300.0),
+    ((1440, 900), "supplier", 300.0),
+    ((1366, 768), all_charts, 360.0),
+  )
+  tab = open_scrolled("/", size, unfolded, down)
+  expect tab.bounding_box(css(".page")).y == -down
+  expect_a_still_drag(tab, List.filled_by(12, month => month))
+  followed = tab.texts(css(".step, .chart"))
+  tab.pointer_up()
+  expect (brushed(tab), tab.address())
+    == ("January to December 2025", "/?from=2025-01&to=2025-12&step=gap")
+  expect tab.texts(css(".step, .chart")) == followed
+}
