@@ -393,3 +393,23 @@ test "on a laptop, with charts unfolded and the page scrolled, the timeline hold
     == ("January to December 2025", "/?from=2025-01&to=2025-12&step=gap")
   expect tab.texts(css(".step, .chart")) == followed
 }
+
+// The best quarter's charts mostly shrink in a drag, and those of spring 2025 grow. The tall window
+// reaches the page's foot, and at 660 pixels the words above the timeline wrap in several ways.
+test "in any window, and wherever it's scrolled with the timeline in sight, a drag never moves it" {
+  set_time_limit(240s)
+  size = each((1366, 768), (1120, 600), (1366, 2800), (660, 800))
+  (address, unfolded) = each(("/", all_charts), ("/?from=2025-04&to=2025-04", "supplier"))
+  tab = open_scrolled(address, size, unfolded, 0.0)
+  loop {
+    (before, top) = (tab.bounding_box(css(track)), tab.bounding_box(css(".page")).y)
+    expect_a_still_drag(tab, [0, 2, 11, 21, 23])
+    tab.press("escape")
+    tab.pointer_up()
+    expect tab.bounding_box(css(track)) == before
+
+    tab.scroll_by(css(track), 0.0, 80.0)
+    wait(1s)
+    if tab.bounding_box(css(".page")).y == top or tab.bounding_box(css(track)).y < -60.0 { break }
+  }
+}
