@@ -24,7 +24,7 @@ It's written in Stet, whose pages are experimental, and it has only been tried i
 server and stores nothing. Its tests and `stet run` need Node 22.15 or later.
 
     stet run --watch       # serves it at http://127.0.0.1:8080
-    stet test --scripts    # runs the tests, and the check of high contrast in test/
+    stet test --scripts    # runs the tests, and the scripts in test/, which drive Chromium
     stet prove             # proves the claims
     stet release           # writes the site to site/dist
 
@@ -207,6 +207,8 @@ changes it. Whatever falls after its month is left out, and so are new orders an
 
 ## How it brushes and searches
 
+- The timeline stays put from the press until it's let go, however the page is scrolled and whichever
+  charts are unfolded. The rest of the page follows the drag.
 - A tap or a click on an edge's handle, or on the top bar, changes nothing. A dragged edge moves by the
   distance dragged, to the nearest month, wherever its handle was taken hold of. The top bar moves a
   month each time that the pointer crosses into another.

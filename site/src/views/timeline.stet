@@ -26,7 +26,8 @@ live profits = List.filled_by(span.length(), i => {
 live balances = List.filled_by(span.length() + 1, i => dashboard.books.cash(span.start + i))
 live axis = Scale.fitting(@profits + @balances)
 
-pub view Timeline() {
+// `on.drag` is called as a drag begins, before it has changed anything.
+pub view Timeline(on.drag) {
   <section class="panel" aria-label="Months">
     <header>
       <h2>"Drag across the months"</h2>
@@ -46,7 +47,10 @@ pub view Timeline() {
       <MonthBrush
         span={span}
         brushed={dashboard.period}
-        on.preview={dashboard.preview_months(value)}
+        on.preview={
+          if not dashboard.is_dragging { on.drag() }
+          dashboard.preview_months(value)
+        }
         on.brush={dashboard.choose_months(value)}
       >
         <div class="columns-of-months">

@@ -366,11 +366,12 @@ fn open_scrolled(address: Str, size: (Int, Int), unfolded: Str, down: F64) -> Br
   tab
 }
 
-// Presses on the first of the months, drags over the rest, and leaves the pointer down.
+// Presses on January 2025, drags over the months, and leaves the pointer down. It aims by January's
+// label, since pointing at the track would scroll all of that into view.
 fn expect_a_still_drag(tab: BrowserTab, months: [Int]) {
   before = tab.bounding_box(css(track))
   for at, month in months {
-    point(tab, F64(month) + 0.5, y: before.height - 10.0)
+    tab.point_at(css(".month:first-of-type .label"), x_of(tab, F64(month) + 0.5), 5.0)
     if at == 0 { tab.pointer_down() }
     now = tab.bounding_box(css(track))
     expect (month, now.x, (now.y - before.y).round().abs()) == (month, before.x, 0.0)
@@ -395,7 +396,7 @@ test "on a laptop, with charts unfolded and the page scrolled, the timeline hold
 }
 
 // The best quarter's charts mostly shrink in a drag, and those of spring 2025 grow. The tall window
-// reaches the page's foot, and at 660 pixels the words above the timeline wrap in several ways.
+// reaches the page's foot, and the narrow one has the charts under the bridge.
 test "in any window, and wherever it's scrolled with the timeline in sight, a drag never moves it" {
   set_time_limit(240s)
   size = each((1366, 768), (1120, 600), (1366, 2800), (660, 800))
