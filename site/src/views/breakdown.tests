@@ -136,6 +136,19 @@ test "a name can still be let go in months that it has no part in" {
   expect tab.count(css("#by-product .part")) == 4
 }
 
+test "a chart whose names all cancel out says so, and one that has no names says that" {
+  tab = open_tab("/?from=2026-10&to=2026-11&by=product&name=Cast-iron%20pots")
+  expect chart(tab, "supplier") == ["Suppliers", "Each supplier’s records cancel out."]
+  expect tab.texts(css(".tally"))
+    == ["The whole gap, Cast-iron pots: 5 records, coming to −$1,417.80"]
+
+  tab.visit("/?from=2025-12&to=2026-11&step=stock&by=product&name=Copper%20pans")
+  expect chart(tab, "supplier") == ["Suppliers", "Each supplier’s records cancel out."]
+  expect chart(tab, "customer") == ["Customers", "No customer has a part in this."]
+  expect tab.texts(css("#records .row-link, #records .effect"))
+    == ["BILL-1142", "+$3,434.47", "BILL-1264", "−$3,434.47"]
+}
+
 test "bars share one scale, and run left for money absorbed and right for money freed" {
   tab = open_tab("/")
   wait(1s)
