@@ -18,7 +18,8 @@ import ./views/timeline { Timeline }
 const config = site.Config { base: "./" }
 
 // All that decides where the timeline is in the window, in pixels. It would change with the months,
-// so it's held through a drag. `stack_offset` is how far the timeline has slid down beside the charts.
+// so it's held through a drag. `stack_offset` is how far the timeline has slid down beside the
+// charts.
 data Layout { page_height: F64 = 0.0, headline_height: F64 = 0.0, stack_offset: F64 = 0.0 }
 
 fn measure() -> Layout {

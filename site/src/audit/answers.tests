@@ -161,7 +161,11 @@ pub fn chart(
 ) -> List<Text> {
   kept = narrowing(facet, only)
   lines = ledger.by_name(facet, figure, months, only: kept)
-  if lines.is_empty() { return [facet.title] }
+  if not ledger.has_names(facet, figure, months, only: kept) {
+    return [facet.title, "No {facet.name} has a part in this."]
+  }
+
+  if lines.is_empty() { return [facet.title, "Each {facet.name}’s records cancel out."] }
   var rows = lines.map(line => "{line.label} {change(line.amount)}")
   rest = total(ledger.by_record(figure, months, only: kept)) - total(lines)
   if rest != 0 { rows.push("No {facet.name} {change(rest)}") }

@@ -156,6 +156,17 @@ pub fn Ledger.by_name(
   largest_first(totals.map((label, amount) => Line { label, amount }))
 }
 
+// Whether any record that has a share names a customer, a supplier or a product.
+pub fn Ledger.has_names(self, facet: Facet, figure: Figure, months: Months, only: Only = none) -> Bool {
+  for at, amount in @effects(figure, months) {
+    record = @books.records[at]
+    is_named = names_on(record).any(((kind, _)) => kind == facet)
+    if amount != 0 and is_kept(record, only) and is_named { return true }
+  }
+
+  false
+}
+
 // The sales of these months that had all been paid for in them, each with its total.
 pub fn Ledger.settled(self, months: Months, only: Only = none) -> List<Line> {
   owed = @effects(:invoices, months)

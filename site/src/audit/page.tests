@@ -49,13 +49,13 @@ fn expect_the_details(tab: BrowserTab, ledger: Ledger, figure: Figure, months: M
 
     // Records are charted in place of three empty charts.
     if tab.count(css("#by-record")) > 0 {
-      expect wanted == [facet.title]
+      expect wanted == [facet.title, "No {facet.name} has a part in this."]
       continue
     }
 
     fold = css("{chart} .more[aria-expanded=false]")
     if tab.count(fold) > 0 { tab.click(fold) }
-    expect tab.texts(css("{chart} h3, {chart} .part, {chart} .remainder")) == wanted
+    expect tab.texts(css("{chart} :is(h3, .part, .remainder, .nothing)")) == wanted
   }
 
   expect tab.texts(css(".tally")) == [answers.tally(ledger, figure, months, only)]

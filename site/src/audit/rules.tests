@@ -41,8 +41,9 @@ fn expect_the_same_details(books: Books, ledger: Ledger, months: Months) {
     })) == by_label(ledger.by_record(figure, months))
 
     for facet in Facet.all {
-      parts = causes.split(found, facet).ranked()
-      expect parts.map(part => Line { label: part.name, amount: part.amount })
+      split = causes.split(found, facet)
+      expect split.names_nobody() == not ledger.has_names(facet, figure, months)
+      expect split.ranked().map(part => Line { label: part.name, amount: part.amount })
         == ledger.by_name(facet, figure, months)
     }
   }

@@ -54,6 +54,15 @@ pub fn a_bar_is_its_records(found: [Cause], pick: Pick) -> Bool {
     .all(part => part.name != pick.name or part.amount == listed)
 }
 
+// A chart says that nobody has a part just when none of its records names anybody.
+pub fn a_chart_denies_nobody(found: [Cause], facet: Facet, pick: Pick?) -> Bool {
+  claim result
+
+  charted = if pick?.facet == facet { narrowed(found, none) } else { narrowed(found, pick) }
+  chart(found, facet, pick).names_nobody()
+    == charted.all(cause => name_of(cause.record, facet) is none)
+}
+
 // Every cent of unpaid invoices is put down to a customer, and of stock, bills and equipment to a
 // supplier. Invoices and stock all have a product too.
 pub fn nothing_is_nameless(books: Books, figure: Figure, period: Period, facet: Facet) -> Bool {

@@ -109,6 +109,9 @@ pub spec fn caused_by(causes: [Cause], facet: Facet, name: Str) -> Int {
   causes.sum(cause => if name_of(cause.record, facet) == name { cause.amount } else { 0 })
 }
 
+// Whether the page may say that nobody has a part.
+pub fn Split.names_nobody(self) -> Bool { @ranked().is_empty() }
+
 pub data Part { key name: Text, amount: Cents }
 
 // The names whose records don't cancel out, with the largest first, whichever way it went.

@@ -68,7 +68,7 @@ view Chart(facet: Facet, split: Split, axis: Scale) {
       {facet.title} " "
       if not @parts.is_empty() { <span>{money.signed(@laid_out.total)}</span> }
     </h3>
-    if @parts.is_empty() { <p class="nothing">"No {facet.name} has a part in this."</p> }
+    if split.names_nobody() { <p class="nothing">"No {facet.name} has a part in this."</p> }
     for part in @laid_out.shown { <NameRow facet={facet} part={part} axis={axis}/> }
     if rows.is_long(@parts) {
       <button
