@@ -77,6 +77,8 @@ pub fn split(causes: [Cause], facet: Facet) -> Split {
     (result.amounts.get(name) else 0) == caused_by(causes, facet, name)
   }
 
+  claim result.names_nobody() == causes.all(cause => name_of(cause.record, facet) is none)
+
   var amounts = Map<Text, Cents>(), untied = 0
   for at, cause in causes {
     invariant amounts.values().sum() + untied == causes[..at].sum(done => done.amount)
@@ -109,8 +111,8 @@ pub spec fn caused_by(causes: [Cause], facet: Facet, name: Str) -> Int {
   causes.sum(cause => if name_of(cause.record, facet) == name { cause.amount } else { 0 })
 }
 
-// Whether the page may say that nobody has a part.
-pub fn Split.names_nobody(self) -> Bool { @ranked().is_empty() }
+// Whether the page may say that nobody has a part. A name whose records cancel out still has one.
+pub fn Split.names_nobody(self) -> Bool { @amounts.is_empty() }
 
 pub data Part { key name: Text, amount: Cents }
 

@@ -14,7 +14,7 @@ const max_records = 15
 pub view Breakdown() {
   live amount = dashboard.totals.amount(dashboard.figure)
   live splits = Facet.all.map(facet => dashboard.chart(facet))
-  live has_names = @splits.any(split => split.amounts.size > 0)
+  live has_names = @splits.any(split => not split.names_nobody())
 
   // The charts share a scale, so a bar's length means the same in each.
   live axis = Scale.fitting(@splits.flat_map(split => split.amounts.values()))
@@ -68,7 +68,11 @@ view Chart(facet: Facet, split: Split, axis: Scale) {
       {facet.title} " "
       if not @parts.is_empty() { <span>{money.signed(@laid_out.total)}</span> }
     </h3>
-    if split.names_nobody() { <p class="nothing">"No {facet.name} has a part in this."</p> }
+    if split.names_nobody() {
+      <p class="nothing">"No {facet.name} has a part in this."</p>
+    } else if @parts.is_empty() {
+      <p class="nothing">"Each {facet.name}’s records cancel out."</p>
+    }
     for part in @laid_out.shown { <NameRow facet={facet} part={part} axis={axis}/> }
     if rows.is_long(@parts) {
       <button
