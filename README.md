@@ -51,6 +51,8 @@ for 64 bits of cents, where the code stops with an error.
   their total, in its own row or folded into the "more" row. The largest come first, and a followed name
   is never folded. A chart's lines come to the step. While a name is followed, the other two charts'
   lines come to that name's bar.
+- **A chart counts as having nobody just when none of its records names anybody,** so a name whose records
+  cancel out is never denied.
 - **The sentence links to the three things that absorbed the most,** largest first, or to fewer if
   fewer absorbed any.
 - **Payroll is called covered just when the cash meets all that's due by payday,** and what's spare
@@ -58,6 +60,10 @@ for 64 bits of cents, where the code stops with an error.
   shop had at the months' end. A bill that's due at a weekend counts as due on the Monday, so it's left
   out if that's after payday. Ticking an invoice adds just what's unpaid on it, and putting off a bill
   helps only if that takes it past payday.
+- **Moving the amount that's named leaves Checking at exactly zero at the end of payday,** under any plan,
+  and it's never more than the other two accounts hold. An amount is named just when payroll is covered and
+  Checking would otherwise end payday overdrawn. That takes all that's paid or collected by then to go
+  through Checking, and counts on no expected money.
 - **The look-ahead adds up.** It opens at the three accounts' closing balance, and that and the month's
   lines come to its own closing balance, to the cent. Each day ends at what has come in and gone out by
   then. The first day below zero and the lowest day, the earliest on a tie, are those of its balances.
@@ -96,6 +102,9 @@ the right months, or draws what they answer. These are **only tested** too:
 - All that the page draws and says, including the sentence's words, a line's "moved from Saturday", how
   money is written, the search, reading and writing the address, what Back undoes, which month or handle
   the pointer is over, and how far it's been dragged, in pixels and in months.
+- That the timeline stays put in a drag, that the search is the same in other languages, and that the
+  charts can be seen in high contrast. That was tried with Chromium's emulated dark and light themes, and
+  not on Windows.
 - Which customer, supplier or product a record names. The proofs only show that each invoice has a
   customer and a product, each purchase in a step a supplier, and all stock a product.
 - Which month's takings stand in and their total, when the plan is cleared, and that a plan changes no
@@ -120,7 +129,7 @@ and for every step in two runs of months. Those tests spell out none of the shop
 
 Beside it is a diary, which looks ahead a day at a time. The look-ahead is compared with it for all 24
 months and on generated books, under generated plans. The page is read back against it for each month,
-with no plan and with the largest.
+with no plan and with the largest, and so is the money to move into Checking.
 
 The other page tests do spell out figures, so that they tell the shop's story. If the made-up books
 change, the ledger prints them again, and the top of audit/answers.tests shows how to pick a step or a
@@ -144,6 +153,9 @@ does it print the look-ahead, whose tests have the owner's own figures.
   total is that of its names, and it ends with the exact remainder, as "No customer", "No supplier" or
   "No product". That line is never folded and can't be followed. It's absent when it's zero, or the
   chart has no names. When a name is followed, the other two remainders cover just its records.
+- A name whose records cancel out has no row. If that leaves a chart empty, it says "Each supplier’s records
+  cancel out.", and likewise for a customer or a product. "No supplier has a part in this." is only for a
+  chart where no record names one.
 - The payroll check compares the balance at the months' end, in all three accounts, with what's due
   by the end of the next payday. Rent and bills that are due by then come before wages, and a bill is
   due on the day that the look-ahead lists it on with no plan. It counts on no expected money. Exactly
@@ -232,6 +244,8 @@ changes it. Whatever falls after its month is left out, and so are new orders an
 | audit/ | The ledger and the diary, and the tests that compare the rules and the page with them |
 | choice.stet, dashboard.stet | What's chosen, and what follows from it |
 | views/ | The page, with each view's styles and tests beside it |
+
+The scripts in test/ drive Chromium themselves, since a page test can't force colors or show a scrollbar.
 
 It uses Stet's look, data tables, sheet, tooltips and icons. Two parts were left. widgets/range_slider
 can't be swept out over a chart or slid as a whole, and would read out numbers in place of months.
