@@ -165,7 +165,10 @@ pub fn chart(
     return [facet.title, "No {facet.name} has a part in this."]
   }
 
-  if lines.is_empty() { return [facet.title, "Each {facet.name}’s records cancel out."] }
+  if lines.is_empty() {
+    return [facet.title, "Each {facet.name}’s records cancel out."]
+  }
+
   var rows = lines.map(line => "{line.label} {change(line.amount)}")
   rest = total(ledger.by_record(figure, months, only: kept)) - total(lines)
   if rest != 0 { rows.push("No {facet.name} {change(rest)}") }

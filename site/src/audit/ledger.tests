@@ -157,7 +157,13 @@ pub fn Ledger.by_name(
 }
 
 // Whether any record that has a share names a customer, a supplier or a product.
-pub fn Ledger.has_names(self, facet: Facet, figure: Figure, months: Months, only: Only = none) -> Bool {
+pub fn Ledger.has_names(
+  self,
+  facet: Facet,
+  figure: Figure,
+  months: Months,
+  only: Only = none,
+) -> Bool {
   for at, amount in @effects(figure, months) {
     record = @books.records[at]
     is_named = names_on(record).any(((kind, _)) => kind == facet)

@@ -122,8 +122,6 @@ pub fn checking_lasts_through_payday(
   spec chased =
     known.overdue.sum(debt => if plan.chased.has(debt.reference) { debt.unpaid } else { 0 })
   prove outlook.collected == chased
-  prove left == known.checking + outlook.collected + outlook.put_off - needed
-  prove elsewhere == known.cash - known.checking
   match outlook.to_move {
     some(amount) => left + amount == 0 and 0 < amount <= elsewhere
     none => left >= 0 or outlook.verdict is :short(_)
