@@ -1,13 +1,14 @@
 // The figures that the page tests spell out come from the double-entry ledger in audit/. The top of
 // audit/answers.tests says how to print them again.
-import test_tabs { css, open_blank_tab, open_tab }
+import test_tabs { css, open_tab }
+import ./helpers/tabs { brushed, open_with }
 import ./rules/bridge { Figure }
 
 with test_tabs
 
 test "the page opens on the best quarter, and says where its money went" {
   tab = open_tab("/")
-  expect tab.texts(css(".months")) == ["October to December 2026"]
+  expect brushed(tab) == "October to December 2026"
   expect tab.texts(css("h1")) == ["The shop made $55,820 in profit, yet cash fell by $40,255."]
   expect tab.texts(css(".culprits")) == [
     "The three things that absorbed the most money were unpaid invoices ($46,576), extra stock ($22,357) and the owner’s withdrawals ($19,500).",
@@ -83,8 +84,7 @@ test "a step can be chosen on the bridge or in the sentence, and choosing it aga
 
 test "the page fits each screen, and the timeline holds still while the words above it change" {
   set_time_limit(120s)
-  tab = open_tab("/")
-  tab.resize(each(320, 360, 390, 820, 1280), 800)
+  tab = open_with("/", window: (each(320, 360, 390, 820, 1280), 800))
   top = tab.bounding_box(css(".track")).y
   for preset in ["Winter loss", "2025", "2026", "All"] {
     tab.click(preset)
@@ -107,10 +107,7 @@ test "at every width, the longest sentence doesn't push the timeline down" {
 // From May 2025, the drag passes over the longest headline and sentence.
 test "on a small tablet the timeline is close under the sentence, and holds still in a drag" {
   set_time_limit(120s)
-  tab = open_blank_tab()
-  tab.add_touch_screen()
-  tab.visit("/")
-  tab.resize(each(672, 712), 800)
+  tab = open_with("/", window: (each(672, 712), 800), has_touch_screen: true)
   (sentence, track) = (tab.bounding_box(css(".culprits")), tab.bounding_box(css(".track")))
   expect tab.bounding_boxes(css(".panel"))[0].y - (sentence.y + sentence.height) < 20.0
 
@@ -120,7 +117,7 @@ test "on a small tablet the timeline is close under the sentence, and holds stil
     expect tab.bounding_box(css(".track")).y == track.y
   }
 
-  expect tab.texts(css(".months")) == ["May 2025 to December 2026"]
+  expect brushed(tab) == "May 2025 to December 2026"
   tab.finger_up()
 
   // This sentence takes only one line.
@@ -129,8 +126,7 @@ test "on a small tablet the timeline is close under the sentence, and holds stil
 }
 
 test "the bridge doesn't run into the records where the charts first fit beside it" {
-  tab = open_tab("/")
-  tab.resize(1120, 800)
+  tab = open_with("/", window: (1120, 800))
   expect not tab.bounding_box(css(".bank-check")).overlaps(tab.bounding_box(css("#records")))
 }
 

@@ -1,4 +1,5 @@
 import test_tabs { BrowserTab, css, open_tab, wait }
+import ./helpers/tabs { verdict }
 
 with test_tabs
 
@@ -131,23 +132,23 @@ test "an address that makes no sense shows the best quarter" {
 
 const hotel = "Collect INV-1233 from Grand Alder Hotel"
 
-fn verdict(tab: BrowserTab) -> Text { tab.texts(css(".verdict b")).join("") }
-
 test "the ticks are in the address, and Back undoes one" {
   tab = open_tab("/")
   tab.click(hotel)
   tab.click("Collect INV-1238 from Grand Alder Hotel")
   expect tab.address() == "/?from=2026-10&to=2026-12&step=gap&chase=INV-1233_INV-1238"
-  expect verdict(open_tab(tab.address())) == "covered, with $7,447.84 to spare"
+  expect verdict(open_tab(tab.address()))
+    == "With another $20,572.40, payroll would be covered, with $7,447.84 to spare."
   tab.back()
-  expect verdict(tab) == "$3,794.96 short" and tab.count(css(".late :checked")) == 1
+  expect verdict(tab) == "With another $9,329.60, payroll would be $3,794.96 short."
+  expect tab.count(css(".late :checked")) == 1
   tab.back()
   expect not tab.is_checked(hotel)
 }
 
 test "a tick that names no overdue invoice is ignored, and a repeat counts once" {
   tab = open_tab("/?chase=INV-1252_INV-1233__BILL-1285_INV-123_INV-1233")
-  expect verdict(tab) == "$3,794.96 short"
+  expect verdict(tab) == "With another $9,329.60, payroll would be $3,794.96 short."
   tab.click(hotel)
   expect tab.address() == "/?from=2026-10&to=2026-12&step=gap"
 }

@@ -1,6 +1,7 @@
 // Reads the page back, and compares it with the ledger. No figure is spelled out here, so these
 // tests need no mending when the made-up books change.
 import test_tabs { BrowserTab, css, open_tab }
+import ../helpers/tabs { tally }
 import ../rules/bridge { Figure }
 import ../rules/causes { Facet }
 import ../shop/story
@@ -58,7 +59,7 @@ fn expect_the_details(tab: BrowserTab, ledger: Ledger, figure: Figure, months: M
     expect tab.texts(css("{chart} :is(h3, .part, .remainder, .nothing)")) == wanted
   }
 
-  expect tab.texts(css(".tally")) == [answers.tally(ledger, figure, months, only)]
+  expect tally(tab) == answers.tally(ledger, figure, months, only)
   records = answers.records(ledger, figure, months, only)
   expect pairs(tab, "#records .row-link", "#records .effect") == records[..min(records.size, 10)]
   note = if figure is :gap | :invoices { answers.not_listed(ledger, months, only) } else { none }

@@ -1,4 +1,5 @@
 import test_tabs { BrowserTab, css, open_tab, wait }
+import ../helpers/tabs { open_with, tally }
 import ../rules/bridge { Figure }
 
 with test_tabs
@@ -39,8 +40,7 @@ fn added_up(tab: BrowserTab, facet: Str) -> Int {
 }
 
 test "each chart ends with what it leaves out, and adds up whether it's folded or not" {
-  tab = open_tab("/")
-  tab.resize(each(390, 1280), 800)
+  tab = open_with("/", window: (each(390, 1280), 800))
   for _ in ["folded", "unfolded"] {
     expect ends(tab, "customer") == ["Customers −$46,576.21", "No customer −$49,498.30"]
     expect ends(tab, "supplier") == ["Suppliers −$29,998.30", "No supplier −$66,076.21"]
@@ -139,8 +139,7 @@ test "a name can still be let go in months that it has no part in" {
 test "a chart whose names all cancel out says so, and one that has no names says that" {
   tab = open_tab("/?from=2026-10&to=2026-11&by=product&name=Cast-iron%20pots")
   expect chart(tab, "supplier") == ["Suppliers", "Each supplier’s records cancel out."]
-  expect tab.texts(css(".tally"))
-    == ["The whole gap, Cast-iron pots: 5 records, coming to −$1,417.80"]
+  expect tally(tab) == "The whole gap, Cast-iron pots: 5 records, coming to −$1,417.80"
 
   tab.visit("/?from=2025-12&to=2026-11&step=stock&by=product&name=Copper%20pans")
   expect chart(tab, "supplier") == ["Suppliers", "Each supplier’s records cancel out."]
@@ -175,8 +174,7 @@ test "withdrawals have no names, so their records are charted" {
 }
 
 test "at 820 pixels, the withdrawals' chart fills its panel" {
-  tab = open_tab("/?step=withdrawals")
-  tab.resize(820, 800)
+  tab = open_with("/?step=withdrawals", window: (820, 800))
   expect tab.bounding_box(css("#by-record")).width == tab.bounding_box(css(".summary")).width
 }
 

@@ -1,5 +1,6 @@
 // The figures here are the owner's own.
-import test_tabs { BrowserTab, css, open_blank_tab, open_tab }
+import test_tabs { BrowserTab, css, open_tab }
+import ../helpers/tabs { open_with, verdict }
 
 with test_tabs
 
@@ -7,8 +8,6 @@ fn warning(tab: BrowserTab) -> Text { tab.texts(css(".warning-ahead")).join("") 
 
 // The opening balance, each payday's and the closing one.
 fn balances(tab: BrowserTab) -> List<Text> { tab.texts(css(".balances dd")) }
-
-fn verdict(tab: BrowserTab) -> Text { tab.texts(css(".verdict")).join("") }
 
 fn chase_the_hotel(tab: BrowserTab) {
   for invoice in ["INV-1238", "INV-1233"] { tab.click("Collect {invoice} from Grand Alder Hotel") }
@@ -283,9 +282,8 @@ test "putting off two bills covers payroll, and clearing the plan leaves the swi
 
 test "the list and the plan's controls fit the panel, on a phone too" {
   set_time_limit(120s)
-  tab = open_blank_tab()
-  if each(false, true) { tab.add_touch_screen() }
-  tab.visit("/?chase=INV-1238&delay=BILL-1285.30_BILL-1276.7")
+  address = "/?chase=INV-1238&delay=BILL-1285.30_BILL-1276.7"
+  tab = open_with(address, has_touch_screen: each(false, true))
   for width in [320, 390, 520, 768, 769, 1119, 1120, 1440] {
     tab.resize(width, 800)
     inside = tab.bounding_box(css("#look-ahead > header"))

@@ -1,8 +1,7 @@
 import test_tabs { BrowserTab, css, open_tab, wait }
+import ../helpers/tabs { verdict }
 
 with test_tabs
-
-fn shown_verdict(tab: BrowserTab) -> Text { tab.texts(css(".verdict")).join("") }
 
 test "the best quarter ends short of payroll, and the first year doesn't" {
   tab = open_tab("/")
@@ -13,7 +12,7 @@ test "the best quarter ends short of payroll, and the first year doesn't" {
   expect tab.is_visible(
     "Wages of $7,284.60 are due on Jan 2, 2027, and $10,757.50 of rent and bills by then. The shop has $4,917.54."
   )
-  expect shown_verdict(tab) == "Payroll is $13,124.56 short."
+  expect verdict(tab) == "Payroll is $13,124.56 short."
   expect tab.count(css(".payroll-badge.is-absorbed, .verdict.is-absorbed")) == 2
   tab.click("2025")
   expect tab.count(css(".payroll-badge.is-freed, .verdict.is-freed")) == 2
@@ -28,7 +27,7 @@ test "the best quarter ends short of payroll, and the first year doesn't" {
 // November ends with $18,222.71. The rent takes $3,850.00 of it, and suppliers $15,734.55.
 test "money that rent and bills take by payday doesn't cover payroll" {
   tab = open_tab("/?from=2026-11&to=2026-11")
-  expect shown_verdict(tab) == "Payroll is $8,646.44 short."
+  expect verdict(tab) == "Payroll is $8,646.44 short."
   expect tab.texts(css(".payroll-badge")) == ["Next payroll is $8,646.44 short"]
 }
 
@@ -41,18 +40,18 @@ test "bills that wait for a Monday after payday aren't needed by it, as the look
   expect tab.texts(css(".payroll-badge")) == ["Next payroll is covered, with $22,965.87 to spare"]
   expect tab.texts(css(".balances dd"))[1] == "$22,965.87"
   tab.type("Put off BILL-1043", "Put off 7 days")
-  expect shown_verdict(tab) == "Payroll is covered, with $22,965.87 to spare."
+  expect verdict(tab) == "Payroll is covered, with $22,965.87 to spare."
 }
 
 test "ticking overdue invoices tries out collecting them, and leaves the bridge alone" {
   tab = open_tab("/")
   tab.click("Collect INV-1241 from Marigold Catering")
-  expect shown_verdict(tab) == "With another $1,496.00, payroll would be $11,628.56 short."
+  expect verdict(tab) == "With another $1,496.00, payroll would be $11,628.56 short."
   tab.click("Collect INV-1233 from Grand Alder Hotel")
   tab.click("Collect INV-1241 from Marigold Catering")
-  expect shown_verdict(tab) == "With another $9,329.60, payroll would be $3,794.96 short."
+  expect verdict(tab) == "With another $9,329.60, payroll would be $3,794.96 short."
   tab.click("Collect INV-1238 from Grand Alder Hotel")
-  expect shown_verdict(tab)
+  expect verdict(tab)
     == "With another $20,572.40, payroll would be covered, with $7,447.84 to spare."
   expect tab.count(css(".payroll-badge.is-absorbed, .verdict.is-freed")) == 2
   expect tab.texts(css("#step-cash .amount")) == ["−$40,254.63"]
@@ -101,9 +100,9 @@ test "a bill that's put off past payday moves the verdict and the meter, and not
   tab = open_tab("/")
   above = tab.texts(css(".payroll-badge, #payroll > p:first-of-type"))
   tab.type("Put off BILL-1285", "Put off 7 days")
-  expect shown_verdict(tab) == "Payroll is $13,124.56 short."
+  expect verdict(tab) == "Payroll is $13,124.56 short."
   tab.type("Put off BILL-1276", "Put off 7 days")
-  expect shown_verdict(tab) == "With $3,138.60 of bills put off, payroll would be $9,985.96 short."
+  expect verdict(tab) == "With $3,138.60 of bills put off, payroll would be $9,985.96 short."
   tab.click("Collect INV-1238 from Grand Alder Hotel")
   expect tab.texts(css(".payroll-badge, #payroll > p:first-of-type")) == above
 
@@ -116,36 +115,34 @@ test "a bill that's put off past payday moves the verdict and the meter, and not
   }
 }
 
-// The verdict, and any sentence under it.
-fn advice(tab: BrowserTab) -> List<Text> { tab.texts(css(".verdict b, .verdict + p")) }
-
-fn covered(spare: Str, move: Str? = none) -> List<Text> {
-  var lines: List<Text> = ["covered, with {spare} to spare"]
-  if move is some(amount) { lines.push("Move {amount} into Checking first.") }
-  lines
-}
-
 test "what has to be moved into Checking follows the ticks and the delays, and nothing else" {
   tab = open_tab("/?from=2025-09&to=2025-09{each("", "&withdrawal=skip", "&expected=off")}")
-  expect advice(tab) == covered("$733.79", move: "$6,026.21")
+  expect verdict(tab)
+    == "Payroll is covered, with $733.79 to spare. Move $6,026.21 into Checking first."
   tab.click(css(`[aria-label^="Collect INV-1098"]`))
-  expect advice(tab) == covered("$3,232.79", move: "$3,527.21")
+  expect verdict(tab)
+    == "With another $2,499.00, payroll would be covered, with $3,232.79 to spare. Move $3,527.21 into Checking first."
   tab.type("Put off BILL-1125", "Put off 7 days")
-  expect advice(tab) == covered("$6,371.39", move: "$388.61")
+  expect verdict(tab)
+    == "With another $2,499.00, and $3,138.60 of bills put off, payroll would be covered, with $6,371.39 to spare. Move $388.61 into Checking first."
   tab.type("Put off BILL-1127", "Put off 7 days")
-  expect advice(tab) == covered("$7,835.19")
+  expect verdict(tab)
+    == "With another $2,499.00, and $4,602.40 of bills put off, payroll would be covered, with $7,835.19 to spare."
   expect tab.texts(css(".payroll-badge")) == ["Next payroll is covered, with $733.79 to spare"]
 }
 
 test "nothing is to be moved when payroll is short, or when Checking can pay" {
   tab = open_tab("/")
-  expect advice(tab) == ["$13,124.56 short"]
+  expect verdict(tab) == "Payroll is $13,124.56 short."
   tab.visit("/?chase=INV-1233_INV-1242")
-  expect advice(tab) == covered("$292.17", move: "$767.83")
+  expect verdict(tab)
+    == "With another $13,416.73, payroll would be covered, with $292.17 to spare. Move $767.83 into Checking first."
   tab.visit("/?chase=INV-1233_INV-1238")
-  expect advice(tab) == covered("$7,447.84")
+  expect verdict(tab)
+    == "With another $20,572.40, payroll would be covered, with $7,447.84 to spare."
   tab.visit("/?from=2025-07&to=2025-07")
-  expect advice(tab) == covered("$6,043.88")
+  expect verdict(tab) == "Payroll is covered, with $6,043.88 to spare."
   tab.visit("/?from=2026-10&to=2026-10")
-  expect advice(tab) == covered("$445.04", move: "$3,574.96")
+  expect verdict(tab)
+    == "Payroll is covered, with $445.04 to spare. Move $3,574.96 into Checking first."
 }

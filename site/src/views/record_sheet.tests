@@ -1,4 +1,5 @@
 import test_tabs { css, open_tab }
+import ../helpers/tabs { brushed }
 
 with test_tabs
 
@@ -29,7 +30,7 @@ test "brushing an invoice's whole life closes its gap" {
   expect tab.texts(css("dialog dl > div")) == ["Profit $9,248.00", "Change in cash +$9,248.00"]
   expect tab.texts(css(".no-gap")) == ["It leaves no gap between profit and cash."]
   tab.click("Close")
-  expect tab.texts(css(".months")) == ["November 2025 to January 2026"]
+  expect brushed(tab) == "November 2025 to January 2026"
 }
 
 test "equipment from before the first month is brushed only as far back as the timeline goes" {

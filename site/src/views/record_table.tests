@@ -1,10 +1,9 @@
-import test_tabs { BrowserTab, css, open_blank_tab, open_tab }
+import test_tabs { BrowserTab, css, open_tab }
+import ../helpers/tabs { open_with, tally }
 
 with test_tabs
 
 fn rows(tab: BrowserTab) -> List<Text> { tab.texts(css("#records tbody tr")) }
-
-fn tally(tab: BrowserTab) -> Text { tab.texts(css(".tally")).join("") }
 
 test "the records behind the gap come largest first, and add up to it" {
   tab = open_tab("/")
@@ -43,8 +42,7 @@ fn found(tab: BrowserTab, search: Str) -> List<Text> {
 }
 
 test "a search finds the start of a full amount or an effect, on a phone too" {
-  tab = open_tab("/")
-  tab.resize(each(390, 1280), 800)
+  tab = open_with("/", window: (each(390, 1280), 800))
   for search in ["19,540.95", "19540.95", "-$19,540.9", "−$19,540.95"] {
     expect found(tab, search) == ["BILL-1284"]
   }
@@ -71,15 +69,8 @@ test "a number is still found in the text, as well as in the amounts" {
   expect found(tab, "1,249") == ["INV-1249", "BILL-1249", "INV-1256"]  // The last is $1,249.50.
 }
 
-fn open_in(language: Str, address: Str = "/") -> BrowserTab {
-  tab = open_blank_tab(browser: language)
-  tab.set_language(language)
-  tab.visit(address)
-  tab
-}
-
 test "a date is found as it's shown, in a British, an Australian or an Indian browser too" {
-  tab = open_in(each("en-US", "en-GB", "en-AU", "en-IN"))
+  tab = open_with("/", language: each("en-US", "en-GB", "en-AU", "en-IN"))
   expect found(tab, "Oct 20, 2026") == ["BILL-1263"]
   expect tally(tab) == "The whole gap: 1 record found, coming to −$17,717.50"
   expect found(tab, "Dec 4, 2026")
@@ -93,7 +84,7 @@ const languages: List<Text> = ["en-GB", "en-AU", "en-IN", "en-DE", "en-CH", "de"
 // Each month of the year has a record on this first page.
 test "in any language, a record is found by all that its row shows" {
   set_time_limit(120s)
-  tab = open_in(each(languages), "/?from=2026-01&to=2026-12&step=withdrawals")
+  tab = open_with("/?from=2026-01&to=2026-12&step=withdrawals", language: each(languages))
   tab.type("Rows per page", "25")
   shown = rows(tab)
   expect shown.size == 13
@@ -105,7 +96,8 @@ test "in any language, a record is found by all that its row shows" {
 test "in any language, a search finds what it does in an American browser" {
   set_time_limit(120s)
   address = "/?from=2026-09&to=2026-12"
-  (american, tab) = (open_in("en-US", address), open_in(each(languages), address))
+  american = open_with(address, language: "en-US")
+  tab = open_with(address, language: each(languages))
   searches = [
     "sep", "sept", "20 oct", "20.", "4,", "okt", "2026-10-20", "20/10", "1,284", "1.284", "1’284",
     "12,84", "١٢٨٤", "4,500.00", "4.500,00", "BILL", "ınv",
@@ -163,9 +155,7 @@ test "a new question starts from the first page" {
 // has larger text.
 test "at every width, the effects are inside the panel and each reference is on one line" {
   set_time_limit(120s)
-  tab = open_blank_tab()
-  if each(false, true) { tab.add_touch_screen() }
-  tab.visit(each("/", "/?from=2025-01&to=2026-12"))
+  tab = open_with(each("/", "/?from=2025-01&to=2026-12"), has_touch_screen: each(false, true))
   for width in [320, 390, 769, 820, 850, 900] + List.filled_by(28, i => 704 + 16 * i) {
     tab.resize(width, 800)
     inside = tab.bounding_box(css("#records > header"))
@@ -179,9 +169,7 @@ test "at every width, the effects are inside the panel and each reference is on 
 }
 
 test "where the words wrap, each × stays on one line with its number" {
-  tab = open_blank_tab()
-  if each(false, true) { tab.add_touch_screen() }
-  tab.visit("/")
+  tab = open_with("/", has_touch_screen: each(false, true))
   expect tab.texts(css("#records .units")) == ["× 165", "× 540", "× 64", "× 210", "× 236", "× 85"]
   for width in [320, 769, 800, 820, 850, 900] {
     tab.resize(width, 800)

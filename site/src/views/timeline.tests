@@ -1,4 +1,5 @@
 import test_tabs { BrowserTab, css, open_tab, wait }
+import ../helpers/tabs { brushed, open_with }
 
 with test_tabs
 
@@ -18,8 +19,6 @@ fn sweep(tab: BrowserTab, from: F64, to: F64, y: F64 = 30.0) {
   tab.pointer_up()
   wait(1s)
 }
-
-fn brushed(tab: BrowserTab) -> Text { tab.texts(css(".months")).join("") }
 
 test "brushing months, in either direction, rebuilds the bridge" {
   tab = open_tab("/")
@@ -185,17 +184,10 @@ fn touch(tab: BrowserTab, at: (F64, F64), right: F64 = 0.0, down: F64 = 0.0) {
   if (right, down) != (0.0, 0.0) { tab.finger_move(css(track), at.0 + right, at.1 + down) }
 }
 
-fn open_at(width: Int, address: Str) -> BrowserTab {
-  tab = open_tab(address)
-  tab.resize(width, 800)
-  wait(200ms)
-  tab
-}
-
 const second_half = "/?from=2025-07&to=2025-12"
 
 test "on a phone, a tap on either rim of a handle changes nothing" {
-  tab = open_at(each(390, 320), second_half)
+  tab = open_with(second_half, window: (each(390, 320), 800))
   for rim in rims(tab, "First month") + rims(tab, "Last month") {
     touch(tab, rim)
     tab.finger_up()
@@ -204,7 +196,7 @@ test "on a phone, a tap on either rim of a handle changes nothing" {
 }
 
 test "on a phone, an edge that's dragged a month by either rim moves a month" {
-  tab = open_at(each(390, 320), second_half)
+  tab = open_with(second_half, window: (each(390, 320), 800))
   touch(tab, rims(tab, "First month")[each(0, 1)], right: x_of(tab, 1.0))
   tab.finger_up()
   expect brushed(tab) == "August to December 2025"
@@ -234,7 +226,7 @@ fn holds(tab: BrowserTab, handle: Str) -> List<(F64, F64)> {
 
 test "a press anywhere on any handle changes no months, and leaves nothing for Back to undo" {
   set_time_limit(120s)
-  (tab, pointer) = (open_at(each(320, 1280), second_half), each(Pointer.all))
+  (tab, pointer) = (open_with(second_half, window: (each(320, 1280), 800)), each(Pointer.all))
   tab.click("Winter loss")
   wait(200ms)
   for handle in ["First month", "Last month", "Chosen months"] {
@@ -259,7 +251,7 @@ fn edges(tab: BrowserTab) -> List<Int?> {
 
 test "an edge moves by the nearest whole number of months, wherever its handle is held" {
   set_time_limit(120s)
-  (tab, pointer) = (open_at(each(320, 1280), second_half), each(Pointer.all))
+  (tab, pointer) = (open_with(second_half, window: (each(320, 1280), 800)), each(Pointer.all))
   month = x_of(tab, 1.0)
   for handle in ["First month", "Last month"] {
     for hold in holds(tab, handle) {
@@ -278,7 +270,7 @@ test "an edge moves by the nearest whole number of months, wherever its handle i
 }
 
 test "a finger that's starting to scroll shows no other month" {
-  tab = open_at(390, "/")
+  tab = open_with("/", window: (390, 800))
   touch(tab, (x_of(tab, 3.5), 30.0), right: 1.0, down: 6.0)
   expect brushed(tab) == "October to December 2026"
   tab.finger_up()
@@ -286,7 +278,7 @@ test "a finger that's starting to scroll shows no other month" {
 }
 
 test "a tap chooses a month, and a level drag previews months until it's let go" {
-  tab = open_at(390, "/")
+  tab = open_with("/", window: (390, 800))
   april = (x_of(tab, 3.5), 30.0)
   touch(tab, april)
   tab.finger_up()
@@ -313,7 +305,7 @@ fn is_a_drag(right: Int, down: Int) -> Bool { right.abs() >= 5 and right.abs() >
 
 test "whichever way a finger slides, only a drag shows months, and only a drag or a tap chooses" {
   set_time_limit(120s)
-  (tab, before) = (open_at(390, "/"), "October to December 2026")
+  (tab, before) = (open_with("/", window: (390, 800)), "October to December 2026")
   landing = end_of_april(tab, 30.0)
   for (right, down) in slides {
     dragged = if right > 0 { "April to May 2025" } else { "April 2025" }
@@ -333,7 +325,7 @@ test "whichever way a finger slides, only a drag shows months, and only a drag o
 test "a finger that never begins a drag doesn't move a handle, however narrow the months" {
   set_time_limit(120s)
   address = "/?from=2025-02&to=2025-08"
-  tab = open_at(320, address)
+  tab = open_with(address, window: (320, 800))
   landing = each(rims(tab, "First month")[0], rims(tab, "Last month")[1], end_of_april(tab, 8.0))
   for (right, down) in [(4.9, 0.0), (-4.9, 0.0), (4.0, 4.0), (7.0, 8.0), (-7.0, -8.0)] {
     touch(tab, landing, right: right, down: down)
@@ -344,7 +336,7 @@ test "a finger that never begins a drag doesn't move a handle, however narrow th
 }
 
 test "a finger's drag goes on once it's begun, wherever the finger then goes" {
-  tab = open_at(390, "/")
+  tab = open_with("/", window: (390, 800))
   (x, y) = (x_of(tab, 3.5), 30.0)
   touch(tab, (x, y), right: x_of(tab, 3.0))
   tab.finger_move(css(track), x + x_of(tab, 1.0), y + 40.0)
@@ -356,14 +348,14 @@ test "a finger's drag goes on once it's begun, wherever the finger then goes" {
 
 const all_charts = "customer supplier product"
 
-// Opens the page with some charts unfolded, and scrolls down.
-fn open_scrolled(address: Str, size: (Int, Int), unfolded: Str, down: F64) -> BrowserTab {
-  tab = open_tab(address)
-  tab.resize(size.0, size.1)
-  for facet in unfolded.words() { tab.click(css("#by-{facet} .more")) }
+fn unfold(tab: BrowserTab, charts: Str) {
+  for facet in charts.words() { tab.click(css("#by-{facet} .more")) }
+}
+
+// Scrolls until the page's top is this many pixels above the window's.
+fn scroll_to(tab: BrowserTab, down: F64) {
   tab.scroll_by(css(track), 0.0, down + tab.bounding_box(css(".page")).y)
   wait(1s)
-  tab
 }
 
 // Presses on January 2025, drags over the months, and leaves the pointer down. It aims by January's
@@ -385,7 +377,9 @@ test "on a laptop, with charts unfolded and the page scrolled, the timeline hold
     ((1440, 900), "supplier", 300.0),
     ((1366, 768), all_charts, 360.0),
   )
-  tab = open_scrolled("/", size, unfolded, down)
+  tab = open_with("/", window: size)
+  unfold(tab, unfolded)
+  scroll_to(tab, down)
   expect tab.bounding_box(css(".page")).y == -down
   expect_a_still_drag(tab, List.filled_by(12, month => month))
   followed = tab.texts(css(".step, .chart"))
@@ -401,7 +395,9 @@ test "in any window, and wherever it's scrolled with the timeline in sight, a dr
   set_time_limit(240s)
   size = each((1366, 768), (1120, 600), (1366, 2800), (660, 800))
   (address, unfolded) = each(("/", all_charts), ("/?from=2025-04&to=2025-04", "supplier"))
-  tab = open_scrolled(address, size, unfolded, 0.0)
+  tab = open_with(address, window: size)
+  unfold(tab, unfolded)
+  scroll_to(tab, 0.0)
   loop {
     (before, top) = (tab.bounding_box(css(track)), tab.bounding_box(css(".page")).y)
     expect_a_still_drag(tab, [0, 2, 11, 21, 23])
@@ -409,8 +405,7 @@ test "in any window, and wherever it's scrolled with the timeline in sight, a dr
     tab.pointer_up()
     expect tab.bounding_box(css(track)) == before
 
-    tab.scroll_by(css(track), 0.0, 80.0)
-    wait(1s)
+    scroll_to(tab, 80.0 - top)
     if tab.bounding_box(css(".page")).y == top or tab.bounding_box(css(track)).y < -60.0 { break }
   }
 }
