@@ -1,6 +1,7 @@
 // The figures that the page tests spell out come from the double-entry ledger in audit/. The top of
 // audit/answers.tests says how to print them again.
 import test_tabs { css, open_tab }
+import ./helpers/pointers { finger, over, track }
 import ./helpers/tabs { brushed, open_with }
 import ./rules/bridge { Figure }
 
@@ -85,10 +86,10 @@ test "a step can be chosen on the bridge or in the sentence, and choosing it aga
 test "the page fits each screen, and the timeline holds still while the words above it change" {
   set_time_limit(120s)
   tab = open_with("/", window: (each(320, 360, 390, 820, 1280), 800))
-  top = tab.bounding_box(css(".track")).y
+  top = track(tab).y
   for preset in ["Winter loss", "2025", "2026", "All"] {
     tab.click(preset)
-    expect tab.bounding_box(css(".track")).y == top
+    expect track(tab).y == top
     expect not tab.overflows_horizontally(css("html"))
   }
 }
@@ -100,7 +101,7 @@ test "at every width, the longest sentence doesn't push the timeline down" {
     == ["the owner’s withdrawals", "new equipment less wear", "paying off supplier bills"]
   for rems in 20..=90 {
     for tab in [usual, longest] { tab.resize(rems * 16, 800) }
-    expect longest.bounding_box(css(".track")).y == usual.bounding_box(css(".track")).y
+    expect track(longest).y == track(usual).y
   }
 }
 
@@ -108,21 +109,21 @@ test "at every width, the longest sentence doesn't push the timeline down" {
 test "on a small tablet the timeline is close under the sentence, and holds still in a drag" {
   set_time_limit(120s)
   tab = open_with("/", window: (each(672, 712), 800), has_touch_screen: true)
-  (sentence, track) = (tab.bounding_box(css(".culprits")), tab.bounding_box(css(".track")))
+  (sentence, top) = (tab.bounding_box(css(".culprits")), track(tab).y)
   expect tab.bounding_boxes(css(".panel"))[0].y - (sentence.y + sentence.height) < 20.0
 
-  tab.finger_down(css(".track"), track.width * 4.5 / 24.0, 60.0)
+  finger.press(tab, over(tab, 4.5, y: 60.0))
   for month in 0..24 {
-    tab.finger_move(css(".track"), track.width * (F64(month) + 0.5) / 24.0, 60.0)
-    expect tab.bounding_box(css(".track")).y == track.y
+    finger.move(tab, over(tab, F64(month) + 0.5, y: 60.0))
+    expect track(tab).y == top
   }
 
   expect brushed(tab) == "May 2025 to December 2026"
-  tab.finger_up()
+  finger.lift(tab)
 
   // This sentence takes only one line.
   tab.visit("/?from=2025-10&to=2026-02")
-  expect tab.bounding_box(css(".track")).y == track.y
+  expect track(tab).y == top
 }
 
 test "the bridge doesn't run into the records where the charts first fit beside it" {

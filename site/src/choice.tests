@@ -1,4 +1,5 @@
 import test_tabs { BrowserTab, css, open_tab, wait }
+import ./helpers/pointers { finger, mouse, over, rims }
 import ./helpers/tabs { verdict }
 
 with test_tabs
@@ -17,10 +18,9 @@ test "the address brings back the months, the step and the name" {
 
 test "Back undoes a click, and then a whole drag" {
   tab = open_tab("/")
-  tab.point_at(css(".track"), 15.0, 30.0)
-  tab.pointer_down()
-  for x in [45.0, 75.0, 105.0] { tab.point_at(css(".track"), x, 30.0) }
-  tab.pointer_up()
+  mouse.press(tab, over(tab, 0.5))
+  for months in [1.5, 2.5, 3.5] { mouse.move(tab, over(tab, months)) }
+  mouse.lift(tab)
   tab.click(css("#step-stock"))
   expect shown(tab) == ["January to April 2025", "Stock"]
   tab.back()
@@ -40,9 +40,8 @@ test "Back undoes just the last months that were chosen with the keyboard" {
 test "scrolling with a finger that lands on the timeline leaves nothing for Back to undo" {
   tab = open_tab("/")
   tab.click("Winter loss")
-  tab.finger_down(css(".track"), 15.0, 90.0)
-  tab.finger_move(css(".track"), 17.0, -60.0)
-  tab.finger_up()
+  finger.slide(tab, over(tab, 0.5, y: 90.0), 2.0, down: -150.0)
+  finger.lift(tab)
   expect shown(tab) == ["January to February 2026"]
   tab.back()
   expect shown(tab) == ["October to December 2026"]
@@ -53,8 +52,7 @@ type Move = drag_and_return | escape | scroll | click | enter | arrow | step | d
 
 // Each `turn` drags over other months, so that making the same move twice chooses something new.
 fn make(tab: BrowserTab, move: Move, turn: Int) {
-  track = css(".track")
-  x = 135.0 + 30.0 * F64(turn)
+  (first, last) = (4.5 + F64(turn), 6.5 + F64(turn))
   preset = if shown(tab)[0] == "January to February 2026" { "Best quarter" } else { "Winter loss" }
   match move {
     :click => tab.click(preset)
@@ -62,24 +60,21 @@ fn make(tab: BrowserTab, move: Move, turn: Int) {
     :arrow => tab.press_in("First month", "left")
     :step => tab.press_in(css("#step-stock"), "enter")
     :drag | :escape => {
-      tab.point_at(track, x, 30.0)
-      tab.pointer_down()
-      tab.point_at(track, x + 60.0, 30.0)
+      mouse.press(tab, over(tab, first))
+      mouse.move(tab, over(tab, last))
       if move == :escape { tab.press("escape") }
-      tab.pointer_up()
+      mouse.lift(tab)
     }
     :drag_and_return => {
       wait(200ms)
-      (box, left) = (tab.bounding_box(css(".whole")), tab.bounding_box(track).x)
-      tab.point_at(track, box.x - left + 10.0, 8.0)
-      tab.pointer_down()
-      for to in [300.0, box.x - left + 10.0] { tab.point_at(track, to, 8.0) }
-      tab.pointer_up()
+      top_bar = (rims(tab, "Chosen months")[0].0 + 9.0, 8.0)
+      mouse.press(tab, top_bar)
+      for to in [over(tab, 10.5, y: 8.0), top_bar] { mouse.move(tab, to) }
+      mouse.lift(tab)
     }
     :scroll => {
-      tab.finger_down(track, x + 60.0, 90.0)
-      tab.finger_move(track, x + 62.0, 50.0)
-      tab.finger_up()
+      finger.slide(tab, over(tab, last, y: 90.0), 2.0, down: -40.0)
+      finger.lift(tab)
     }
   }
 }
@@ -155,11 +150,10 @@ test "a tick that names no overdue invoice is ignored, and a repeat counts once"
 
 test "a drag over another last month shows it with no plan, and canceling brings the plan back" {
   tab = open_tab("/?chase=INV-1233")
-  tab.point_at(css(".edge.end"), 4.0, 40.0)
-  tab.pointer_down()
-  tab.point_at(css(".month:nth-of-type(23)"), 25.0, 40.0)
+  mouse.press(tab, rims(tab, "Last month")[0])
+  mouse.move(tab, over(tab, 22.5))
   expect shown(tab) == ["October to November 2026"] and not tab.is_checked(hotel)
   tab.press("escape")
-  tab.pointer_up()
+  mouse.lift(tab)
   expect shown(tab) == ["October to December 2026"] and tab.is_checked(hotel)
 }

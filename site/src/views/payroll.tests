@@ -1,4 +1,5 @@
 import test_tabs { BrowserTab, css, open_tab, wait }
+import ../helpers/pointers { finger, over }
 import ../helpers/tabs { verdict }
 
 with test_tabs
@@ -78,9 +79,8 @@ test "the ticks are kept when a finger scrolls from the timeline" {
   tab = open_tab("/")
   tab.click("Collect INV-1233 from Grand Alder Hotel")
   tab.click("Best quarter")
-  tab.finger_down(css(".track"), 15.0, 30.0)
-  tab.finger_move(css(".track"), 17.0, 100.0)
-  tab.finger_up()
+  finger.slide(tab, over(tab, 0.5), 2.0, down: 70.0)
+  finger.lift(tab)
   expect tab.is_checked("Collect INV-1233 from Grand Alder Hotel")
 }
 

@@ -1,24 +1,10 @@
 import test_tabs { BrowserTab, css, open_tab, wait }
+import ../helpers/pointers {
+  Point, Pointer, finger, mouse, on_track, over, rims, sweep, track, width_of,
+}
 import ../helpers/tabs { brushed, open_with }
 
 with test_tabs
-
-const track = ".track"
-
-// Moves the pointer to a number of months from the timeline's left edge.
-fn point(tab: BrowserTab, months: F64, y: F64 = 30.0) {
-  tab.point_at(css(track), x_of(tab, months), y)
-}
-
-fn x_of(tab: BrowserTab, months: F64) -> F64 { tab.bounding_box(css(track)).width * months / 24.0 }
-
-fn sweep(tab: BrowserTab, from: F64, to: F64, y: F64 = 30.0) {
-  point(tab, from, y: y)
-  tab.pointer_down()
-  point(tab, to, y: y)
-  tab.pointer_up()
-  wait(1s)
-}
 
 test "brushing months, in either direction, rebuilds the bridge" {
   tab = open_tab("/")
@@ -36,13 +22,13 @@ test "brushing months, in either direction, rebuilds the bridge" {
 test "a click chooses one month, and moving on afterward changes nothing" {
   tab = open_tab("/")
   sweep(tab, 22.5, 22.5)
-  point(tab, 3.5)
+  mouse.move(tab, over(tab, 3.5))
   expect brushed(tab) == "November 2026"
 }
 
 test "a right click brushes nothing" {
   tab = open_tab("/")
-  tab.right_click(css(track))
+  tab.right_click(css(".track"))
   expect brushed(tab) == "October to December 2026"
 }
 
@@ -54,28 +40,28 @@ test "an edge can be dragged, and so can the whole brush" {
   expect brushed(tab) == "July to December 2025"
   sweep(tab, 12.0, 1.0, y: 70.0)
   expect brushed(tab) == "July 2025"
-  (whole, box) = (tab.bounding_box(css(track)), tab.bounding_box(css(".brush")))
-  expect (box.x - whole.x - x_of(tab, 6.0)).abs() < 1.0 and (box.width - x_of(tab, 1.0)).abs() < 1.0
+  (whole, box) = (track(tab), tab.bounding_box(css(".brush")))
+  expect (box.x - whole.x - width_of(tab, 6.0)).abs() < 1.0
+    and (box.width - width_of(tab, 1.0)).abs() < 1.0
 }
 
 test "Escape puts back what was brushed before the drag" {
   tab = open_tab("/")
-  point(tab, 0.5)
-  tab.pointer_down()
-  point(tab, 1.5)
+  mouse.press(tab, over(tab, 0.5))
+  mouse.move(tab, over(tab, 1.5))
   expect brushed(tab) == "January to February 2025"
   tab.press("escape")
-  point(tab, 4.5)
-  tab.pointer_up()
+  mouse.move(tab, over(tab, 4.5))
+  mouse.lift(tab)
   expect brushed(tab) == "October to December 2026"
 }
 
 test "a second finger is ignored, and an interrupted touch is undone" {
   tab = open_tab("/")
-  tab.finger_down(css(track), x_of(tab, 2.5), 30.0)
+  finger.press(tab, over(tab, 2.5))
   expect brushed(tab) == "October to December 2026"
-  tab.finger_move(css(track), x_of(tab, 6.5), 30.0)
-  tab.finger_down(css(track), x_of(tab, 15.5), 30.0, finger: 2)
+  finger.move(tab, over(tab, 6.5))
+  tab.finger_down(css(".track"), width_of(tab, 15.5), 30.0, finger: 2)
   tab.finger_up(finger: 2)
   expect brushed(tab) == "March to July 2025"
   tab.cancel_touch()
@@ -100,7 +86,7 @@ test "the page keys move a quarter, and a browser's shortcut moves nothing" {
   tab.press_in("Chosen months", "PageUp")
   expect brushed(tab) == "October to November 2025"
   tab.press_in("First month", "PageDown")
-  for held in ["alt", "ctrl", "meta"] { tab.press_in("Last month", "{held}+up") }
+  for key in ["alt", "ctrl", "meta"] { tab.press_in("Last month", "{key}+up") }
   expect brushed(tab) == "July to November 2025"
 }
 
@@ -166,60 +152,26 @@ test "at every width, each amount is beside its line, in the panel, and clear of
   }
 }
 
-// A point in the window, as the track's own coordinates, which stay put while a handle moves.
-fn on_track(tab: BrowserTab, x: F64, y: F64) -> (F64, F64) {
-  box = tab.bounding_box(css(track))
-  (x - box.x, y - box.y)
-}
-
-// The points 1 pixel inside a handle's left rim and its right rim.
-fn rims(tab: BrowserTab, handle: Str) -> List<(F64, F64)> {
-  box = tab.bounding_box(handle)
-  [1.0, box.width - 1.0].map(inside => on_track(tab, box.x + inside, box.y + box.height / 2.0))
-}
-
-// Puts a finger on a point of the track, slides it, and leaves it there.
-fn touch(tab: BrowserTab, at: (F64, F64), right: F64 = 0.0, down: F64 = 0.0) {
-  tab.finger_down(css(track), at.0, at.1)
-  if (right, down) != (0.0, 0.0) { tab.finger_move(css(track), at.0 + right, at.1 + down) }
-}
-
 const second_half = "/?from=2025-07&to=2025-12"
 
 test "on a phone, a tap on either rim of a handle changes nothing" {
   tab = open_with(second_half, window: (each(390, 320), 800))
   for rim in rims(tab, "First month") + rims(tab, "Last month") {
-    touch(tab, rim)
-    tab.finger_up()
+    finger.press(tab, rim)
+    finger.lift(tab)
     expect (brushed(tab), tab.address()) == ("July to December 2025", second_half)
   }
 }
 
 test "on a phone, an edge that's dragged a month by either rim moves a month" {
   tab = open_with(second_half, window: (each(390, 320), 800))
-  touch(tab, rims(tab, "First month")[each(0, 1)], right: x_of(tab, 1.0))
-  tab.finger_up()
+  finger.slide(tab, rims(tab, "First month")[each(0, 1)], width_of(tab, 1.0))
+  finger.lift(tab)
   expect brushed(tab) == "August to December 2025"
 }
 
-type Pointer = mouse | finger
-
-fn Pointer.press(self, tab: BrowserTab, at: (F64, F64)) {
-  if self == :finger { return touch(tab, at) }
-  tab.point_at(css(track), at.0, at.1)
-  tab.pointer_down()
-}
-
-fn Pointer.move(self, tab: BrowserTab, x: F64, y: F64) {
-  if self == :finger { tab.finger_move(css(track), x, y) } else { tab.point_at(css(track), x, y) }
-}
-
-fn Pointer.lift(self, tab: BrowserTab) {
-  if self == :finger { tab.finger_up() } else { tab.pointer_up() }
-}
-
 // Five points, evenly spread from one of a handle's rims to the other.
-fn holds(tab: BrowserTab, handle: Str) -> List<(F64, F64)> {
+fn holds(tab: BrowserTab, handle: Str) -> List<Point> {
   [left, right] = rims(tab, handle) else panic("a handle has two rims")
   List.filled_by(5, i => (left.0 + (right.0 - left.0) * F64(i) / 4.0, left.1))
 }
@@ -252,12 +204,12 @@ fn edges(tab: BrowserTab) -> List<Int?> {
 test "an edge moves by the nearest whole number of months, wherever its handle is held" {
   set_time_limit(120s)
   (tab, pointer) = (open_with(second_half, window: (each(320, 1280), 800)), each(Pointer.all))
-  month = x_of(tab, 1.0)
+  month = width_of(tab, 1.0)
   for handle in ["First month", "Last month"] {
     for hold in holds(tab, handle) {
       pointer.press(tab, hold)
       for (distance, months) in [(2.4, 2), (0.6, 1), (-0.4, 0), (-1.6, -2), (0.4, 0)] {
-        pointer.move(tab, hold.0 + distance * month, hold.1)
+        pointer.move(tab, (hold.0 + distance * month, hold.1))
         expect edges(tab)
           == if handle == "First month" { [6 + months, 11] } else { [6, 11 + months] }
       }
@@ -271,31 +223,31 @@ test "an edge moves by the nearest whole number of months, wherever its handle i
 
 test "a finger that's starting to scroll shows no other month" {
   tab = open_with("/", window: (390, 800))
-  touch(tab, (x_of(tab, 3.5), 30.0), right: 1.0, down: 6.0)
+  finger.slide(tab, over(tab, 3.5), 1.0, down: 6.0)
   expect brushed(tab) == "October to December 2026"
-  tab.finger_up()
+  finger.lift(tab)
   expect (brushed(tab), tab.address()) == ("October to December 2026", "/")
 }
 
 test "a tap chooses a month, and a level drag previews months until it's let go" {
   tab = open_with("/", window: (390, 800))
-  april = (x_of(tab, 3.5), 30.0)
-  touch(tab, april)
-  tab.finger_up()
+  april = over(tab, 3.5)
+  finger.press(tab, april)
+  finger.lift(tab)
   expect (brushed(tab), tab.address()) == ("April 2025", "/?from=2025-04&to=2025-04&step=gap")
   tab.back()
   wait(200ms)
-  touch(tab, april, right: x_of(tab, 3.0))
+  finger.slide(tab, april, width_of(tab, 3.0))
   expect (brushed(tab), tab.address()) == ("April to July 2025", "/")
-  tab.finger_up()
+  finger.lift(tab)
   expect tab.address() == "/?from=2025-04&to=2025-07&step=gap"
 }
 
 // Where a finger lands: a pixel or two short of May 2025, so that a slip to the right is over it.
 // It's on a whole pixel of the window, so that each slide is exact.
-fn end_of_april(tab: BrowserTab, y: F64) -> (F64, F64) {
-  box = tab.bounding_box(css(track))
-  on_track(tab, (box.x + x_of(tab, 4.0)).floor() - 1.0, (box.y + y).floor())
+fn end_of_april(tab: BrowserTab, y: F64) -> Point {
+  box = track(tab)
+  on_track(tab, (box.x + width_of(tab, 4.0)).floor() - 1.0, (box.y + y).floor())
 }
 
 const slides: List<(Int, Int)> =
@@ -311,9 +263,9 @@ test "whichever way a finger slides, only a drag shows months, and only a drag o
     dragged = if right > 0 { "April to May 2025" } else { "April 2025" }
     previewed: Text = if is_a_drag(right, down) { dragged } else { before }
     is_a_tap = not is_a_drag(right, down) and right * right + down * down <= 25
-    touch(tab, landing, right: F64(right), down: F64(down))
+    finger.slide(tab, landing, F64(right), down: F64(down))
     expect (right, down, brushed(tab)) == (right, down, previewed)
-    tab.finger_up()
+    finger.lift(tab)
     expect (right, down, brushed(tab))
       == (right, down, if is_a_tap { "April 2025" } else { previewed })
     if is_a_tap or is_a_drag(right, down) { tab.back() }
@@ -328,21 +280,21 @@ test "a finger that never begins a drag doesn't move a handle, however narrow th
   tab = open_with(address, window: (320, 800))
   landing = each(rims(tab, "First month")[0], rims(tab, "Last month")[1], end_of_april(tab, 8.0))
   for (right, down) in [(4.9, 0.0), (-4.9, 0.0), (4.0, 4.0), (7.0, 8.0), (-7.0, -8.0)] {
-    touch(tab, landing, right: right, down: down)
+    finger.slide(tab, landing, right, down: down)
     expect brushed(tab) == "February to August 2025"
-    tab.finger_up()
+    finger.lift(tab)
     expect tab.address() == address
   }
 }
 
 test "a finger's drag goes on once it's begun, wherever the finger then goes" {
   tab = open_with("/", window: (390, 800))
-  (x, y) = (x_of(tab, 3.5), 30.0)
-  touch(tab, (x, y), right: x_of(tab, 3.0))
-  tab.finger_move(css(track), x + x_of(tab, 1.0), y + 40.0)
+  (x, y) = over(tab, 3.5)
+  finger.slide(tab, (x, y), width_of(tab, 3.0))
+  finger.move(tab, (x + width_of(tab, 1.0), y + 40.0))
   expect brushed(tab) == "April to May 2025"
-  tab.finger_move(css(track), x, y + 40.0)
-  tab.finger_up()
+  finger.move(tab, (x, y + 40.0))
+  finger.lift(tab)
   expect brushed(tab) == "April 2025"
 }
 
@@ -354,18 +306,18 @@ fn unfold(tab: BrowserTab, charts: Str) {
 
 // Scrolls until the page's top is this many pixels above the window's.
 fn scroll_to(tab: BrowserTab, down: F64) {
-  tab.scroll_by(css(track), 0.0, down + tab.bounding_box(css(".page")).y)
+  tab.scroll_by(css(".track"), 0.0, down + tab.bounding_box(css(".page")).y)
   wait(1s)
 }
 
 // Presses on January 2025, drags over the months, and leaves the pointer down. It aims by January's
 // label, since pointing at the track would scroll all of that into view.
 fn expect_a_still_drag(tab: BrowserTab, months: [Int]) {
-  before = tab.bounding_box(css(track))
+  before = track(tab)
   for at, month in months {
-    tab.point_at(css(".month:first-of-type .label"), x_of(tab, F64(month) + 0.5), 5.0)
+    tab.point_at(css(".month:first-of-type .label"), width_of(tab, F64(month) + 0.5), 5.0)
     if at == 0 { tab.pointer_down() }
-    now = tab.bounding_box(css(track))
+    now = track(tab)
     expect (month, now.x, (now.y - before.y).round().abs()) == (month, before.x, 0.0)
   }
 }
@@ -383,7 +335,7 @@ test "on a laptop, with charts unfolded and the page scrolled, the timeline hold
   expect tab.bounding_box(css(".page")).y == -down
   expect_a_still_drag(tab, List.filled_by(12, month => month))
   followed = tab.texts(css(".step, .chart"))
-  tab.pointer_up()
+  mouse.lift(tab)
   expect (brushed(tab), tab.address())
     == ("January to December 2025", "/?from=2025-01&to=2025-12&step=gap")
   expect tab.texts(css(".step, .chart")) == followed
@@ -399,13 +351,13 @@ test "in any window, and wherever it's scrolled with the timeline in sight, a dr
   unfold(tab, unfolded)
   scroll_to(tab, 0.0)
   loop {
-    (before, top) = (tab.bounding_box(css(track)), tab.bounding_box(css(".page")).y)
+    (before, top) = (track(tab), tab.bounding_box(css(".page")).y)
     expect_a_still_drag(tab, [0, 2, 11, 21, 23])
     tab.press("escape")
-    tab.pointer_up()
-    expect tab.bounding_box(css(track)) == before
+    mouse.lift(tab)
+    expect track(tab) == before
 
     scroll_to(tab, 80.0 - top)
-    if tab.bounding_box(css(".page")).y == top or tab.bounding_box(css(track)).y < -60.0 { break }
+    if tab.bounding_box(css(".page")).y == top or track(tab).y < -60.0 { break }
   }
 }
