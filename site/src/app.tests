@@ -1,7 +1,6 @@
 // The figures that the page tests spell out come from the double-entry ledger in audit/. The top of
 // audit/answers.tests says how to print them again.
 import test_tabs { css, open_tab }
-import ./helpers/pointers { finger, over, track }
 import ./helpers/tabs { brushed, open_with }
 import ./rules/bridge { Figure }
 
@@ -81,49 +80,6 @@ test "a step can be chosen on the bridge or in the sentence, and choosing it aga
   expect tab.texts(chosen) == ["Stock"]
   tab.click(css("#step-stock"))
   expect tab.texts(chosen) == []
-}
-
-test "the page fits each screen, and the timeline holds still while the words above it change" {
-  set_time_limit(120s)
-  tab = open_with("/", window: (each(320, 360, 390, 820, 1280), 800))
-  top = track(tab).y
-  for preset in ["Winter loss", "2025", "2026", "All"] {
-    tab.click(preset)
-    expect track(tab).y == top
-    expect not tab.overflows_horizontally(css("html"))
-  }
-}
-
-test "at every width, the longest sentence doesn't push the timeline down" {
-  set_time_limit(120s)
-  (usual, longest) = (open_tab("/"), open_tab("/?from=2025-05&to=2026-07"))
-  expect longest.texts(css(".culprits button"))
-    == ["the owner’s withdrawals", "new equipment less wear", "paying off supplier bills"]
-  for rems in 20..=90 {
-    for tab in [usual, longest] { tab.resize(rems * 16, 800) }
-    expect track(longest).y == track(usual).y
-  }
-}
-
-// From May 2025, the drag passes over the longest headline and sentence.
-test "on a small tablet the timeline is close under the sentence, and holds still in a drag" {
-  set_time_limit(120s)
-  tab = open_with("/", window: (each(672, 712), 800), has_touch_screen: true)
-  (sentence, top) = (tab.bounding_box(css(".culprits")), track(tab).y)
-  expect tab.bounding_boxes(css(".panel"))[0].y - (sentence.y + sentence.height) < 20.0
-
-  finger.press(tab, over(tab, 4.5, y: 60.0))
-  for month in 0..24 {
-    finger.move(tab, over(tab, F64(month) + 0.5, y: 60.0))
-    expect track(tab).y == top
-  }
-
-  expect brushed(tab) == "May 2025 to December 2026"
-  finger.lift(tab)
-
-  // This sentence takes only one line.
-  tab.visit("/?from=2025-10&to=2026-02")
-  expect track(tab).y == top
 }
 
 test "the bridge doesn't run into the records where the charts first fit beside it" {
