@@ -48,7 +48,7 @@ pub fn bridge(ledger: Ledger, months: Months) -> List<Text> {
 
 pub fn bank_check(ledger: Ledger, months: Months) -> List<Text> {
   row = ledger.statement(none, months)
-  [dollars(row[0]), dollars(row[3]), change(row[3] - row[0])]
+  [dollars(row.opening), dollars(row.closing), change(row.closing - row.opening)]
 }
 
 // The headline's two phrases.
@@ -87,7 +87,7 @@ pub fn culprits(ledger: Ledger, months: Months) -> Text {
 pub fn timeline(ledger: Ledger, months: Months) -> List<Text> {
   months.first.through(months.last).map(month => {
     one = Months { first: month, last: month }
-    (profit, cash) = (ledger.figure(:profit, one), ledger.statement(none, one)[3])
+    (profit, cash) = (ledger.figure(:profit, one), ledger.statement(none, one).closing)
     name = "{time.month_names[month.month - 1]} {month.year}"
     "{name}: profit {roughly(profit)}, closing cash {roughly(cash)}"
   })
@@ -106,7 +106,8 @@ pub fn accounts(ledger: Ledger, months: Months) -> List<Text> {
   rows.map(account => {
     row = ledger.statement(account, months)
     title = account?.title else "All accounts"
-    "{title} {dollars(row[0])} {change(row[1])} {change(row[2])} {dollars(row[3])}"
+    changes = "{change(row.outside)} {change(row.moved)}"
+    "{title} {dollars(row.opening)} {changes} {dollars(row.closing)}"
   })
 }
 
@@ -119,7 +120,7 @@ pub fn transfers(ledger: Ledger, months: Months) -> Text {
 // paid out by the end of payday.
 pub fn payroll(ledger: Ledger, months: Months) -> List<Text>? {
   (date, wages) = try ledger.next_wages(months)
-  cash = ledger.statement(none, months)[3]
+  cash = ledger.statement(none, months).closing
   day = "{time.month_names[date.month - 1][..3]} {date.day}, {date.year}"
   paid = ledger.paid_out_by(months, date)
   verdict = if cash >= paid {
@@ -136,7 +137,8 @@ pub fn payroll(ledger: Ledger, months: Months) -> List<Text>? {
 // paid or collected by then goes through Checking, so the other two still have their closing
 // balances.
 pub fn to_move(ledger: Ledger, months: Months, left: Cents) -> List<Text> {
-  checking = left - ledger.statement(:savings, months)[3] - ledger.statement(:till, months)[3]
+  checking =
+    left - ledger.statement(:savings, months).closing - ledger.statement(:till, months).closing
   if checking < 0 <= left { ["Move {dollars(-checking)} into Checking first."] } else { [] }
 }
 

@@ -69,7 +69,7 @@ pub fn write(books: Books, last: YearMonth, wages: Cents, counter: Str, intent: 
   today = last.last_day()
   first = later(today, 1)
   month = first.year_month()
-  var diary = Diary { opening: ledger.statement(none, so_far)[3] }
+  var diary = Diary { opening: ledger.statement(none, so_far).closing }
   var entries: List<Entry> = [
     Entry { date: first, label: "Rent", who: "Market Row Estates", amount: -3_850_00 },
     Entry { date: first.with_day(2), label: "Wages", who: "Staff", amount: -wages },

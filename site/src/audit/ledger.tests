@@ -201,9 +201,11 @@ pub fn Ledger.overdue(self, months: Months) -> List<(Line, Int)> {
   late.sorted_by(((line, _)) => -line.amount)
 }
 
-// The opening balance, what went in less out, the transfers and the closing balance. With no
-// account, it's for all of them together.
-pub fn Ledger.statement(self, account: Account?, months: Months) -> List<Cents> {
+// `outside` is what came in less what went out, and `moved` is the same for the transfers.
+pub data Statement { opening: Cents, outside: Cents, moved: Cents, closing: Cents }
+
+// With no account, it's for all of them together.
+pub fn Ledger.statement(self, account: Account?, months: Months) -> Statement {
   (first, last) = (months.first.first_day(), months.last.last_day())
   capital = if account is none | some(:checking) { @books.opening_cash } else { 0 }
   var opening = capital, outside = 0, moved = 0, closing = capital
@@ -216,7 +218,7 @@ pub fn Ledger.statement(self, account: Account?, months: Months) -> List<Cents> 
     }
   }
 
-  [opening, outside, moved, closing]
+  Statement { opening, outside, moved, closing }
 }
 
 // The amount of each transfer.

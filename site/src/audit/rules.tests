@@ -17,7 +17,7 @@ import ../shop/trading
 import ../words/money
 import ./answers
 import ./diary { Entry, Intent }
-import ./ledger { Ledger, Line, Months }
+import ./ledger { Ledger, Line, Months, Statement }
 
 fn period_of(months: Months) -> Period {
   Period.through(month_of(months.first.first_day()), month_of(months.last.first_day()))
@@ -50,7 +50,12 @@ fn expect_the_same_details(books: Books, ledger: Ledger, months: Months) {
 
   for account in Account.all {
     row = statements.for_account(books, account, period)
-    expect [row.opening, row.outside, row.moved, row.closing] == ledger.statement(account, months)
+    expect Statement {
+      opening: row.opening,
+      outside: row.outside,
+      moved: row.moved,
+      closing: row.closing,
+    } == ledger.statement(account, months)
   }
 
   expect statements.transfers(books.records, period).map(record => record.total)
@@ -78,8 +83,10 @@ test "the ledger gives the figures that were worked out by hand for the tiny boo
   (ledger, february) = (Ledger(tiny_books()), Months("2026-02", "2026-02"))
   expect Figure.all.map(figure => ledger.figure(figure, february))
     == [205_00, 210_00, 150_00, -380_00, -690_00, -25_00, -530_00, -735_00]
-  expect ledger.statement(:checking, february) == [200_00, -205_00, 350_00, 345_00]
-  expect ledger.statement(none, february) == [1_000_00, -530_00, 0, 470_00]
+  expect ledger.statement(:checking, february)
+    == Statement { opening: 200_00, outside: -205_00, moved: 350_00, closing: 345_00 }
+  expect ledger.statement(none, february)
+    == Statement { opening: 1_000_00, outside: -530_00, moved: 0, closing: 470_00 }
   expect ledger.settled(february) == [Line { label: "cafe", amount: 400_00 }]
   expect ledger.overdue(february)
     == [(Line { label: "inn 1", amount: 200_01 }, 14), (Line { label: "inn 2", amount: 90_00 }, 2)]
