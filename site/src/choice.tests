@@ -125,6 +125,12 @@ test "an address that makes no sense shows the best quarter" {
   expect shown(open_tab("/?{query}")) == ["October to December 2026"]
 }
 
+test "a parameter that's given twice takes its first value" {
+  tab = open_tab("/?from=2025-03&from=2025-05&to=2025-06&step=stock&step=bills")
+  expect shown(tab) == ["March to June 2025", "Stock"]
+  expect tab.texts(css(".step[aria-pressed=true] .amount")) == ["−$1,111.08"]
+}
+
 const hotel = "Collect INV-1233 from Grand Alder Hotel"
 
 test "the ticks are in the address, and Back undoes one" {

@@ -1,7 +1,7 @@
 // Reads the page back, and compares it with the ledger. No figure is spelled out here, so these
 // tests need no mending when the made-up books change.
 import test_tabs { BrowserTab, css, open_tab }
-import ../helpers/tabs { tally }
+import ../helpers/tabs { listed, tally }
 import ../rules/bridge { Figure }
 import ../rules/causes { Facet }
 import ../shop/story
@@ -107,8 +107,7 @@ test "searching for a record's effect lists just the records that have that amou
     size = lines[at].amount.abs()
     same = lines.filter(line => line.amount.abs() == size or totals.get(line.label) == size)
     tab.type("Search the records", answers.change(lines[at].amount))
-    expect tab.texts(css("#records .row-link"))
-      == same[..min(same.size, 10)].map(line => line.label)
+    expect listed(tab) == same[..min(same.size, 10)].map(line => line.label)
     expect tab.texts(css(".tally b")) == [answers.dollars(same.sum(line => line.amount))]
   }
 }

@@ -29,3 +29,6 @@ pub fn verdict(tab: BrowserTab) -> Text { tab.texts(css(".verdict, .verdict + p"
 
 // How many records are listed, and what they come to.
 pub fn tally(tab: BrowserTab) -> Text { tab.texts(css(".tally")).join("") }
+
+// The references of the records on the list's current page.
+pub fn listed(tab: BrowserTab) -> List<Text> { tab.texts(css("#records .row-link")) }

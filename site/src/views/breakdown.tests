@@ -148,6 +148,15 @@ test "a chart whose names all cancel out says so, and one that has no names says
     == ["BILL-1142", "+$3,434.47", "BILL-1264", "−$3,434.47"]
 }
 
+test "a supplier's bills can cancel out in the chart of products" {
+  tab = open_tab("/?from=2025-01&to=2025-01&step=stock&by=supplier&name=Two%20Oaks%20Workshop")
+  expect chart(tab, "product") == ["Products", "Each product’s records cancel out."]
+  expect chart(tab, "customer") == ["Customers", "No customer has a part in this."]
+  expect tab.texts(css("#records .row-link, #records .effect"))
+    == ["BILL-1048", "−$697.75", "BILL-1038", "+$669.84", "BILL-1028", "+$27.91"]
+  expect tally(tab) == "Stock, Two Oaks Workshop: 3 records, coming to $0.00"
+}
+
 test "bars share one scale, and run left for money absorbed and right for money freed" {
   tab = open_tab("/")
   wait(1s)

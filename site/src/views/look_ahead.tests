@@ -116,6 +116,15 @@ test "October's lines have its own wages and takings, and no van" {
   expect not lines(tab).any(line => line.contains("Northside Motors"))
 }
 
+// INV-1122 and INV-1124 would both come on Saturday, November 29.
+test "an invoice whose Monday is in the next month is left out, and isn't called pushed" {
+  tab = open_tab("/?from=2025-10&to=2025-10")
+  expect ["INV-1122", "INV-1124"].flat_map(invoice => days_of(tab, invoice)) == []
+  expect tab.count(css(".pushed")) == 0
+  expect warning(tab) == "No day ends below zero. The lowest balance is $4,708.19, on Nov 3."
+  expect (balances(tab)[0], balances(tab)[3]) == ("$18,157.48", "$21,842.79")
+}
+
 test "the rent and a ticked invoice stay on a Sunday, and the bills wait" {
   tab = open_tab("/?from=2026-10&to=2026-10&chase=INV-1223")
   expect lines(tab).filter(line => line.starts_with("Nov 1 ")) == [

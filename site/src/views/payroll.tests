@@ -1,6 +1,6 @@
 import test_tabs { BrowserTab, css, open_tab, wait }
-import ../helpers/pointers { finger, over }
-import ../helpers/tabs { verdict }
+import ../helpers/pointers { finger, mouse, over }
+import ../helpers/tabs { brushed, verdict }
 
 with test_tabs
 
@@ -145,4 +145,27 @@ test "nothing is to be moved when payroll is short, or when Checking can pay" {
   tab.visit("/?from=2026-10&to=2026-10")
   expect verdict(tab)
     == "Payroll is covered, with $445.04 to spare. Move $3,574.96 into Checking first."
+}
+
+test "ticking enough invoices leaves nothing to move" {
+  tab = open_tab("/?from=2025-11&to=2025-11&chase=INV-1120")
+  expect verdict(tab)
+    == "With another $3,079.80, payroll would be covered, with $5,838.28 to spare. Move $1,961.72 into Checking first."
+  tab.click("Collect INV-1122 from Marigold Catering")
+  tab.click("Collect INV-1123 from Grand Alder Hotel")
+  expect verdict(tab)
+    == "With another $5,207.35, payroll would be covered, with $7,965.83 to spare."
+}
+
+test "the verdict and the money to move follow a press, and come back when it's canceled" {
+  address = "/?from=2025-09&to=2025-09&chase=INV-1098"
+  tab = open_tab(address)
+  mouse.press(tab, over(tab, 10.5))
+  expect verdict(tab)
+    == "Payroll is covered, with $2,758.48 to spare. Move $5,041.52 into Checking first."
+  tab.press("escape")
+  mouse.lift(tab)
+  expect (brushed(tab), tab.address()) == ("September 2025", address)
+  expect verdict(tab)
+    == "With another $2,499.00, payroll would be covered, with $3,232.79 to spare. Move $3,527.21 into Checking first."
 }

@@ -1,5 +1,5 @@
 import test_tabs { css, open_tab }
-import ../helpers/tabs { brushed }
+import ../helpers/tabs { brushed, tally }
 
 with test_tabs
 
@@ -16,6 +16,16 @@ test "a record opens to show what happened to it, and its own bridge" {
   expect tab.count(css(".widen")) == 0
   tab.press("escape")
   expect tab.count(css("dialog")) == 0
+}
+
+test "wages are one event, and leave no gap" {
+  tab = open_tab("/?step=cash")
+  tab.type("Search the records", "payroll")
+  expect tally(tab) == "Change in cash: 6 records found, coming to −$43,707.60"
+  tab.click("PAY-1056")
+  expect tab.texts(css(".events li")) == ["Paid from Checking Dec 17, 2026 $7,284.60"]
+  expect tab.texts(css("dialog dl > div")) == ["Profit −$7,284.60", "Change in cash −$7,284.60"]
+  expect tab.texts(css(".no-gap")) == ["It leaves no gap between profit and cash."]
 }
 
 test "brushing an invoice's whole life closes its gap" {

@@ -1,5 +1,5 @@
 import test_tabs { BrowserTab, css, open_tab }
-import ../helpers/tabs { open_with, tally }
+import ../helpers/tabs { listed, open_with, tally }
 
 with test_tabs
 
@@ -24,6 +24,17 @@ test "the records add up to whichever step is chosen" {
   }
 }
 
+test "a heading sorts the records, and leaves their total alone" {
+  (by_date, by_effect) = (open_tab("/"), open_tab("/"))
+  by_date.click("Dated")
+  expect listed(by_date)[..4] == ["BILL-1011", "BILL-1102", "BILL-1192", "BILL-1239"]
+  for _ in 0..2 { by_effect.click("Effect") }
+  expect listed(by_effect)[..3] == ["BILL-1277", "INV-1216", "BILL-1243"]
+  for tab in [by_date, by_effect] {
+    expect tally(tab) == "The whole gap: 50 records, coming to −$96,074.51"
+  }
+}
+
 test "a name and a search each narrow the records and their total" {
   tab = open_tab("/")
   tab.click("unpaid invoices")
@@ -38,7 +49,18 @@ test "a name and a search each narrow the records and their total" {
 // The references of the records that a search finds, on the first page.
 fn found(tab: BrowserTab, search: Str) -> List<Text> {
   tab.type("Search the records", search)
-  tab.texts(css("#records .row-link"))
+  listed(tab)
+}
+
+test "a search is kept through a sort, and through a change of months" {
+  tab = open_tab("/")
+  tab.type("Search the records", "alder")
+  tab.click("Dated")
+  expect tally(tab) == "The whole gap: 9 records found, coming to −$33,427.07"
+  expect (listed(tab).first(), listed(tab).last()) == ("INV-1212", "INV-1257")
+  tab.click("2025")
+  expect tab.value("Search the records") == "alder"
+  expect tally(tab) == "The whole gap: 5 records found, coming to −$11,831.49"
 }
 
 test "a search finds the start of a full amount or an effect, on a phone too" {
