@@ -19,7 +19,6 @@ data Row {
   why: Text,
   total: Cents,
   amount: Cents,
-  found_by: Text = "",
 }
 
 Row is fields.Fields
@@ -37,34 +36,51 @@ fn row_for(cause: Cause) -> Row {
   }
 }
 
-// The table only looks for text, anywhere in a field, and would spell a date as the browser does.
-// So a row that's to be found by its date, or by the start of an amount, is given the search
-// itself, in a field that's searched and never drawn.
-fn Row.marked(self, query: Query) -> Row {
-  words = query.search_words()
-  if words.is_empty() { return self }
-  text = "{@reference} {@date} {dates.day(@date)} {@who} {@what} {@why}"
-  is_found = search.finds(words, text, [@total, @amount])
-  Row { ..self, found_by: if is_found { query.search } else { "" } }
+fn Row.is_found_by(self, words: [Text]) -> Bool {
+  text = "{@reference} {@who} {@what} {@why}"
+  search.finds(words, text, [@total, @amount], dated: "{@date} {dates.day(@date)}")
 }
 
+// The table's own search can't find the start of an amount, and would spell a date as the browser
+// does, so it's never given one. It gets the rows that words/search found, and is told that this
+// filter is on, so that it offers "Clear filters" if there are none.
+const search_filter = "words"
+
 pub view RecordTable() {
+  var typed = ""
   var query = Query { page_size: 10 }
 
   live columns = [
-    data_table.column("reference", "Record", also_shows: ["found_by"]),
-    data_table.column("date", "Dated", searchable: false),
+    data_table.column("reference", "Record"),
+    data_table.column("date", "Dated"),
     data_table.column("who", "Who", cell_class: "words"),
     data_table.column("what", "What", cell_class: "words"),
     data_table.column("why", "Why it’s here", cell_class: "wrap"),
-    data_table.column("total", "Full amount", cell_class: "wide-only", searchable: false),
-    data_table.column("amount", "Effect", cell_class: "card-top", searchable: false),
+    data_table.column("total", "Full amount", cell_class: "wide-only"),
+    data_table.column("amount", "Effect", cell_class: "card-top"),
   ]
   live rows = dashboard.picked_causes.map(cause => row_for(cause))
-  live marked = @rows.map(row => row.marked(@query))
-  live table =
-    data_table.table(@marked, row => row.reference, @columns, @query, on.query: @query = value)
-  live matching = @table.matching_rows()
+  live words = Query { search: @typed }.search_words()
+  live found = if @words.is_empty() { @rows } else { @rows.filter(row => row.is_found_by(@words)) }
+  live table = data_table.table(
+    @found,
+    row => row.reference,
+    @columns,
+    @query,
+    own_filters: [search_filter],
+    on.query: change_query(value),
+  )
+
+  fn search_for(text: Str) {
+    @typed = text
+    @table.show(@query.with_filter_value(search_filter, if text.is_blank() { "" } else { text }))
+  }
+
+  // "Clear filters" only turns the filter off, so the box is emptied here.
+  fn change_query(next: Query) {
+    @query = next
+    if not next.is_filtered() and not @typed.is_blank() { @typed = "" }
+  }
 
   // The largest records are on the first page, so that's where each new question starts.
   task turn_back {
@@ -80,12 +96,20 @@ pub view RecordTable() {
         <p class="hint tally">
           {dashboard.figure.title}
           if dashboard.pick is some(pick) { ", {pick.name}" }
-          ": {@matching.size.with_noun("record", "records")}"
-          if not @query.search.is_blank() { " found" }
-          ", coming to " <b>{figures.amount(dashboard.figure, @matching.sum(row => row.amount))}</b>
+          ": {@found.size.with_noun("record", "records")}"
+          if not @typed.is_blank() { " found" }
+          ", coming to " <b>{figures.amount(dashboard.figure, @found.sum(row => row.amount))}</b>
         </p>
       </div>
-      <data_table.Search table={@table} label="Search the records"/>
+      // "Clear filters" gives the focus to whatever has this id.
+      <input
+        type="search"
+        id="table-search-{@table.id}"
+        aria-label="Search the records"
+        placeholder="Search the records"
+        value={@typed}
+        on.input={search_for(value)}
+      />
     </header>
     <data_table.Table
       table={@table}

@@ -131,20 +131,44 @@ test "in any language, a search finds what it does in an American browser" {
   }
 }
 
-// The table finds a word by itself, and words/search has to agree once there's an amount beside it.
-test "a word finds a record beside one of its amounts just when it does alone" {
+test "these words find the copper pans' bill and those don't, with or without its amount" {
   set_time_limit(120s)
   tab = open_tab("/?step=stock&by=product&name=Copper%20pans")
-  words = [
-    "BILL-1284", "bill−1,284", "1.284", ",284", "12,84", "1,284,", "1284.0", "2,026-12",
-    "2026-12-04", "DÉC", "4,", "12/4", "brindle", "copperworkscopper", "×", "165", "shelf", "oak",
-    "540", "9,540", "1954095", "$", ".", "-", "+",
+  these = [
+    "BILL-1284", "bill−1,284", "1.284", ",284", "2,026-12", "2026-12-04", "DÉC", "4,", "brindle",
+    "×", "165", "shelf", "-",
+  ]
+  those = [
+    "12,84", "1,284,", "1284.0", "12/4", "copperworkscopper", "oak", "540", "9,540", "1954095", "$",
+    ".", "+",
   ]
 
-  for word in words {
-    is_found = found(tab, word).has("BILL-1284")
-    expect (word, found(tab, "{word} 19,540.95").has("BILL-1284")) == (word, is_found)
+  for word in these[..] + those {
+    for search in [word, "{word} 19,540.95"] {
+      expect (search, found(tab, search).has("BILL-1284")) == (search, these.has(word))
+    }
   }
+}
+
+test "a search starts from the first page, and clearing it keeps the order and gives back the focus" {
+  tab = open_tab("/")
+  tab.click("Dated")
+  first_page = listed(tab)
+  tab.click("Next page")
+  expect found(tab, "bill")[0] == "BILL-1011"
+  expect found(tab, "giraffe") == []
+  tab.click("Clear filters")
+  expect listed(tab) == first_page
+  expect tab.value("Search the records") == "" and tab.is_focused("Search the records")
+}
+
+test "spaces alone aren't a search, and stay in the box" {
+  tab = open_tab("/?from=2025-01&to=2025-01&by=supplier&name=Northside%20Motors")
+  nothing = "No record has a part in this during these months."
+  tab.type("Search the records", "van")
+  expect not tab.is_visible(nothing)
+  tab.type("Search the records", "  ")
+  expect tab.is_visible(nothing) and tab.value("Search the records") == "  "
 }
 
 test "an invoice leaves the list once the months take in its payment" {

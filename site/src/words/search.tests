@@ -2,7 +2,7 @@ import ../audit/answers
 
 fn finds_the_van(search: Str) -> Bool {
   words = search.words().list().map(word => Text(word))
-  finds(words, "BILL-1263 Delivery van", [18_650_00, -17_717_50])
+  finds(words, "BILL-1263 Delivery van", [18_650_00, -17_717_50], dated: "2026-10-20")
 }
 
 test finds_the_van {
@@ -16,6 +16,10 @@ test finds_the_van {
   "−18650"          => true
   "van 18650 17717" => true
   "1,263 18650"     => true
+  ",1263"           => true
+  ",1263 18650"     => true
+  "2,026-10"        => true
+  ",2026"           => false
   "8650"            => false
   "1865000"         => false
   "18650.000"       => false
