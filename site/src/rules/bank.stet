@@ -1,7 +1,7 @@
 // The balances, as the bank would add them up. Nothing here knows about profit or the bridge, which
 // is what makes it worth proving that the bridge lands on them.
 import ./meaning
-import ./period { Month, month_of }
+import ./period { Month, Period }
 import ./records { Account, Cents, Payment, Record }
 
 // `opening_cash` is what the checking account held before the first record.
@@ -30,10 +30,11 @@ pub fn Books.cash(self, month: Month) -> Cents {
 fn banked(record: Record, account: Account, month: Month) -> Cents {
   claim result == meaning.in_account(record, account, month)
 
-  total = record.total_before(month)
+  so_far = Period.before(month)
+  total = record.total_during(so_far)
   match record.kind {
-    :sale(sale) => passed_through(sale.payments, account, month)
-    :purchase(purchase) => -passed_through(purchase.payments, account, month)
+    :sale(sale) => passed_through(sale.payments, account, so_far)
+    :purchase(purchase) => -passed_through(purchase.payments, account, so_far)
     :wages(from) | :withdrawal(from) => if from == account { -total } else { 0 }
     :transfer(from, to) => {
       arrived = if to == account { total } else { 0 }
@@ -43,8 +44,8 @@ fn banked(record: Record, account: Account, month: Month) -> Cents {
   }
 }
 
-fn passed_through(payments: [Payment], account: Account, month: Month) -> Cents {
+fn passed_through(payments: [Payment], account: Account, period: Period) -> Cents {
   payments.sum(payment => {
-    if payment.account == account and month_of(payment.date) < month { payment.amount } else { 0 }
+    if payment.account == account and period.has(payment.date) { payment.amount } else { 0 }
   })
 }

@@ -3,7 +3,7 @@ import time
 import ./bridge { Figure }
 import ./causes { Pick }
 import ./meaning
-import ./period { Period, day_in }
+import ./period { Period, last_day_of }
 import ./records { Cents, Record, paid_during }
 
 // `days_overdue` is 0 or less for an invoice that isn't late yet.
@@ -21,10 +21,10 @@ pub fn debt_on(record: Record, period: Period) -> Debt? {
   }
 
   :sale(sale) = record.kind else return none
-  so_far = Period { start: Int.min_value(), end: period.end }
+  so_far = Period.before(period.end)
   unpaid = record.total_during(so_far) - paid_during(sale.payments, so_far)
   if unpaid <= 0 { return none }
-  days_overdue = time.days_between(sale.due, day_in(period.last(), 31))
+  days_overdue = time.days_between(sale.due, last_day_of(period.last()))
   Debt { reference: record.reference, customer: sale.customer, unpaid, days_overdue }
 }
 

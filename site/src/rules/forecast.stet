@@ -1,6 +1,6 @@
 // The cash at the end of each day of the month after a period. Days are numbered from its 1st.
 import ./payroll { Payday }
-import ./period { Month, day_in }
+import ./period { Month, last_day_of }
 import ./plan { Plan }
 import ./prospects { Bill, Prospects, Receipt }
 import ./records { Cents }
@@ -96,7 +96,7 @@ spec fn keeps_off_weekends(line: Line, month: Month) -> Bool {
 
 pub fn build(known: Prospects, routine: Routine, plan: Plan, is_expecting: Bool) -> Forecast {
   spec days = result.balances.size
-  claim days == day_in(known.month, 31).day and result.opening == known.cash
+  claim days == last_day_of(known.month).day and result.opening == known.cash
   claim every at, balance in result.balances {
     balance == cash_on(at + 1, days, known, routine, plan, is_expecting)
   }
@@ -119,7 +119,7 @@ pub fn build(known: Prospects, routine: Routine, plan: Plan, is_expecting: Bool)
   claim every line in result.lines { keeps_off_weekends(line, known.month) }
   claim every line in result.pushed { keeps_off_weekends(line, known.month) }
 
-  last_day = day_in(known.month, 31).day
+  last_day = last_day_of(known.month).day
   lines = month_lines(known, routine, plan, is_expecting, last_day)
   spec unsorted = lines
   by_date = lines.sorted_by(line => line.day)

@@ -98,23 +98,36 @@ pub spec fn total_owed(records: [Record], month: Month) -> Int {
   records.sum(record => owed(record, month))
 }
 
+// These two say again what weekend.stet works out, so that the claims can check it. `weekday`
+// counts from 1 for Monday.
+const saturday = 6
+const sunday = 7
+
+// How far back the last weekday is, which is the date itself unless that's at a weekend.
+spec fn days_since_weekday(date: Date) -> Int {
+  if date.weekday() == saturday { 1 } else if date.weekday() == sunday { 2 } else { 0 }
+}
+
+// How far ahead the next weekday is, likewise.
+spec fn days_until_weekday(date: Date) -> Int {
+  if date.weekday() == saturday { 2 } else if date.weekday() == sunday { 1 } else { 0 }
+}
+
 // What the shop still owed on a bill as `month` began, if it has to be paid by the end of `day`, in
 // that month. It does if it's due by the month's last weekday so far, and there has been one.
 // Paying ahead on one bill doesn't make up for another.
 pub spec fn falling_due(record: Record, month: Month, day: Date) -> Int {
   :purchase(purchase) = record.kind else return 0
-  days_since_weekday = max(day.weekday() - 5, 0)
-  is_due =
-    day.day > days_since_weekday and time.days_between(purchase.due, day) >= days_since_weekday
-  if is_due { max(standing(record, :bills, month), 0) } else { 0 }
+  has_had_weekday = day.day - days_since_weekday(day) >= 1
+  was_due_by_then = time.days_between(purchase.due, day) >= days_since_weekday(day)
+  if has_had_weekday and was_due_by_then { max(standing(record, :bills, month), 0) } else { 0 }
 }
 
 // Whether a bill was still unpaid as `month` began, and is due by that month's last weekday.
 pub spec fn is_listed(record: Record, month: Month) -> Bool {
   :purchase(purchase) = record.kind else return false
   due = purchase.due
-  has_weekday_left =
-    due.weekday() <= 5 or due.day + 8 - due.weekday() <= time.days_in_month(due.year, due.month)
+  has_weekday_left = due.day + days_until_weekday(due) <= time.days_in_month(due.year, due.month)
   standing(record, :bills, month) > 0
     and (month_of(due) < month or (month_of(due) == month and has_weekday_left))
 }

@@ -19,6 +19,13 @@ pub fn Period.through(first: Month, last: Month) -> Period {
   Period { start: first, end: last + 1 }
 }
 
+// All the months before `month`. The calendar begins at month 0, and a period can't be empty.
+pub fn Period.before(month: Month) -> Period {
+  claim result.end == month and result.start <= 0
+
+  Period { start: min(0, month - 1), end: month }
+}
+
 pub fn Period.last(self) -> Month { @end - 1 }
 
 pub fn Period.length(self) -> Int { @end - @start }
@@ -36,10 +43,23 @@ pub fn day_in(month: Month, day: Int) -> Date {
   first.with_day(day)
 }
 
+// No month is longer than 31 days, so `day_in` stops at the last.
+pub fn last_day_of(month: Month) -> Date {
+  claim month_of(result) == month and result.day == time.days_in_month(result.year, result.month)
+
+  day_in(month, 31)
+}
+
 test "each month's days, and no others, belong to it" {
   month = 2024 * 12 + each(0..24)
-  (first, last) = (day_in(month, 1), day_in(month, 31))
+  (first, last) = (day_in(month, 1), last_day_of(month))
   expect first.through(last).all(date => month_of(date) == month)
   expect first.plus_days(-1).map(month_of) == month - 1
   expect last.plus_days(1).map(month_of) == month + 1
+}
+
+test "the months before another reach back to the calendar's first day" {
+  so_far = Period.before(2026 * 12)
+  expect so_far.has(day_in(0, 1)) and so_far.has(last_day_of(2026 * 12 - 1))
+  expect not so_far.has(day_in(2026 * 12, 1)) and not Period.before(0).has(day_in(0, 1))
 }

@@ -4,7 +4,7 @@ import time { Date }
 import ./bank { Books }
 import ./debts { Debt }
 import ./meaning
-import ./period { Month, Period, day_in, month_of }
+import ./period { Month, Period, last_day_of, month_of }
 import ./records { Cents, Record, paid_during }
 import ./weekend
 
@@ -88,12 +88,12 @@ pub fn bill_on(record: Record, period: Period) -> Bill? {
   }
 
   :purchase(purchase) = record.kind else return none
-  so_far = Period { start: Int.min_value(), end: period.end }
+  so_far = Period.before(period.end)
   unpaid = record.total_during(so_far) - paid_during(purchase.payments, so_far)
   if unpaid <= 0 or month_of(purchase.due) > period.end { return none }
   due_day = if month_of(purchase.due) < period.end { 1 } else { purchase.due.day }
   day = weekend.landing(period.end, due_day)
-  if day > day_in(period.end, 31).day { return none }
+  if day > last_day_of(period.end).day { return none }
   Bill { reference: record.reference, supplier: purchase.supplier, unpaid, due_day, day }
 }
 

@@ -2,7 +2,7 @@
 // when it was paid and, for a purchase, when it was used up.
 import time { Date }
 import ./meaning
-import ./period { Month, Period, month_of }
+import ./period { Period }
 
 pub type Cents = Int
 
@@ -48,8 +48,4 @@ pub fn used_during(uses: [Use], period: Period) -> Cents {
 
 pub fn Record.total_during(self, period: Period) -> Cents {
   if period.has(@date) { @total } else { 0 }
-}
-
-pub fn Record.total_before(self, month: Month) -> Cents {
-  if month_of(@date) < month { @total } else { 0 }
 }

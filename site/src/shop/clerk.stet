@@ -1,7 +1,7 @@
 // Writes up the made-up books. It numbers each record, and keeps track of which purchase the goods
 // on the shelves came from, so that each sale uses up the oldest first.
 import time { Date }
-import ../rules/period { month_of }
+import ../rules/period { last_day_of, month_of }
 import ../rules/records { Account, Bought, Cents, Kind, Payment, Purchase, Record, Sale, Use }
 import ./cast { Product }
 
@@ -42,7 +42,7 @@ pub fn Clerk.buy_equipment(edit self, date: Date, supplier: Str, note: Str, tota
   life = 60
   age = min(month_of(@today) - month_of(date) + 1, life)
   uses = List.filled_by(age, month => Use {
-    date: (date.plus_months(month) else panic("it's no later than today")).with_day(31),
+    date: last_day_of(month_of(date) + month),
     amount: total * (month + 1) / life - total * month / life,
   })
 

@@ -3,7 +3,7 @@
 import random
 import time { Date }
 import ../rules/bank { Books }
-import ../rules/period { Month, Period, day_in, month_of }
+import ../rules/period { Month, Period, day_in, last_day_of, month_of }
 import ./clerk { Clerk, Order }
 import ./trading { trade_order }
 
@@ -19,7 +19,7 @@ pub const best_quarter = Period { start: span.end - 3, end: span.end }
 const first_month = span.start - 4
 
 pub fn write_books() -> Books {
-  var clerk = Clerk(day_in(span.last(), 31)), rng = random.new(7)
+  var clerk = Clerk(last_day_of(span.last())), rng = random.new(7)
   for month in first_month..span.end {
     counter = trading.counter_sales(edit rng, month)
     special = big_orders().filter(order => month_of(order.date) == month)

@@ -3,7 +3,7 @@ import random { Rng }
 import time { Date }
 import ../rules/forecast { Routine }
 import ../rules/payroll { Payday }
-import ../rules/period { Month, day_in }
+import ../rules/period { Month, day_in, last_day_of }
 import ../rules/records { Cents }
 import ./cast { Customer, Product, seasons, trade_percent }
 import ./clerk { Clerk, Order }
@@ -15,7 +15,7 @@ pub fn counter_sales(edit rng: Rng, month: Month) -> List<Order> {
   var orders = List<Order>()
   for product in Product.all {
     orders.push(Order {
-      date: day_in(month, 31),
+      date: last_day_of(month),
       customer: counter,
       product,
       units: expected_units(product, month) * rng.between(88, 112) / 100,
@@ -117,7 +117,7 @@ fn wages(month: Month) -> Cents {
 }
 
 pub fn bank_takings(edit clerk: Clerk, month: Month, takings: Cents) {
-  clerk.write("MOVE", day_in(month, 31), "Takings banked", takings, :transfer(:till, :checking))
+  clerk.write("MOVE", last_day_of(month), "Takings banked", takings, :transfer(:till, :checking))
 }
 
 fn expected_units(product: Product, month: Month) -> Int { product.monthly * busyness(month) / 100 }

@@ -2,7 +2,7 @@ import icons { Icon }
 import ../charts/scale { Scale }
 import ../charts/waterfall { Bar }
 import ../dashboard
-import ../rules/period { day_in }
+import ../rules/period { day_in, last_day_of }
 import ../words/dates
 import ../words/figures
 import ../words/money
@@ -59,7 +59,7 @@ view BankCheck() {
     <span>
       "The accounts held " <b>{money.exact(@opening)}</b>
       " on {dates.day(day_in(dashboard.period.start, 1))} and " <b>{money.exact(@closing)}</b>
-      " on {dates.day(day_in(dashboard.period.last(), 31))}, a change of "
+      " on {dates.day(last_day_of(dashboard.period.last()))}, a change of "
       <b>{money.signed(@closing - @opening)}</b> "."
     </span>
   </p>

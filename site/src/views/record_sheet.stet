@@ -31,7 +31,7 @@ pub view RecordSheet(record: Record) {
           <Icon name={icons.x}/>
         </button>
       </header>
-      <Events title="Before" record={record} period={Period { start: 0, end: @brushed.start }}/>
+      <Events title="Before" record={record} period={Period.before(@brushed.start)}/>
       <Events class="brushed" title={dates.months(@brushed)} record={record} period={@brushed}/>
       <Events
         title="After"
