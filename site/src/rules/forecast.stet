@@ -1,4 +1,5 @@
 // The cash at the end of each day of the month after a period. Days are numbered from its 1st.
+import ./meaning
 import ./payroll { Payday }
 import ./period { Month, last_day_of }
 import ./plan { Plan }
@@ -57,16 +58,13 @@ pub spec fn cash_on(
   plan: Plan,
   is_expecting: Bool,
 ) -> Int {
-  bills =
-    known.bills.sum(bill => if plan.day_for(bill, known.month) <= day { bill.unpaid } else { 0 })
-  chased = known.overdue.sum(debt => if plan.chased.has(debt.reference) { debt.unpaid } else { 0 })
   expected = known.receipts.sum(receipt => if receipt.day <= day { receipt.debt.unpaid } else { 0 })
     + (known.takings.total * day).floor_div(last_day)
   known.cash
-    + chased
+    + meaning.total_ticked(known.overdue, plan)
     + (if is_expecting { expected } else { 0 })
     - routine_by(day, routine, plan)
-    - bills
+    - meaning.bills_paid_by(known.bills, plan, day)
 }
 
 spec fn routine_by(day: Int, routine: Routine, plan: Plan) -> Int {
@@ -109,11 +107,11 @@ pub fn build(known: Prospects, routine: Routine, plan: Plan, is_expecting: Bool)
   // Each bill is there once, for all that's unpaid, either in the month or pushed past it.
   claim is_permutation(
     result.lines.filter(line => line.item is :bill(_)) + result.pushed,
-    known.bills.map(bill => bill_line(bill, plan, known.month)),
+    known.bills.map(bill => bill_line(bill, plan)),
   )
   claim every line in result.pushed { line.day > days }
   claim result.pushed.sum(line => -line.amount)
-    == known.bills.sum(bill => if plan.day_for(bill, known.month) > days { bill.unpaid } else { 0 })
+    == known.bills.sum(bill => bill.unpaid) - meaning.bills_paid_by(known.bills, plan, days)
 
   // No bill or expected invoice lands on a weekend, under any plan.
   claim every line in result.lines { keeps_off_weekends(line, known.month) }
@@ -123,9 +121,8 @@ pub fn build(known: Prospects, routine: Routine, plan: Plan, is_expecting: Bool)
   lines = month_lines(known, routine, plan, is_expecting, last_day)
   spec unsorted = lines
   by_date = lines.sorted_by(line => line.day)
-  pushed =
-    known.bills.map(bill => bill_line(bill, plan, known.month)).filter(line => line.day > last_day)
-  spec bills = known.bills.map(bill => bill_line(bill, plan, known.month))
+  pushed = known.bills.map(bill => bill_line(bill, plan)).filter(line => line.day > last_day)
+  spec bills = known.bills.map(bill => bill_line(bill, plan))
   prove every day in 1..=last_day {
     moved(by_date, day, last_day) == moved(unsorted, day, last_day)
   }
@@ -138,6 +135,8 @@ pub fn build(known: Prospects, routine: Routine, plan: Plan, is_expecting: Bool)
     bills.filter(line => line.day <= last_day),
   )
   prove is_permutation(bills.filter(line => line.day <= last_day) + pushed, bills)
+  prove pushed.sum(line => -line.amount) + meaning.bills_paid_by(known.bills, plan, last_day)
+    == known.bills.sum(bill => bill.unpaid)
   Forecast {
     month: known.month,
     opening: known.cash,
@@ -163,13 +162,11 @@ fn month_lines(
   }
 
   claim result.filter(line => line.item is :bill(_))
-    == known.bills
-      .map(bill => bill_line(bill, plan, known.month))
-      .filter(line => line.day <= last_day)
+    == known.bills.map(bill => bill_line(bill, plan)).filter(line => line.day <= last_day)
 
   expected: List<Line> = if is_expecting { expected_lines(known, last_day) } else { [] }
   (usual, chased) = (routine_lines(routine, plan), chased_lines(known, plan))
-  bills = bill_lines(known.bills, plan, known.month, last_day)
+  bills = bill_lines(known.bills, plan, last_day)
   prove usual.filter(line => line.item is :bill(_)) == []
   prove chased.filter(line => line.item is :bill(_)) == []
   prove expected.filter(line => line.item is :bill(_)) == []
@@ -178,20 +175,17 @@ fn month_lines(
   proof filter_join(usual + bills, chased, line => line.item is :bill(_))
   proof filter_join(usual + bills + chased, expected, line => line.item is :bill(_))
   prove (usual + bills + chased + expected).filter(line => line.item is :bill(_)) == bills
-  prove bills == known.bills
-    .map(bill => bill_line(bill, plan, known.month))
-    .filter(line => line.day <= last_day)
+  prove bills == known.bills.map(bill => bill_line(bill, plan)).filter(line => line.day <= last_day)
   usual + bills + chased + expected
 }
 
-fn bill_lines(bills: [Bill], plan: Plan, month: Month, last_day: Int) -> List<Line> {
+fn bill_lines(bills: [Bill], plan: Plan, last_day: Int) -> List<Line> {
   claim every line in result { 1 <= line.day <= last_day and line.item is :bill(_) }
   claim every day in 1..=last_day {
-    moved(result, day, last_day)
-      == -bills.sum(bill => if plan.day_for(bill, month) <= day { bill.unpaid } else { 0 })
+    moved(result, day, last_day) == -meaning.bills_paid_by(bills, plan, day)
   }
 
-  bills.map(bill => bill_line(bill, plan, month)).filter(line => line.day <= last_day)
+  bills.map(bill => bill_line(bill, plan)).filter(line => line.day <= last_day)
 }
 
 fn routine_lines(routine: Routine, plan: Plan) -> List<Line> {
@@ -219,12 +213,14 @@ fn routine_lines(routine: Routine, plan: Plan) -> List<Line> {
   lines
 }
 
-fn bill_line(bill: Bill, plan: Plan, month: Month) -> Line {
+fn bill_line(bill: Bill, plan: Plan) -> Line {
   claim result.item == :bill(bill) and result.amount == -bill.unpaid
-  claim result.day == plan.day_for(bill, month)
-  claim if weekend.weekday(month, bill.day) < weekend.saturday { keeps_off_weekends(result, month) }
+  claim result.day == plan.day_for(bill)
+  claim if weekend.weekday(bill.month, bill.day) < weekend.saturday {
+    keeps_off_weekends(result, bill.month)
+  }
 
-  (day, put_off_to) = (plan.day_for(bill, month), bill.day + plan.days_put_off(bill))
+  (day, put_off_to) = (plan.day_for(bill), bill.day + plan.days_put_off(bill))
   moved_from = left_behind(put_off_to, day) else left_behind(bill.due_day, bill.day)
   Line { day, who: bill.supplier, item: :bill(bill), amount: -bill.unpaid, moved_from }
 }
@@ -238,12 +234,11 @@ fn chased_lines(known: Prospects, plan: Plan) -> List<Line> {
   claim every line in result { line.day == 1 and line.item is :chased(_) }
   claim every day in 1..=31 {
     every last_day in 28..=31 {
-      moved(result, day, last_day)
-        == known.overdue.sum(debt => if plan.chased.has(debt.reference) { debt.unpaid } else { 0 })
+      moved(result, day, last_day) == meaning.total_ticked(known.overdue, plan)
     }
   }
 
-  known.overdue.filter(debt => plan.chased.has(debt.reference)).map(debt => Line {
+  plan.ticked(known.overdue).map(debt => Line {
     day: 1,
     who: debt.customer,
     item: :chased(debt.reference),

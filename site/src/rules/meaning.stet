@@ -3,7 +3,10 @@
 // at each end, as a balance sheet would, and subtracts. None of it is built into the page.
 import time { Date }
 import ./bridge { Figure }
+import ./debts { Debt }
 import ./period { Month, Period, month_of }
+import ./plan { Plan }
+import ./prospects { Bill }
 import ./records { Account, Payment, Record, Use }
 
 pub spec fn change(record: Record, figure: Figure, period: Period) -> Int {
@@ -130,6 +133,21 @@ pub spec fn is_listed(record: Record, month: Month) -> Bool {
   has_weekday_left = due.day + days_until_weekday(due) <= time.days_in_month(due.year, due.month)
   standing(record, :bills, month) > 0
     and (month_of(due) < month or (month_of(due) == month and has_weekday_left))
+}
+
+// What the ticked invoices come to.
+pub spec fn total_ticked(overdue: [Debt], plan: Plan) -> Int {
+  overdue.sum(debt => if plan.chased.has(debt.reference) { debt.unpaid } else { 0 })
+}
+
+// What the bills come to by the end of `day`, with no plan.
+pub spec fn bills_due_by(bills: [Bill], day: Int) -> Int {
+  bills.sum(bill => if bill.day <= day { bill.unpaid } else { 0 })
+}
+
+// What they come to by then, once a plan has put some off.
+pub spec fn bills_paid_by(bills: [Bill], plan: Plan, day: Int) -> Int {
+  bills.sum(bill => if plan.day_for(bill) <= day { bill.unpaid } else { 0 })
 }
 
 spec fn dated_before(record: Record, month: Month) -> Int {

@@ -46,17 +46,10 @@ pub fn verdict(cash: Cents, needed: Cents) -> Verdict {
 
 // How payroll would stand if the ticked debts were paid in full, and the bills were put off.
 pub fn outlook(known: Prospects, payday: Payday, needed: Cents, plan: Plan) -> Outlook {
-  spec ticked = known.overdue.filter(debt => plan.chased.has(debt.reference))
+  spec due = meaning.bills_due_by(known.bills, payday.date.day)
   spec left = known.cash + result.collected + result.put_off - needed
-  claim result.collected == ticked.sum(debt => debt.unpaid)
-  claim result.put_off
-    == known.bills.sum(bill => if bill.day <= payday.date.day { bill.unpaid } else { 0 })
-      - known.bills.sum(bill => if plan.day_for(bill, known.month) <= payday.date.day {
-        bill.unpaid
-      } else {
-        0
-      })
-
+  claim result.collected == meaning.total_ticked(known.overdue, plan)
+  claim result.put_off == due - meaning.bills_paid_by(known.bills, plan, payday.date.day)
   claim match result.verdict {
     :covered(spare) => spare == left and spare >= 0
     :short(lacking) => lacking == -left and lacking > 0
@@ -73,13 +66,11 @@ pub fn outlook(known: Prospects, payday: Payday, needed: Cents, plan: Plan) -> O
   claim 0 <= result.collected <= known.overdue.sum(debt => debt.unpaid)
 
   // Nor does putting off, which never frees more than the bills that were due by payday.
-  spec due = known.bills.filter(bill => bill.day <= payday.date.day)
-  claim 0 <= result.put_off <= due.sum(bill => bill.unpaid)
+  claim 0 <= result.put_off <= due
   claim if plan.delays.is_empty() { result.put_off == 0 }
 
-  collected =
-    known.overdue.sum(debt => if plan.chased.has(debt.reference) { debt.unpaid } else { 0 })
-  put_off = plan.put_off_past(known.bills, known.month, payday.date.day)
+  collected = plan.ticked(known.overdue).sum(debt => debt.unpaid)
+  put_off = plan.put_off_past(known.bills, payday.date.day)
   overall = verdict(known.cash + collected, needed - put_off)
   to_move: Cents? = match (overall, verdict(known.checking + collected, needed - put_off)) {
     (:covered(_), :short(lacking)) => lacking

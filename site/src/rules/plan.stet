@@ -1,6 +1,6 @@
 // What the owner means to do about next month. It only tries out an idea, and is never in the
 // books.
-import ./period { Month }
+import ./debts { Debt }
 import ./prospects { Bill }
 import ./records { Cents }
 import ./weekend
@@ -20,6 +20,10 @@ pub data Plan {
   skips_withdrawal: Bool = false,
 }
 
+pub fn Plan.ticked(self, overdue: [Debt]) -> List<Debt> {
+  overdue.filter(debt => @chased.has(debt.reference))
+}
+
 pub fn Plan.days_put_off(self, bill: Bill) -> Int {
   claim (result == 0) == not @delays.has(bill.reference)
   claim result is 0 | 7 | 14 | 30
@@ -27,16 +31,16 @@ pub fn Plan.days_put_off(self, bill: Bill) -> Int {
   @delays.get(bill.reference)?.days else 0
 }
 
-// The day that one of `month`'s bills is paid on, which may be past its last.
-pub fn Plan.day_for(self, bill: Bill, month: Month) -> Int {
+// The day that a bill is paid on, which may be past its month's last.
+pub fn Plan.day_for(self, bill: Bill) -> Int {
   claim (result == bill.day) == not @delays.has(bill.reference)
-  claim result == bill.day or result == weekend.landing(month, bill.day + @days_put_off(bill))
+  claim result == bill.day or result == weekend.landing(bill.month, bill.day + @days_put_off(bill))
 
   days = @days_put_off(bill)
-  if days == 0 { bill.day } else { weekend.landing(month, bill.day + days) }
+  if days == 0 { bill.day } else { weekend.landing(bill.month, bill.day + days) }
 }
 
 // What's due by the end of `day`, and is put off until after it.
-pub fn Plan.put_off_past(self, bills: [Bill], month: Month, day: Int) -> Cents {
-  bills.sum(bill => if bill.day <= day < @day_for(bill, month) { bill.unpaid } else { 0 })
+pub fn Plan.put_off_past(self, bills: [Bill], day: Int) -> Cents {
+  bills.sum(bill => if bill.day <= day < @day_for(bill) { bill.unpaid } else { 0 })
 }

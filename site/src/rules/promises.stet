@@ -3,11 +3,12 @@
 import ./bank { Books }
 import ./bridge { Bridge, build, steps }
 import ./forecast { Routine }
-import ./payroll
+import ./meaning
+import ./payroll { Outlook }
 import ./period { Period, month_of }
 import ./plan { Plan }
 import ./prospects
-import ./records { Account, Sale }
+import ./records { Account, Cents, Sale }
 import ./statements { draw_up, for_account }
 
 // Whether `having` is `without` with one more record, which is at `at`.
@@ -74,6 +75,29 @@ pub fn the_steps_make_up_the_gap(own: Bridge) -> Bool {
   steps.sum(step => own.amount(step)) == own.gap()
 }
 
+// What the page says of the first payday. `outlook` is the payroll check's, and the balances are
+// the look-ahead's, with expected money off.
+data FirstPayday { outlook: Outlook, opening: Cents, closing: Cents }
+
+fn first_payday(
+  books: Books,
+  period: Period,
+  counter: Str,
+  routine: Routine,
+  plan: Plan,
+) -> FirstPayday {
+  proved require month_of(routine.payday.date) == period.end
+
+  (known, payday) = (prospects.after(books, period, counter), routine.payday)
+  needed = payroll.needed_by(payday, books.records, period)
+  ahead = forecast.build(known, routine, plan, false)
+  FirstPayday {
+    outlook: payroll.outlook(known, payday, needed, plan),
+    opening: ahead.opening,
+    closing: ahead.balance_on(payday.date.day),
+  }
+}
+
 // With expected money off, the first payday ends at just what payroll's verdict calls spare or
 // short.
 pub fn the_look_ahead_agrees_with_payroll(
@@ -86,16 +110,10 @@ pub fn the_look_ahead_agrees_with_payroll(
   proved require month_of(routine.payday.date) == period.end
   claim result
 
-  (known, payday) = (prospects.after(books, period, counter), routine.payday)
-  needed = payroll.needed_by(payday, books.records, period)
-  balance = forecast.build(known, routine, plan, false).balance_on(payday.date.day)
-  spec chased =
-    known.overdue.sum(debt => if plan.chased.has(debt.reference) { debt.unpaid } else { 0 })
-  outlook = payroll.outlook(known, payday, needed, plan)
-  prove outlook.collected == chased
-  match outlook.verdict {
-    :covered(spare) => balance == spare
-    :short(lacking) => balance == -lacking
+  payday = first_payday(books, period, counter, routine, plan)
+  match payday.outlook.verdict {
+    :covered(spare) => payday.closing == spare
+    :short(lacking) => payday.closing == -lacking
   }
 }
 
@@ -111,20 +129,13 @@ pub fn checking_lasts_through_payday(
   proved require month_of(routine.payday.date) == period.end
   claim result
 
-  (known, payday) = (prospects.after(books, period, counter), routine.payday)
-  needed = payroll.needed_by(payday, books.records, period)
-  outlook = payroll.outlook(known, payday, needed, plan)
-
   // All that the look-ahead pays or collects by then goes through Checking.
-  ahead = forecast.build(known, routine, plan, false)
-  left = books.balance(:checking, period.end) + ahead.balance_on(payday.date.day) - ahead.opening
+  payday = first_payday(books, period, counter, routine, plan)
+  left = books.balance(:checking, period.end) + payday.closing - payday.opening
   elsewhere = books.balance(:savings, period.end) + books.balance(:till, period.end)
-  spec chased =
-    known.overdue.sum(debt => if plan.chased.has(debt.reference) { debt.unpaid } else { 0 })
-  prove outlook.collected == chased
-  match outlook.to_move {
+  match payday.outlook.to_move {
     some(amount) => left + amount == 0 and 0 < amount <= elsewhere
-    none => left >= 0 or outlook.verdict is :short(_)
+    none => left >= 0 or payday.outlook.verdict is :short(_)
   }
 }
 
@@ -141,46 +152,19 @@ pub fn putting_off_only_moves_money(
 ) -> Bool {
   claim result
 
-  known = prospects.after(books, period, counter)
+  (known, no_delays) = (prospects.after(books, period, counter), Plan { ..plan, delays: Map() })
   put_off = forecast.build(known, routine, plan, is_expecting)
-  on_time = forecast.build(known, routine, Plan { ..plan, delays: Map() }, is_expecting)
+  on_time = forecast.build(known, routine, no_delays, is_expecting)
+
+  // The two differ only in the bills that are paid by each day. With no delays, that's all of them
+  // by the month's end, so what the plan leaves unpaid is what it pushes past.
   spec last = put_off.balances.size
-  spec none_put_off = Plan { ..plan, delays: Map() }
-  prove every bill in known.bills { bill.day <= last }
-  prove every bill in known.bills { none_put_off.day_for(bill, known.month) == bill.day }
-  spec all_bills = known.bills.sum(bill => bill.unpaid)
-  prove on_time.balances.size == last
-  prove known.bills.sum(bill => if none_put_off.day_for(bill, known.month) <= last {
-    bill.unpaid
-  } else {
-    0
-  }) == all_bills
+  prove every bill in known.bills { no_delays.day_for(bill) == bill.day <= last }
+  prove meaning.bills_paid_by(known.bills, no_delays, last) == known.bills.sum(bill => bill.unpaid)
 
-  prove known.bills.sum(bill => if plan.day_for(bill, known.month) <= last {
-    bill.unpaid
-  } else {
-    0
-  }) + known.bills.sum(bill => if plan.day_for(bill, known.month) > last { bill.unpaid } else { 0 })
-    == all_bills
-  prove put_off.balances[last - 1]
-    == forecast.cash_on(last, last, known, routine, plan, is_expecting)
-  prove on_time.balances[last - 1]
-    == forecast.cash_on(last, last, known, routine, none_put_off, is_expecting)
-  prove put_off.balances[last - 1]
-    == on_time.balances[last - 1] + put_off.pushed.sum(line => -line.amount)
-  prove known.bills.sum(bill => if plan.day_for(bill, known.month) <= day {
-    bill.unpaid
-  } else {
-    0
-  })
-    <= known.bills.sum(bill => if none_put_off.day_for(bill, known.month) <= day {
-      bill.unpaid
-    } else {
-      0
-    })
-
-  prove forecast.cash_on(day, last, known, routine, plan, is_expecting)
-    >= forecast.cash_on(day, last, known, routine, none_put_off, is_expecting)
+  // A delay never has a bill paid sooner, so no day ends lower.
+  prove meaning.bills_paid_by(known.bills, plan, day)
+    <= meaning.bills_paid_by(known.bills, no_delays, day)
   put_off.closing() == on_time.closing() + put_off.pushed_total()
     and put_off.balance_on(day) >= on_time.balance_on(day)
 }

@@ -8,9 +8,16 @@ import ./period { Month, Period, last_day_of, month_of }
 import ./records { Cents, Record, paid_during }
 import ./weekend
 
-// It's listed on `day` with no plan, and would be on `due_day` if there were no weekends.
-pub data Bill { reference: Text, supplier: Text, unpaid: Cents, due_day: Int, day: Int }
-  where unpaid > 0 and 1 <= due_day <= day <= 31
+// It's listed on `day` of `month` with no plan, and would be on `due_day` if there were no
+// weekends.
+pub data Bill {
+  reference: Text,
+  supplier: Text,
+  unpaid: Cents,
+  month: Month,
+  due_day: Int,
+  day: Int,
+} where unpaid > 0 and 1 <= due_day <= day <= 31
 
 // An invoice that isn't overdue. It's expected on `day`, and would be on `likely_day` if there were
 // no weekends.
@@ -30,7 +37,9 @@ pub type Prospects {
   pub readonly receipts: List<Receipt>,
   pub readonly takings: Takings,
 }
-  claim every bill in @bills { bill.day == weekend.landing(@month, bill.due_day) }
+  claim every bill in @bills {
+    bill.month == @month and bill.day == weekend.landing(@month, bill.due_day)
+  }
   claim every receipt in @receipts { receipt.day == weekend.landing(@month, receipt.likely_day) }
 
 // `counter` is the customer that the counter's takings are written up under.
@@ -71,7 +80,7 @@ pub fn bills_due(records: [Record], period: Period) -> List<Bill> {
   // By each day of the month, they come to just what has fallen due.
   claim every date: Date {
     if month_of(date) == period.end {
-      result.sum(bill => if bill.day <= date.day { bill.unpaid } else { 0 })
+      meaning.bills_due_by(result, date.day)
         == records.sum(record => meaning.falling_due(record, period.end, date))
     }
   }
@@ -94,7 +103,14 @@ pub fn bill_on(record: Record, period: Period) -> Bill? {
   due_day = if month_of(purchase.due) < period.end { 1 } else { purchase.due.day }
   day = weekend.landing(period.end, due_day)
   if day > last_day_of(period.end).day { return none }
-  Bill { reference: record.reference, supplier: purchase.supplier, unpaid, due_day, day }
+  Bill {
+    reference: record.reference,
+    supplier: purchase.supplier,
+    unpaid,
+    month: period.end,
+    due_day,
+    day,
+  }
 }
 
 // Some of these fall after the month.
