@@ -18,14 +18,10 @@ pub fn Press.follow(edit self, travel: Travel, spot: Spot, span: Period) -> Peri
   claim if @is_drag { result == brush.drag(@before, @grip, spot, span) } else { result is none }
 
   // A drag goes on once it's begun, and a finger begins one just when it's clearly going sideways.
+  // So someone who's scrolling, or resting a finger, never sees other months' figures.
   claim if old @is_drag { @is_drag }
   claim if @is_finger and not old @is_drag {
     @is_drag == (travel.right.abs() >= 5.0 and travel.right.abs() > travel.down.abs())
-  }
-
-  // Someone who's scrolling, or resting a finger, never sees other months' figures.
-  claim if @is_finger and not old @is_drag and travel.right.abs() <= travel.down.abs() {
-    result is none
   }
 
   if @begins_a_drag(travel) { @is_drag = true }

@@ -84,15 +84,8 @@ pub fn is_settled_within(record: Record, period: Period) -> Bool {
     }
   }
 
-  // It takes in every invoice that promises.stet calls settled.
-  claim if record.kind is :sale(sale)
-      and period.has(record.date)
-      and sale.payments.all(payment => period.has(payment.date))
-      and sale.payments.sum(payment => payment.amount) == record.total {
-    result
-  }
-
   // Each of the period's sales is either settled or in the unpaid invoices step, and never both.
+  // So it takes in every invoice that promises.stet calls settled.
   claim result
     == (record.kind is :sale(_)
       and period.has(record.date)
