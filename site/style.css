@@ -60,11 +60,6 @@ h1, h2, h3, p, ul, ol, dl, dd { margin: 0 }
   .board { grid-template-columns: minmax(0, 1.8fr) minmax(0, 1fr) }
 }
 
-/* Through a drag, nothing above the timeline changes size, and the browser has no cause to scroll. */
-.page.is-held { height: var(--page-height); min-height: 100vh; overflow-y: clip; overflow-anchor: none }
-.is-held > main { grid-template-rows: var(--headline-height) }
-.is-held .board > .stack { position: relative; top: 0; margin-top: var(--stack-offset) }
-
 .panel {
   display: grid;
   grid-template-columns: minmax(0, 1fr);

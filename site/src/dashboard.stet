@@ -25,8 +25,7 @@ pub live is_expecting = @chosen.is_expecting
 
 // The months under a drag. They aren't chosen until it's let go, so Back never stops on them.
 // Whatever starts over with new months should follow `chosen`, since a drag can be canceled.
-var dragged: Period? = none
-pub live is_dragging = @dragged is not none
+pub var dragged: Period? = none
 
 pub var opened: Record? = none
 

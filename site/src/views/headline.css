@@ -1,3 +1,4 @@
+/* The room that the words keep at each width is in stillness.css. */
 .headline { display: grid; gap: 0.2rem; align-content: start }
 
 .eyebrow { display: flex; align-items: center; justify-content: space-between; gap: 0.4rem 1rem }
@@ -31,38 +32,8 @@ h1 strong { color: var(--tone); font-weight: 600 }
 
 .culprits button[aria-pressed="true"] { background: none; text-decoration: underline solid 2px }
 
-/* On a narrow screen the words wrap, and the timeline mustn't jump from under a finger as they change. */
-@media (width < 78rem) {
-  .culprits { min-height: 2lh }
-}
-
-/* A little wider, and the longest sentence fits on one line if it's slightly smaller. */
-@media (78rem <= width < 82rem) {
-  .culprits { font-size: 0.96rem }
-}
-
 @media (width < 46rem) {
   .eyebrow { flex-direction: column-reverse; align-items: start }
   .eyebrow { gap: 0.7rem }
   .culprits { font-size: 0.95rem }
-}
-
-/* On a small tablet no more room is kept, since the heading shrinks to stay on one line. The sentence's
-   lines are whole pixels, so that two of them are exactly as high as the room for two. */
-@media (42rem <= width < 46rem) {
-  h1 { font-size: 3.45vw }
-  .culprits { line-height: 1.5rem }
-}
-
-@media (width < 42rem) {
-  .headline { min-height: 14rem }
-}
-
-@media (width < 22.5rem) {
-  .headline { min-height: 18rem }
-}
-
-/* The look's border would make the lines taller than the room that's kept for them. */
-@media (forced-colors: active) {
-  .culprits button { border: 0 }
 }

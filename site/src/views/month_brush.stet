@@ -4,10 +4,10 @@ import ../rules/period { Month, Period }
 import ../words/dates
 
 // The pointer that's down, and where in the window it was pressed.
-data Hold { pointer: Int, x: F64, y: F64, press: Press }
+data Contact { pointer: Int, x: F64, y: F64, press: Press }
 
 // This is none if the event is another pointer's.
-fn Hold.travel_to(self, event: PointerEvent) -> Travel? {
+fn Contact.travel_to(self, event: PointerEvent) -> Travel? {
   if event.id != @pointer { return none }
   Travel { right: event.client_x - @x, down: event.client_y - @y }
 }
@@ -21,7 +21,7 @@ pub view MonthBrush(
   on.brush: Period,
   children: view(),
 ) {
-  var hold: Hold? = none
+  var contact: Contact? = none
 
   // A press on a part of the brush is noted here, on its way to the track.
   var pressed_part: Grip? = none
@@ -32,14 +32,14 @@ pub view MonthBrush(
 
   fn press(event: PointerEvent) {
     part = @pressed_part.take()
-    if event.button != 0 or @hold is not none { return }
+    if event.button != 0 or @contact is not none { return }
     grip: Grip = match part {
       some(:whole(_)) => :whole(spot(event).month)
       some(edge) => edge
       none => :fresh(spot(event).month)
     }
 
-    @hold = Hold {
+    @contact = Contact {
       pointer: event.id,
       x: event.client_x,
       y: event.client_y,
@@ -50,27 +50,27 @@ pub view MonthBrush(
   }
 
   fn follow(event: PointerEvent) {
-    edit held = @hold else return
-    travel = held.travel_to(event) else return
-    months = held.press.follow(travel, spot(event, dragged: travel.right), span) else return
+    edit current = @contact else return
+    travel = current.travel_to(event) else return
+    months = current.press.follow(travel, spot(event, dragged: travel.right), span) else return
     on.preview(months)
   }
 
   fn release(event: PointerEvent) {
-    edit held = @hold else return
-    travel = held.travel_to(event) else return
-    chosen = held.press.release(travel, spot(event, dragged: travel.right), span)
-    @hold = none
+    edit current = @contact else return
+    travel = current.travel_to(event) else return
+    chosen = current.press.release(travel, spot(event, dragged: travel.right), span)
+    @contact = none
     if chosen is some(months) { on.brush(months) }
   }
 
   fn cancel() {
-    @hold = none
+    @contact = none
     on.preview(none)
   }
 
   task cancel_on_escape {
-    run while @hold is not none
+    run while @contact is not none
 
     await Window.wait_for_key("Escape")
     cancel()
@@ -81,7 +81,7 @@ pub view MonthBrush(
     on.pointerdown={press(event)}
     on.pointermove={follow(event)}
     on.pointerup={release(event)}
-    on.pointercancel={if @hold?.pointer == event.id { cancel() }}
+    on.pointercancel={if @contact?.pointer == event.id { cancel() }}
   >
     children()
     <div

@@ -7,6 +7,7 @@ import ../shop/story { span }
 import ../words/dates
 import ../words/money
 import ./month_brush { MonthBrush }
+import ./stillness
 
 table Preset   | title: Str     | months: Period {
   best_quarter | "Best quarter" | story.best_quarter
@@ -26,8 +27,7 @@ live profits = List.filled_by(span.length(), i => {
 live balances = List.filled_by(span.length() + 1, i => dashboard.books.cash(span.start + i))
 live axis = Scale.fitting(@profits + @balances)
 
-// `on.drag` is called as a drag begins, before it has changed anything.
-pub view Timeline(on.drag) {
+pub view Timeline() {
   <section class="panel" aria-label="Months">
     <header>
       <h2>"Drag across the months"</h2>
@@ -48,7 +48,7 @@ pub view Timeline(on.drag) {
         span={span}
         brushed={dashboard.period}
         on.preview={
-          if not dashboard.is_dragging { on.drag() }
+          stillness.hold()
           dashboard.preview_months(value)
         }
         on.brush={dashboard.choose_months(value)}
