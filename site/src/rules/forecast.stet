@@ -88,6 +88,8 @@ spec fn moved(lines: [Line], day: Int, last_day: Int) -> Int {
   lines.sum(line => arrived(line, day, last_day))
 }
 
+spec fn is_bill(line: Line) -> Bool { line.item is :bill(_) }
+
 spec fn keeps_off_weekends(line: Line, month: Month) -> Bool {
   line.item is not :bill(_) | :expected(_, _) or weekend.weekday(month, line.day) < weekend.saturday
 }
@@ -106,7 +108,7 @@ pub fn build(known: Prospects, routine: Routine, plan: Plan, is_expecting: Bool)
 
   // Each bill is there once, for all that's unpaid, either in the month or pushed past it.
   claim is_permutation(
-    result.lines.filter(line => line.item is :bill(_)) + result.pushed,
+    result.lines.filter(is_bill) + result.pushed,
     known.bills.map(bill => bill_line(bill, plan)),
   )
   claim every line in result.pushed { line.day > days }
@@ -118,23 +120,13 @@ pub fn build(known: Prospects, routine: Routine, plan: Plan, is_expecting: Bool)
   claim every line in result.pushed { keeps_off_weekends(line, known.month) }
 
   last_day = last_day_of(known.month).day
-  lines = month_lines(known, routine, plan, is_expecting, last_day)
-  spec unsorted = lines
-  by_date = lines.sorted_by(line => line.day)
+  by_date = month_lines(known, routine, plan, is_expecting, last_day).sorted_by(line => line.day)
   pushed = known.bills.map(bill => bill_line(bill, plan)).filter(line => line.day > last_day)
-  spec bills = known.bills.map(bill => bill_line(bill, plan))
-  prove every day in 1..=last_day {
-    moved(by_date, day, last_day) == moved(unsorted, day, last_day)
-  }
 
-  prove every line in by_date { 1 <= line.day <= last_day }
+  // All of every line has arrived by the last day, so the lines come to the closing balance.
   prove every line in by_date { arrived(line, last_day, last_day) == line.amount }
-  prove moved(by_date, last_day, last_day) == by_date.sum(line => line.amount)
-  prove is_permutation(
-    by_date.filter(line => line.item is :bill(_)),
-    bills.filter(line => line.day <= last_day),
-  )
-  prove is_permutation(bills.filter(line => line.day <= last_day) + pushed, bills)
+
+  // Each bill is either pushed past the month or paid in it.
   prove pushed.sum(line => -line.amount) + meaning.bills_paid_by(known.bills, plan, last_day)
     == known.bills.sum(bill => bill.unpaid)
   Forecast {
@@ -161,21 +153,12 @@ fn month_lines(
       == cash_on(day, last_day, known, routine, plan, is_expecting)
   }
 
-  claim result.filter(line => line.item is :bill(_))
+  claim result.filter(is_bill)
     == known.bills.map(bill => bill_line(bill, plan)).filter(line => line.day <= last_day)
 
   expected: List<Line> = if is_expecting { expected_lines(known, last_day) } else { [] }
   (usual, chased) = (routine_lines(routine, plan), chased_lines(known, plan))
   bills = bill_lines(known.bills, plan, last_day)
-  prove usual.filter(line => line.item is :bill(_)) == []
-  prove chased.filter(line => line.item is :bill(_)) == []
-  prove expected.filter(line => line.item is :bill(_)) == []
-  prove bills.filter(line => line.item is :bill(_)) == bills
-  proof filter_join(usual, bills, line => line.item is :bill(_))
-  proof filter_join(usual + bills, chased, line => line.item is :bill(_))
-  proof filter_join(usual + bills + chased, expected, line => line.item is :bill(_))
-  prove (usual + bills + chased + expected).filter(line => line.item is :bill(_)) == bills
-  prove bills == known.bills.map(bill => bill_line(bill, plan)).filter(line => line.day <= last_day)
   usual + bills + chased + expected
 }
 

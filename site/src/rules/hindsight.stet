@@ -5,7 +5,7 @@ import ./debts { debt_on }
 import ./meaning
 import ./period { Month, Period, month_of }
 import ./promises { adds_one }
-import ./prospects { bill_on, settlement_of }
+import ./prospects { Prospects, bill_on, settlement_of }
 import ./records { Account, Payment, Record }
 
 spec fn made_before(payments: [Payment], month: Month) -> [Payment] {
@@ -37,6 +37,30 @@ spec fn stood_alike(a: Record, b: Record, month: Month) -> Bool {
     }
 }
 
+// Whether two sets of records have the same debts, bills and settled invoices as a period ends.
+spec fn has_the_same_lists(a: [Record], b: [Record], period: Period) -> Bool {
+  a.filter_map(record => debt_on(record, period)) == b.filter_map(record => debt_on(record, period))
+    and a.filter_map(record => bill_on(record, period))
+      == b.filter_map(record => bill_on(record, period))
+    and a.filter_map(record => settlement_of(record, period.end))
+      == b.filter_map(record => settlement_of(record, period.end))
+}
+
+// Works out the prospects of two such books. Those lists decide all but the cash and the takings.
+fn prospects_of(one: Books, other: Books, period: Period, counter: Str) -> (Prospects, Prospects) {
+  proved require has_the_same_lists(one.records, other.records, period)
+  claim result.0.bills == result.1.bills and result.0.overdue == result.1.overdue
+  claim result.0.receipts == result.1.receipts
+
+  spec (a, b) = (one.records, other.records)
+  both = (prospects.after(one, period, counter), prospects.after(other, period, counter))
+
+  // The receipts are made from what's owed and not overdue, and from the settled invoices.
+  prove identical(debts.owing(a, period, false), debts.owing(b, period, false))
+  prove identical(prospects.settlements(a, period.end), prospects.settlements(b, period.end))
+  both
+}
+
 // Wherever a later record is put in the books, such as a van that's bought next month.
 pub fn a_later_record_changes_nothing(
   without: Books,
@@ -49,6 +73,7 @@ pub fn a_later_record_changes_nothing(
   proved require is_later(having.records[at], period.end)
   claim result
 
+  // The later record adds nothing to any account, and is no debt, bill or settled invoice.
   spec (a, b) = (without.records, having.records)
   prove every account: Account { meaning.in_account(b[at], account, period.end) == 0 }
   prove meaning.owed(b[at], period.end) == 0
@@ -56,23 +81,16 @@ pub fn a_later_record_changes_nothing(
   prove debt_on(b[at], period) is none
   prove bill_on(b[at], period) is none
   prove settlement_of(b[at], period.end) is none
+
+  // The records on either side of it are the same, so both books have the same lists of those.
   prove b == b[..at] + [b[at]] + b[at + 1..]
   prove a == b[..at] + b[at + 1..]
-  prove a.filter_map(record => debt_on(record, period))
-    == b.filter_map(record => debt_on(record, period))
-  prove a.filter_map(record => bill_on(record, period))
-    == b.filter_map(record => bill_on(record, period))
-  prove a.filter_map(record => settlement_of(record, period.end))
-    == b.filter_map(record => settlement_of(record, period.end))
-  (one, other) =
-    (prospects.after(without, period, counter), prospects.after(having, period, counter))
-  prove one.cash == other.cash
-  prove one.takings == other.takings
-  prove one.bills == other.bills
-  prove one.overdue == other.overdue
-  prove identical(debts.owing(a, period, false), debts.owing(b, period, false))
-  prove identical(prospects.settlements(a, period.end), prospects.settlements(b, period.end))
-  prove one.receipts == other.receipts
+
+  // Nor is it in the takings, which are from a month that has ended.
+  (one, other) = prospects_of(without, having, period, counter)
+  prove one.takings.like == other.takings.like < period.end
+  prove prospects.taken(b[at], one.takings.like, counter) == 0
+  prove one.takings.total == other.takings.total
   one == other
 }
 
@@ -106,6 +124,15 @@ proof fn alike_records_stand_alike(a: Record, b: Record, month: Month) {
   only_what_was_paid_counts(payments_of(b), month)
 }
 
+proof fn equal_pairs_give_equal_lists<T: Exact>(a: [Record], b: [Record], pick: fn(Record) -> T?) {
+  require a.size == b.size and every at in 0..a.size { pick(a[at]) == pick(b[at]) }
+  claim a.filter_map(pick) == b.filter_map(pick)
+
+  if a.size > 0 {
+    equal_pairs_give_equal_lists(a[..a.size - 1], b[..b.size - 1], pick)
+  }
+}
+
 // Whatever is paid later on the records that are already there, and whenever.
 pub fn later_payments_change_nothing(
   one: Books,
@@ -126,6 +153,8 @@ pub fn later_payments_change_nothing(
     (a.map(record => debt_on(record, period)), b.map(record => debt_on(record, period)))
   (bills_a, bills_b) =
     (a.map(record => bill_on(record, period)), b.map(record => bill_on(record, period)))
+
+  // Each pair of records has put the same into each account.
   prove every at in 0..a.size {
     every account: Account {
       meaning.in_account(a[at], account, period.end)
@@ -135,41 +164,26 @@ pub fn later_payments_change_nothing(
     alike_records_stand_alike(a[at], b[at], period.end)
   }
 
-  prove every at in 0..a.size { debts_a[at] == debts_b[at] } by {
+  // Each pair is the same debt, bill or settled invoice, so both books have the same lists.
+  prove every at in 0..a.size { debts_a[at] == debts_b[at] and bills_a[at] == bills_b[at] } by {
     alike_records_stand_alike(a[at], b[at], period.end)
   }
 
-  prove every at in 0..a.size { bills_a[at] == bills_b[at] } by {
-    alike_records_stand_alike(a[at], b[at], period.end)
-  }
+  proof equal_pairs_give_equal_lists(a, b, record => debt_on(record, period))
+  proof equal_pairs_give_equal_lists(a, b, record => bill_on(record, period))
+  proof equal_pairs_give_equal_lists(a, b, record => settlement_of(record, period.end))
 
-  prove every at in 0..a.size {
-    settlement_of(a[at], period.end) == settlement_of(b[at], period.end)
-  }
-
-  prove identical(debts_a, debts_b) and identical(bills_a, bills_b)
-  prove a.filter_map(record => debt_on(record, period))
-    == b.filter_map(record => debt_on(record, period))
-  prove a.filter_map(record => bill_on(record, period))
-    == b.filter_map(record => bill_on(record, period))
-  prove a.filter_map(record => settlement_of(record, period.end))
-    == b.filter_map(record => settlement_of(record, period.end))
-  prove every month: Int {
-    every at in 0..a.size {
-      prospects.taken(a[at], month, counter) == prospects.taken(b[at], month, counter)
-    }
-  }
-
-  (first, second) = (prospects.after(one, period, counter), prospects.after(other, period, counter))
-  prove first.cash == second.cash
+  // That leaves the cash, and the takings, which go by when a sale was made and not when it's paid.
+  (first, second) = prospects_of(one, other, period, counter)
+  prove first.cash == second.cash and first.checking == second.checking
   prove first.takings.like == second.takings.like
-  prove a.map(record => prospects.taken(record, first.takings.like, counter))
-    == b.map(record => prospects.taken(record, first.takings.like, counter))
-  prove first.takings == second.takings
-  prove first.bills == second.bills
-  prove first.overdue == second.overdue
-  prove identical(debts.owing(a, period, false), debts.owing(b, period, false))
-  prove identical(prospects.settlements(a, period.end), prospects.settlements(b, period.end))
-  prove first.receipts == second.receipts
+  prove every at in 0..a.size {
+    prospects.taken(a[at], first.takings.like, counter)
+      == prospects.taken(b[at], first.takings.like, counter)
+  }
+
+  prove first.takings.total == second.takings.total
+
+  // The promise is `first == second`. The rest only uses what was worked out at the top.
   debts_a == debts_b and bills_a == bills_b and first == second
 }
