@@ -164,13 +164,12 @@ pub fn later_payments_change_nothing(
     alike_records_stand_alike(a[at], b[at], period.end)
   }
 
-  // Each pair is the same debt, bill or settled invoice, so both books have the same lists.
+  // Each pair is the same debt or bill, so both books have the same lists of those.
   prove every at in 0..a.size { debts_a[at] == debts_b[at] and bills_a[at] == bills_b[at] } by {
     alike_records_stand_alike(a[at], b[at], period.end)
   }
 
-  proof equal_pairs_give_equal_lists(a, b, record => debt_on(record, period))
-  proof equal_pairs_give_equal_lists(a, b, record => bill_on(record, period))
+  // The same goes for the settled invoices, where it takes an induction.
   proof equal_pairs_give_equal_lists(a, b, record => settlement_of(record, period.end))
 
   // That leaves the cash, and the takings, which go by when a sale was made and not when it's paid.
